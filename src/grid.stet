@@ -1,8 +1,156 @@
-// The cells of a map.
+// The cells of a map, and where an animal can walk.
 
 // Rows and columns count from 1, as a text editor counts the map file's.
 pub data Cell { row: Int, column: Int }
 
 pub Cell is Shown {
   fn text(self) -> Text { "row {@row}, column {@column}" }
+}
+
+pub fn Cell.neighbors(self) -> [Cell; 4] {
+  claim every cell: Cell { result.has(cell) == is_beside(self, cell) }
+
+  [
+    Cell { ..self, row: @row - 1 },
+    Cell { ..self, row: @row + 1 },
+    Cell { ..self, column: @column - 1 },
+    Cell { ..self, column: @column + 1 },
+  ]
+}
+
+// Animals step north, south, east or west, and can't squeeze between two corners.
+pub spec fn is_beside(a: Cell, b: Cell) -> Bool {
+  (a.row == b.row and (a.column == b.column + 1 or b.column == a.column + 1))
+    or (a.column == b.column and (a.row == b.row + 1 or b.row == a.row + 1))
+}
+
+pub spec data Walk { cells: List<Cell> }
+
+pub spec fn is_walk(area: Set<Cell>, cells: [Cell], from: Cell, to: Cell) -> Bool {
+  cells.size > 0
+    and cells[0] == from
+    and cells[cells.size - 1] == to
+    and (every i in 0..cells.size { area.has(cells[i]) })
+    and (every i in 1..cells.size { is_beside(cells[i - 1], cells[i]) })
+}
+
+// An animal can get from one cell to the other, a step at a time, without leaving the area.
+pub spec fn can_walk(area: Set<Cell>, from: Cell, to: Cell) -> Bool {
+  any walk: Walk { is_walk(area, walk.cells, from, to) }
+}
+
+// Returns every cell that an animal can walk to from `start`, without leaving the area.
+pub fn reachable(area: Set<Cell>, start: Cell) -> Set<Cell> {
+  require area.has(start)
+  claim every cell: Cell { result.has(cell) == can_walk(area, start, cell) }
+
+  var reached = Set<Cell>(), frontier: List<Cell> = [start]
+  reached.add(start)
+  proof stand_still(area, start)
+  while frontier.size > 0 {
+    invariant reached.has(start)
+    invariant every cell in frontier { reached.has(cell) }
+    invariant every cell in reached { can_walk(area, start, cell) }
+    invariant every cell in reached { frontier.has(cell) or is_explored(area, reached, cell) }
+
+    here = frontier.pop() else panic("the frontier isn't empty")
+    around = here.neighbors()
+    for at, next in around {
+      invariant reached.has(start) and reached.has(here)
+      invariant every cell in frontier { reached.has(cell) }
+      invariant every cell in reached { can_walk(area, start, cell) }
+      invariant every cell in reached {
+        cell == here or frontier.has(cell) or is_explored(area, reached, cell)
+      }
+
+      invariant every i in 0..at {
+        if area.has(around[i]) { reached.has(around[i]) }
+      }
+
+      if area.has(next) and not reached.has(next) {
+        proof step_on(area, start, here, next)
+        reached.add(next)
+        frontier.push(next)
+      }
+    }
+  }
+
+  prove every cell: Cell {
+    if can_walk(area, start, cell) { reached.has(cell) }
+  } by {
+    no_way_out(area, reached, start, cell)
+  }
+
+  reached
+}
+
+spec fn is_explored(area: Set<Cell>, reached: Set<Cell>, cell: Cell) -> Bool {
+  every next: Cell {
+    if area.has(next) and is_beside(cell, next) { reached.has(next) }
+  }
+}
+
+proof fn walk_shows(area: Set<Cell>, walk: Walk, from: Cell, to: Cell) {
+  require is_walk(area, walk.cells, from, to)
+  claim can_walk(area, from, to)
+}
+
+proof fn stand_still(area: Set<Cell>, cell: Cell) {
+  require area.has(cell)
+  claim can_walk(area, cell, cell)
+
+  walk_shows(area, Walk { cells: [cell] }, cell, cell)
+}
+
+proof fn step_on(area: Set<Cell>, from: Cell, via: Cell, to: Cell) {
+  require can_walk(area, from, via), is_beside(via, to), area.has(to)
+  claim can_walk(area, from, to)
+
+  prove every walk: Walk {
+    if is_walk(area, walk.cells, from, via) { can_walk(area, from, to) }
+  } by {
+    walk_shows(area, Walk { cells: walk.cells + [to] }, from, to)
+  }
+}
+
+// No walk leaves a set of cells that have all been explored.
+proof fn no_way_out(area: Set<Cell>, reached: Set<Cell>, from: Cell, to: Cell) {
+  require reached.has(from), can_walk(area, from, to)
+  require every cell in reached { is_explored(area, reached, cell) }
+  claim reached.has(to)
+
+  prove every walk: Walk {
+    if is_walk(area, walk.cells, from, to) { reached.has(to) }
+  } by {
+    stays_inside(area, reached, walk.cells, from, to, walk.cells.size - 1)
+  }
+}
+
+proof fn stays_inside(
+  area: Set<Cell>,
+  reached: Set<Cell>,
+  cells: [Cell],
+  from: Cell,
+  to: Cell,
+  at: Int,
+) {
+  require reached.has(from), is_walk(area, cells, from, to), 0 <= at < cells.size
+  require every cell in reached { is_explored(area, reached, cell) }
+  claim reached.has(cells[at])
+
+  if at > 0 { stays_inside(area, reached, cells, from, to, at - 1) }
+}
+
+// If two cells can be reached from one place, each can be reached from the other.
+pub proof fn walk_via(area: Set<Cell>, hub: Cell, from: Cell, to: Cell) {
+  require can_walk(area, hub, from), can_walk(area, hub, to)
+  claim can_walk(area, from, to)
+
+  prove every back: Walk, out: Walk {
+    if is_walk(area, back.cells, hub, from) and is_walk(area, out.cells, hub, to) {
+      can_walk(area, from, to)
+    }
+  } by {
+    walk_shows(area, Walk { cells: back.cells.reversed() + out.cells[1..] }, from, to)
+  }
 }
