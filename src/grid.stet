@@ -84,6 +84,35 @@ pub fn reachable(area: Set<Cell>, start: Cell) -> Set<Cell> {
   reached
 }
 
+pub spec fn is_one_piece(area: Set<Cell>) -> Bool {
+  every from: Cell, to: Cell {
+    if area.has(from) and area.has(to) { can_walk(area, from, to) }
+  }
+}
+
+// Returns two cells of the area with no walk between them, or none if it's in one piece.
+pub fn find_split(area: Set<Cell>) -> (Cell, Cell)? {
+  claim (result is none) == is_one_piece(area)
+  claim if result is some((from, to)) {
+    area.has(from) and area.has(to) and not can_walk(area, from, to)
+  }
+
+  if area.is_empty() { return none }
+  hub = area.key_at(0)
+  reached = reachable(area, hub)
+  for cell in area {
+    if not reached.has(cell) { return (hub, cell) }
+  }
+
+  prove every from: Cell, to: Cell {
+    if area.has(from) and area.has(to) { can_walk(area, from, to) }
+  } by {
+    walk_via(area, hub, from, to)
+  }
+
+  none
+}
+
 spec fn is_explored(area: Set<Cell>, reached: Set<Cell>, cell: Cell) -> Bool {
   every next: Cell {
     if area.has(next) and is_beside(cell, next) { reached.has(next) }
@@ -142,7 +171,7 @@ proof fn stays_inside(
 }
 
 // If two cells can be reached from one place, each can be reached from the other.
-pub proof fn walk_via(area: Set<Cell>, hub: Cell, from: Cell, to: Cell) {
+proof fn walk_via(area: Set<Cell>, hub: Cell, from: Cell, to: Cell) {
   require can_walk(area, hub, from), can_walk(area, hub, to)
   claim can_walk(area, from, to)
 

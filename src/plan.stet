@@ -1,0 +1,71 @@
+// A plan is the list of boundaries that a herd goes through. Only a safe one can be made, so the
+// planner that proposes it doesn't have to be trusted.
+import ./grid { Cell, find_split, is_one_piece }
+import ./ranch { Ranch }
+
+// The cells that an animal may stand on. The plan, the messages and the collars share one copy.
+pub type Boundary = Frozen<Set<Cell>>
+
+// A boundary's position in the list is its stage's number.
+pub type Plan { pub readonly land: Ranch, pub readonly boundaries: List<Boundary> }
+  claim is_safe(@land, @boundaries)
+
+// Collars are never more than one stage apart, so only consecutive stages have to share water.
+// Each boundary is in one piece, so an animal can reach that water from anywhere inside it.
+pub spec fn is_safe(land: Ranch, boundaries: [Boundary]) -> Bool {
+  boundaries.size >= 2
+    and boundaries[0].value == land.old_paddock
+    and boundaries[boundaries.size - 1].value == land.new_paddock
+    and (every i in 0..boundaries.size { is_sound(land, boundaries[i].value) })
+    and (every i in 1..boundaries.size {
+      have_common_water(land, boundaries[i - 1].value, boundaries[i].value)
+    })
+}
+
+pub spec fn is_sound(land: Ranch, area: Set<Cell>) -> Bool {
+  is_one_piece(area) and every cell in area { land.walkable.has(cell) }
+}
+
+pub spec fn have_common_water(land: Ranch, a: Set<Cell>, b: Set<Cell>) -> Bool {
+  any cell: Cell { land.water.has(cell) and a.has(cell) and b.has(cell) }
+}
+
+// Returns a water point that's inside both areas.
+pub fn common_water(land: Ranch, a: Set<Cell>, b: Set<Cell>) -> Cell? {
+  claim (result is not none) == have_common_water(land, a, b)
+  claim if result is some(cell) { land.water.has(cell) and a.has(cell) and b.has(cell) }
+
+  for cell in a {
+    if land.water.has(cell) and b.has(cell) { return cell }
+  }
+
+  none
+}
+
+// Returns none if the boundaries aren't a safe way from the old paddock to the new one.
+pub fn Plan.checked(take land: Ranch, take boundaries: List<Boundary>) -> Plan? {
+  claim (result is not none) == is_safe(old land, old boundaries)
+  claim if result is some(plan) {
+    identical(plan.land, old land) and identical(plan.boundaries, old boundaries)
+  }
+
+  if boundaries.size < 2 { return none }
+  if boundaries[0].value != land.old_paddock { return none }
+  if boundaries[boundaries.size - 1].value != land.new_paddock { return none }
+  for stage, boundary in boundaries {
+    invariant every i in 0..stage { is_sound(land, boundaries[i].value) }
+    invariant every i in 1..stage {
+      have_common_water(land, boundaries[i - 1].value, boundaries[i].value)
+    }
+
+    if not land.walkable.has_all(boundary.value) { return none }
+    if find_split(boundary.value) is not none { return none }
+    if stage > 0 and common_water(land, boundaries[stage - 1].value, boundary.value) is none {
+      return none
+    }
+  }
+
+  Plan { land, boundaries }
+}
+
+pub fn Plan.last_stage(self) -> Int { @boundaries.size - 1 }
