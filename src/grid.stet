@@ -183,3 +183,25 @@ proof fn walk_via(area: Set<Cell>, hub: Cell, from: Cell, to: Cell) {
     walk_shows(area, Walk { cells: back.cells.reversed() + out.cells[1..] }, from, to)
   }
 }
+
+// One walk can follow another.
+pub proof fn walk_on(area: Set<Cell>, from: Cell, via: Cell, to: Cell) {
+  require can_walk(area, from, via), can_walk(area, via, to)
+  claim can_walk(area, from, to)
+
+  stand_still(area, from)
+  walk_via(area, from, via, from)
+  walk_via(area, via, from, to)
+}
+
+// A walk inside an area is also a walk inside any larger one.
+pub proof fn widen(area: Set<Cell>, larger: Set<Cell>, from: Cell, to: Cell) {
+  require can_walk(area, from, to), every cell in area { larger.has(cell) }
+  claim can_walk(larger, from, to)
+
+  prove every walk: Walk {
+    if is_walk(area, walk.cells, from, to) { can_walk(larger, from, to) }
+  } by {
+    walk_shows(larger, walk, from, to)
+  }
+}

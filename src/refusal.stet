@@ -1,0 +1,118 @@
+// Why a move can't be made.
+import ./grid { Cell, can_walk, find_split, is_one_piece, reachable }
+import ./plan { Boundary, is_safe }
+import ./ranch { Ranch }
+
+pub table Paddock | title: Str        | grass_symbol: Str | water_symbol: Str {
+  origin          | "the old paddock" | "a"               | "A"
+  destination     | "the new paddock" | "b"               | "B"
+}
+
+pub type Refusal =
+  | missing(Paddock)
+  | dry(Paddock)
+  | split(Paddock, from: Cell, to: Cell)
+  | no_route(from: Cell, to: Cell)
+
+pub Refusal is Shown {
+  fn text(self) -> Text {
+    match self {
+      :missing(paddock) => "{paddock.title} isn't on the map. Mark it with {paddock.grass_symbol}."
+      :dry(paddock) => "{paddock.title} has no water point. Mark one with {paddock.water_symbol}."
+      :split(paddock, from, to) =>
+        "{paddock.title} is in pieces, so its animals might not share water. "
+          + "There's no way inside it from {from} to {to}."
+      :no_route(from, to) =>
+        "impassable ground cuts off the new paddock. There's no way from {from} to {to}."
+    }
+  }
+}
+
+spec fn cells_of(land: Ranch, paddock: Paddock) -> Set<Cell> {
+  match paddock {
+    :origin => land.old_paddock
+    :destination => land.new_paddock
+  }
+}
+
+// What each reason tells the rancher about the map.
+pub spec fn is_true(land: Ranch, reason: Refusal) -> Bool {
+  match reason {
+    :missing(paddock) => cells_of(land, paddock).size == 0
+    :dry(paddock) => every cell in cells_of(land, paddock) { not land.water.has(cell) }
+    :split(paddock, from, to) => cells_of(land, paddock).has(from)
+      and cells_of(land, paddock).has(to)
+      and not can_walk(cells_of(land, paddock), from, to)
+    :no_route(from, to) => land.old_paddock.has(from)
+      and land.new_paddock.has(to)
+      and not can_walk(land.walkable, from, to)
+  }
+}
+
+// Returns the first reason why the move can't be made, or none if it can.
+pub fn find(land: Ranch) -> Refusal? {
+  claim if result is some(reason) { is_true(land, reason) }
+
+  if paddock_fault(land, :origin, land.old_paddock) is some(reason) { return reason }
+  if paddock_fault(land, :destination, land.new_paddock) is some(reason) { return reason }
+
+  // Each paddock is in one piece, so any of its cells will do.
+  from = land.old_paddock.key_at(0)
+  to = land.new_paddock.key_at(0)
+  if reachable(land.walkable, from).has(to) { none } else { :no_route(from, to) }
+}
+
+fn paddock_fault(land: Ranch, paddock: Paddock, cells: Set<Cell>) -> Refusal? {
+  proved require identical(cells, cells_of(land, paddock))
+  claim if result is some(reason) { is_true(land, reason) }
+
+  if cells.is_empty() { return :missing(paddock) }
+  if not cells.has_any(land.water) { return :dry(paddock) }
+  (from, to) = try find_split(cells)
+  :split(paddock, from, to)
+}
+
+// A true reason rules out every plan, so no better planner would have found one.
+pub proof fn rules_out_every_plan(land: Ranch, reason: Refusal, boundaries: [Boundary]) {
+  require is_true(land, reason)
+  claim not is_safe(land, boundaries)
+
+  if is_safe(land, boundaries) {
+    last = boundaries.size - 1
+    prove plan.have_common_water(land, boundaries[0].value, boundaries[1].value)
+    prove plan.have_common_water(land, boundaries[last - 1].value, boundaries[last].value)
+    prove plan.is_sound(land, boundaries[0].value) and plan.is_sound(land, boundaries[last].value)
+    match reason {
+      :missing(_) | :dry(_) => {}
+      :split(:origin, from, to) => grid.widen(boundaries[0].value, land.old_paddock, from, to)
+      :split(:destination, from, to) =>
+        grid.widen(boundaries[last].value, land.new_paddock, from, to)
+      :no_route(from, to) => stages_lead_to(land, boundaries, last, from, to)
+    }
+  }
+}
+
+// An animal can walk from the first stage to any later one, by way of the water that they share.
+proof fn stages_lead_to(land: Ranch, boundaries: [Boundary], stage: Int, from: Cell, to: Cell) {
+  require is_safe(land, boundaries), 0 <= stage < boundaries.size
+  require boundaries[0].value.has(from), boundaries[stage].value.has(to)
+  claim can_walk(land.walkable, from, to)
+  decreases stage
+
+  area = boundaries[stage].value
+  prove plan.is_sound(land, area)
+  if stage == 0 {
+    grid.widen(area, land.walkable, from, to)
+  } else {
+    prove plan.have_common_water(land, boundaries[stage - 1].value, area)
+    prove every water: Cell {
+      if boundaries[stage - 1].value.has(water) and area.has(water) {
+        can_walk(land.walkable, from, to)
+      }
+    } by {
+      stages_lead_to(land, boundaries, stage - 1, from, water)
+      grid.widen(area, land.walkable, water, to)
+      grid.walk_on(land.walkable, from, water, to)
+    }
+  }
+}
