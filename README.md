@@ -1,7 +1,7 @@
 # fence
 
-Moves a herd from one virtual paddock to another. So far, `fence plan MAP` reads a map and draws its
-two paddocks.
+Moves a herd from one virtual paddock to another. `fence plan MAP` draws the stages of the move, or
+says why it's refused.
 
 A map has a line for each row, and a symbol for each cell:
 

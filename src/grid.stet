@@ -113,6 +113,26 @@ pub fn find_split(area: Set<Cell>) -> (Cell, Cell)? {
   none
 }
 
+// Maps each cell that can reach a goal inside the area to its next step toward the nearest one.
+// A goal maps to itself, and nearer cells come first.
+pub fn trails(area: Set<Cell>, goals: Set<Cell>) -> Map<Cell, Cell> {
+  var next_step = Map<Cell, Cell>(), explored = 0
+  for goal in goals {
+    if area.has(goal) { next_step[goal] = goal }
+  }
+
+  while explored < next_step.size {
+    here = next_step.key_at(explored)
+    for cell in here.neighbors() {
+      if area.has(cell) and not next_step.has(cell) { next_step[cell] = here }
+    }
+
+    explored += 1
+  }
+
+  next_step
+}
+
 spec fn is_explored(area: Set<Cell>, reached: Set<Cell>, cell: Cell) -> Bool {
   every next: Cell {
     if area.has(next) and is_beside(cell, next) { reached.has(next) }

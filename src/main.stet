@@ -2,39 +2,48 @@
 import cli
 import io
 import system
-import ./ranch { Ranch }
+import ./plan { Plan }
+import ./planner
+import ./ranch
 
 // Moves a herd from one virtual paddock to another.
 type Command =
-  | plan(map: cli.File)  // draw the paddocks
+  | plan(map: cli.File)  // draw the stages of the move, or say why it's refused
 
 Command is cli.Cli
 
 table Exit    | code: u8 {
   done        | 0
+  refused     | 1
   bad_input   | 2
   lost_output | 3
 }
 
 type Failure { exit: Exit, message: Text }
 
-fn read_ranch(map: cli.File) -> Ranch {
+fn plan_move(map: cli.File) -> Plan {
   text = io.read_text(map.path()) catch e {
     fail Failure { exit: :bad_input, message: e.unquoted() }
   }
 
-  ranch.parse(text) catch e {
+  land = ranch.parse(text) catch e {
     fail Failure { exit: :bad_input, message: "{map.text()}: {e}" }
+  }
+
+  planner.make_plan(land) catch reason {
+    fail Failure { exit: :refused, message: "the move is refused: {reason}" }
   }
 }
 
 fn print_plan(map: cli.File) -> Exit {
-  land = read_ranch(map)
-  io.with_stdout(print => {
-    print(land.draw(land.old_paddock))
-    print("\n")
-    print(land.draw(land.new_paddock))
-  })
+  move = plan_move(map)
+  io.with_stdout(
+    print => for stage, boundary in move.boundaries {
+      if stage > 0 { print("\n") }
+      print("{move.describe(stage)}\n")
+      print(move.land.draw(boundary.value))
+    }
+  )
 
   :done
 }

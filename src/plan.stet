@@ -69,3 +69,15 @@ pub fn Plan.checked(take land: Ranch, take boundaries: List<Boundary>) -> Plan? 
 }
 
 pub fn Plan.last_stage(self) -> Int { @boundaries.size - 1 }
+
+// Describes a stage in one line, with the water that makes it safe to enter.
+pub fn Plan.describe(self, stage: Int) -> Text {
+  area = @boundaries[stage].value
+  size = area.size.with_noun("cell", "cells")
+  if stage == 0 { return "Stage 0, the old paddock: {size}" }
+
+  title = if stage == @last_stage() { ", the new paddock" } else { "" }
+  water = common_water(@land, @boundaries[stage - 1].value, area)
+    else panic("consecutive stages share water")
+  "Stage {stage}{title}: {size}, sharing the water at {water} with stage {stage - 1}"
+}

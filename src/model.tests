@@ -1,0 +1,84 @@
+// A slow and obvious reading of the spec, for the other tests to compare with. It works on the
+// map's symbols, and calls none of the program's code.
+
+import random
+
+pub type Spot = (Int, Int)  // A row and a column.
+
+// Returns the spots that have any of these symbols.
+pub fn spots(map: Str, symbols: Str) -> List<Spot> {
+  var found = List<Spot>()
+  for row, line in map.lines() {
+    for column, symbol in line.bytes {
+      if symbols.bytes.has(symbol) { found.push((row + 1, column + 1)) }
+    }
+  }
+
+  found
+}
+
+pub fn walkable(map: Str) -> List<Spot> { spots(map, ".waAbBxX") }
+pub fn water(map: Str) -> List<Spot> { spots(map, "wABX") }
+pub fn old_paddock(map: Str) -> List<Spot> { spots(map, "aAxX") }
+pub fn new_paddock(map: Str) -> List<Spot> { spots(map, "bBxX") }
+
+// Returns where an animal at `start` can walk, without leaving the boundary.
+pub fn range(map: Str, boundary: [Spot], start: Spot) -> List<Spot> {
+  ground = walkable(map).filter(spot => boundary.has(spot))
+  var reached = ground.filter(spot => spot == start)
+  loop {
+    grown = ground.filter(spot => {
+      reached.any(near => (near.0 - spot.0).abs() + (near.1 - spot.1).abs() <= 1)
+    })
+
+    if grown.size == reached.size { return reached }
+    reached = grown
+  }
+}
+
+// Whether two animals with these ranges can meet at a water point.
+pub fn share_water(map: Str, a: [Spot], b: [Spot]) -> Bool {
+  water(map).any(spot => a.has(spot) and b.has(spot))
+}
+
+fn can_keep_herd(map: Str, paddock: [Spot]) -> Bool {
+  ranges = paddock.map(spot => range(map, paddock, spot))
+  paddock.size > 0 and ranges.all(a => a.size == paddock.size and share_water(map, a, a))
+}
+
+pub fn can_move(map: Str) -> Bool {
+  can_keep_herd(map, old_paddock(map))
+    and can_keep_herd(map, new_paddock(map))
+    and range(map, walkable(map), old_paddock(map)[0]).has(new_paddock(map)[0])
+}
+
+// Makes a map with scattered rocks and water, and two paddocks that may touch or overlap.
+pub fn random_map(seed: Int) -> Text {
+  var rng = random.new(seed), map = ""
+  rows = rng.between(1, 6)
+  columns = rng.between(1, 24)
+  from = (rng.below(rows), rng.below(columns))
+  to = (rng.below(rows), rng.below(columns))
+  for row in 0..rows {
+    for column in 0..columns {
+      is_old = (row - from.0).abs() <= 1 and (column - from.1).abs() <= 1
+      is_new = (row - to.0).abs() <= 1 and (column - to.1).abs() <= 1
+      symbols = if is_old and is_new {
+        "xX"
+      } else if is_old {
+        "aA"
+      } else if is_new {
+        "bB"
+      } else {
+        ".w"
+      }
+
+      is_water = rng.chance(if is_old or is_new { 0.3 } else { 0.1 })
+      map.add(if rng.chance(0.15) { "#" } else if is_water { symbols[1..] } else { symbols[..1] })
+    }
+
+    map.add("\n")
+  }
+
+  map
+}
