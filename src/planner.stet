@@ -1,8 +1,12 @@
-// Chooses the boundaries. The herd takes a lane along a shortest route between the paddocks.
+// Chooses the boundaries. The herd takes a lane along a shortest route between the paddocks. Where
+// the lane passes water, the herd gathers, and the ground behind it closes as the next leg opens.
 import ./grid { Cell, trails }
 import ./plan { Boundary, Plan, common_water }
 import ./ranch { Ranch }
 import ./refusal { Refusal }
+
+// Without this, a lane beside a stream would have a stage for every step.
+const min_steps_per_leg = 5
 
 // Plans the move, or fails with a Refusal.
 pub fn make_plan(land: Ranch) -> Plan {
@@ -16,13 +20,30 @@ pub fn make_plan(land: Ranch) -> Plan {
 fn propose(land: Ranch) -> List<Boundary> {
   var boundaries: List<Boundary> = [Frozen.of(land.old_paddock)]
   if common_water(land, land.old_paddock, land.new_paddock) is none {
-    var area = land.old_paddock
-    for cell in shortest_route(land) { area.extend(lane_at(land, cell)) }
-    boundaries.push(Frozen.of(area.union(land.new_paddock)))
+    boundaries.append(legs(land, shortest_route(land)))
   }
 
   boundaries.push(Frozen.of(land.new_paddock))
   boundaries
+}
+
+// The first leg includes the old paddock, and the last one the new paddock. Each of the others
+// shares a stop, and its water, with the leg on either side.
+fn legs(land: Ranch, route: [Cell]) -> List<Boundary> {
+  var finished = List<Boundary>(), leg = land.old_paddock, steps = 0
+  for index, cell in route {
+    lane = lane_at(land, cell)
+    leg.extend(lane)
+    steps += 1
+    steps_left = route.size - index
+    if min(steps, steps_left) >= min_steps_per_leg and lane.any(each => land.water.has(each)) {
+      finished.push(Frozen.of(replace(edit leg, Set.of(lane))))
+      steps = 0
+    }
+  }
+
+  finished.push(Frozen.of(leg.union(land.new_paddock)))
+  finished
 }
 
 // Returns the cells between the two paddocks, in the order that the herd crosses them. There are

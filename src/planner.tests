@@ -19,6 +19,20 @@ test "the lane goes around impassable ground, and leaves other ground closed" {
   expect drawings("A#B\n...\n...\n...")[1] == "W#W/ooo/ooo/..."
 }
 
+test "the ground behind the herd closes at each water point that the lane passes" {
+  expect drawings("A....w....w....B") == [
+    "W....w....w....w",
+    "WooooWo...w....w",
+    "w...oWooooWo...w",
+    "w....w...oWooooW",
+    "w....w....w....W",
+  ]
+}
+
+test "a lane beside a stream doesn't stop at every step" {
+  expect drawings("A..............B\n#wwwwwwwwwwwwww#").size == 5
+}
+
 // Returns whether the move was planned.
 fn check_against_model(map: Str) -> Bool {
   move = make_plan(ranch.parse(map)) catch _ {
