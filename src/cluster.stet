@@ -66,6 +66,13 @@ pub fn Cluster.is_complete(self) -> Bool {
   @station.memory is some(running) and running.is_complete()
 }
 
+pub fn Cluster.is_up(self, node: Node) -> Bool {
+  match node {
+    :coordinator => @station.memory is not none
+    :collar(number) => @herd[number - 1].memory is not none
+  }
+}
+
 // Takes a message off the network, and gives it to its node. It's lost if that node is down.
 pub fn Cluster.deliver(edit self, index: Int, fate: Fate) {
   require 0 <= index < @network.size

@@ -1,0 +1,94 @@
+import ./model
+import ./planner
+import ./ranch
+
+const lane = "Aa.....w.....bB\naa..#.....#..bb"
+
+fn start(map: Str, settings: Settings) -> Simulation {
+  Simulation.new(planner.make_plan(ranch.parse(map)), settings)
+}
+
+fn Simulation.finish(edit self) -> List<Event> {
+  var events = List<Event>()
+  while not @is_over() { events.append(@advance()) }
+  events
+}
+
+fn events_of(settings: Settings) -> List<Event> {
+  var run = start(lane, settings)
+  run.finish()
+}
+
+test "a seed repeats its run, and another seed gives another" {
+  expect events_of(Settings { seed: 7 }) == events_of(Settings { seed: 7 })
+  expect events_of(Settings { seed: 7 }) != events_of(Settings { seed: 8 })
+}
+
+test "no faults happen if they're turned off" {
+  events = events_of(Settings { loss: 0.0, repeats: 0.0, crashes: 0.0 })
+  expect not events.any(event => event is :lost(_) | :repeated(_) | :crashed(_) | :restarted(_))
+}
+
+test "a rough run has every kind of fault, and stale offers that arrive" {
+  var run = start(lane, Settings { loss: 30.0, repeats: 50.0, delay: 20, crashes: 2.0 })
+  events = run.finish()
+  expect run.cluster.is_complete()
+  expect events.any(event => event is :lost(_)) and events.any(event => event is :repeated(_))
+  expect events.has(:restarted(:coordinator)) and events.has(:restarted(:collar(1)))
+
+  var stage_of_first = 0, stale = 0
+  for event in events {
+    if event is :adopted(1, stage, _) { stage_of_first = stage }
+    if event is :delivered(:offer(1, stage)) and stage.number < stage_of_first { stale += 1 }
+  }
+
+  expect stale > 0
+}
+
+test "nothing opens if every message is lost" {
+  var run = start(lane, Settings { loss: 100.0, ticks: 200 })
+  expect not run.finish().any(event => event is :opened(_) | :adopted(_, _, _))
+  expect run.tick == 200 and not run.cluster.is_complete()
+}
+
+type Level = u8 where it <= 3
+
+test "on any map and network, water is shared at every tick and the herd arrives" (
+  seed: u16,
+  loss: Level,
+  repeats: Level,
+  delay: Level,
+  crashes: Level,
+) {
+  map = model.random_map(seed)
+  if not model.can_move(map) { return }
+  var run = start(map, Settings {
+    collars: 3,
+    seed,
+    loss: F64(loss) * 15.0,
+    repeats: F64(repeats) * 33.0,
+    delay: 1 + delay,
+    crashes: F64(crashes),
+  })
+
+  // A range only changes with the stage, so long as the animal stays inside it.
+  var stages = [-1; 3], ranges = List.filled(3, List<model.Spot>())
+  while not run.is_over() {
+    _ = run.advance()
+    for index, animal in run.cluster.herd {
+      spot = (animal.position.row, animal.position.column)
+      expect animal.active().number >= stages[index]
+      if animal.active().number > stages[index] {
+        stages[index] = animal.active().number
+        boundary = animal.active().boundary.value.map(cell => (cell.row, cell.column))
+        ranges[index] = model.range(map, boundary, spot)
+      }
+
+      expect ranges[index].has(spot)
+    }
+
+    expect ranges.all(a => ranges.all(b => model.share_water(map, a, b)))
+  }
+
+  expect run.cluster.is_complete() and ranges.all(range => range == model.new_paddock(map))
+}
