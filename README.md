@@ -1,7 +1,7 @@
 # fence
 
 Moves a herd from one virtual paddock to another. `fence plan MAP` draws the stages of the move, or
-says why it's refused.
+says why it's refused, and `fence run MAP` simulates it.
 
 A map has a line for each row, and a symbol for each cell:
 

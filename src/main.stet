@@ -5,10 +5,13 @@ import system
 import ./plan { Plan }
 import ./planner
 import ./ranch
+import ./report
+import ./simulation { Settings, Simulation }
 
 // Moves a herd from one virtual paddock to another.
 type Command =
-  | plan(map: cli.File)  // draw the stages of the move, or say why it's refused
+  | plan(map: cli.File)           // draw the stages of the move, or say why it's refused
+  | run(map: cli.File, Settings)  // simulate the move, with lost messages and crashes
 
 Command is cli.Cli
 
@@ -16,7 +19,8 @@ table Exit    | code: u8 {
   done        | 0
   refused     | 1
   bad_input   | 2
-  lost_output | 3
+  unfinished  | 3
+  lost_output | 4
 }
 
 type Failure { exit: Exit, message: Text }
@@ -48,7 +52,25 @@ fn print_plan(map: cli.File) -> Exit {
   :done
 }
 
-fn report(exit: Exit, message: Str) -> u8 {
+fn print_run(map: cli.File, settings: Settings) -> Exit {
+  var run = Simulation.new(plan_move(map), settings), tally = report.Tally.new()
+  io.with_stdout(print => {
+    while not run.is_over() {
+      for event in run.advance() {
+        tally.count(event)
+        if settings.trace or report.is_milestone(event) {
+          print("tick {run.tick}: {report.describe(event)}\n")
+        }
+      }
+    }
+
+    print("{report.outcome(run.cluster, run.tick)}\n{tally}\n")
+  })
+
+  if run.cluster.is_complete() { :done } else { :unfinished }
+}
+
+fn complain(exit: Exit, message: Str) -> u8 {
   io.report(exit.code, "fence: {system.unquoted_line(message)}")
 }
 
@@ -56,10 +78,11 @@ fn main() -> u8 {
   command = cli.read<Command>("fence") catch e { return cli.report(e) }
   exit = match command {
     :plan(map) => print_plan(map)
+    :run(map, settings) => print_run(map, settings)
   } catch e {
     return match e {
-      Failure(failure) => report(failure.exit, failure.message)
-      io.Error(lost) => report(:lost_output, "the output is incomplete: {lost.text()}")
+      Failure(failure) => complain(failure.exit, failure.message)
+      io.Error(lost) => complain(:lost_output, "the output is incomplete: {lost.text()}")
     }
   }
 

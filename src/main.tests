@@ -64,3 +64,76 @@ test "a map that can't be read exits with 2" with scenarios {
       == bad_input("typo: row 1, column 3: expected one of . # w a A b B x X")
   })
 }
+
+const calm = "--collars 1 --loss 0 --repeats 0 --crashes 0 --delay 1"
+
+test "run prints each milestone, and exits with 0 when the move is complete" with scenarios {
+  stdout = """
+    tick 3: the coordinator opens stage 1
+    tick 4: collar 1 adopts stage 1 at row 1, column 2
+    tick 6: the coordinator opens stage 2
+    tick 10: collar 1 adopts stage 2 at row 1, column 5
+    The move is complete after 11 ticks. Every collar is on the new paddock.
+    Messages: 19 sent, 0 repeated, 0 lost. Crashes: 0.
+
+    """
+  with_maps(() => {
+    expect run_command("run lane {calm}") == CommandResult { stdout }
+  })
+}
+
+test "a trace shows each message, and an unfinished move exits with 3" with scenarios {
+  stdout = """
+    tick 1: sent offer of stage 0 to collar 1
+    tick 2: delivered offer of stage 0 to collar 1
+    tick 2: sent ack of stage 0 from collar 1
+    tick 2: sent offer of stage 0 to collar 1
+    The move is unfinished after 2 ticks, at stage 0 of 2.
+    The coordinator is waiting for collar 1.
+    Every animal can walk to the water at row 1, column 1.
+    Messages: 3 sent, 0 repeated, 0 lost. Crashes: 0.
+
+    """
+  with_maps(() => {
+    expect run_command("run lane {calm} --ticks 2 --trace")
+      == CommandResult { exit_code: 3, stdout }
+  })
+}
+
+test "a run can end while the coordinator is down" with scenarios {
+  stdout = """
+    tick 1: the coordinator crashes
+    tick 1: collar 1 crashes
+    The move is unfinished after 1 tick, at stage 0 of 2.
+    The coordinator is down.
+    Every animal can walk to the water at row 1, column 1.
+    Messages: 0 sent, 0 repeated, 0 lost. Crashes: 2.
+
+    """
+  with_maps(() => {
+    expect run_command("run lane --collars 1 --crashes 100 --ticks 1 --trace")
+      == CommandResult { exit_code: 3, stdout }
+  })
+}
+
+test "a refused move sends nothing" with scenarios {
+  with_maps(() => {
+    expect run_command("run cliff --trace") == run_command("plan cliff")
+  })
+}
+
+test "a setting that's out of range exits with 2" with scenarios {
+  with_maps(() => {
+    expect run_command("run lane --loss 101")
+      == bad_input("--loss: must be from 0 to 100 (see --help)")
+    option = each(
+      "--collars 0",
+      "--delay 0",
+      "--downtime 0",
+      "--ticks -1",
+      "--crashes -1",
+      "--repeats nan",
+    )
+    expect run_command("run lane {option}").exit_code == 2
+  })
+}

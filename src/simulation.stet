@@ -1,5 +1,6 @@
 // Drives a cluster a tick at a time. Every choice comes from one seeded generator, so the same plan
 // and settings give the same run.
+import cli
 import random
 import ./cluster { Cluster, Node }
 import ./grid { Cell, trails }
@@ -8,7 +9,7 @@ import ./nodes { Fate }
 import ./plan { Plan }
 
 pub type Percent = F64 where 0.0 <= it <= 100.0, "must be from 0 to 100"
-pub type Count = Size where it >= 1, "must be at least 1"
+pub type Count = Int where 1 <= it <= 1 << 56  // This is the largest Size.
 
 pub data Settings {
   collars: Count = 5,       // how many animals are in the herd
@@ -19,7 +20,10 @@ pub data Settings {
   crashes: Percent = 1.0,   // percent chance that a node crashes in a tick
   downtime: Count = 10,     // average ticks that a crashed node stays down
   ticks: Count = 10_000,    // stop after this many, even if the move isn't complete
+  trace: Bool = false,      // print every message, crash and restart
 }
+
+pub Settings is cli.Cli
 
 const chance_of_heeding_cue = 0.7
 

@@ -1,0 +1,6 @@
+aaaaaa......##..............bbbbbbb
+aaAaaa......##..............bbbbbbb
+aaaaaa......##......####....bbbbBbb
+aaaaaa.......w......####....bbbbbbb
+......##....##..............bbbbbbb
+......##....##.....................

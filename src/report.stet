@@ -1,0 +1,82 @@
+// Tells the rancher what happened in a run.
+import ./cluster { Cluster, Node }
+import ./messages { Message }
+import ./plan { common_water }
+import ./simulation { Event }
+
+// Only a trace shows the other events.
+pub fn is_milestone(event: Event) -> Bool { event is :opened(_) | :adopted(_, _, _) }
+
+pub fn describe(event: Event) -> Text {
+  match event {
+    :opened(stage) => "the coordinator opens stage {stage}"
+    :adopted(collar, stage, position) => "collar {collar} adopts stage {stage} at {position}"
+    :crashed(node) => "{node_name(node)} crashes"
+    :restarted(node) => "{node_name(node)} restarts"
+    :sent(message) => "sent {message_name(message)}"
+    :repeated(message) => "repeated {message_name(message)}"
+    :lost(message) => "lost {message_name(message)}"
+    :delivered(message) => "delivered {message_name(message)}"
+  }
+}
+
+fn node_name(node: Node) -> Text {
+  match node {
+    :coordinator => "the coordinator"
+    :collar(number) => "collar {number}"
+  }
+}
+
+fn message_name(message: Message) -> Text {
+  match message {
+    :offer(collar, stage) => "offer of stage {stage.number} to collar {collar}"
+    :ack(collar, number) => "ack of stage {number} from collar {collar}"
+  }
+}
+
+pub type Tally { sent: Int = 0, repeated: Int = 0, lost: Int = 0, crashes: Int = 0 }
+
+pub fn Tally.new() -> Tally { Tally {} }
+
+pub fn Tally.count(edit self, event: Event) {
+  match event {
+    :sent(_) => @sent += 1
+    :repeated(_) => @repeated += 1
+    :lost(_) => @lost += 1
+    :crashed(_) => @crashes += 1
+    :opened(_) | :adopted(_, _, _) | :restarted(_) | :delivered(_) => {}
+  }
+}
+
+pub Tally is Shown {
+  fn text(self) -> Text {
+    "Messages: {@sent.with_commas()} sent, {@repeated.with_commas()} repeated, "
+      + "{@lost.with_commas()} lost. Crashes: {@crashes.with_commas()}."
+  }
+}
+
+// Says where the move stands, and if it's unfinished, what's holding it up.
+pub fn outcome(cluster: Cluster, ticks: Int) -> Text {
+  time = ticks.with_noun("tick", "ticks")
+  if cluster.is_complete() {
+    return "The move is complete after {time}. Every collar is on the new paddock."
+  }
+
+  move = cluster.station.plan
+  stages = cluster.herd.map(animal => animal.active()).sorted_by(stage => stage.number)
+  water = common_water(move.land, stages[0].boundary.value, stages[stages.size - 1].boundary.value)
+    else panic("any two collars share water")
+
+  [
+    "The move is unfinished after {time}, at stage {cluster.station.saved_stage} of {move.last_stage()}.",
+    holdup(cluster),
+    "Every animal can walk to the water at {water}.",
+  ].join("\n")
+}
+
+fn holdup(cluster: Cluster) -> Text {
+  coordinator = cluster.station.memory else return "The coordinator is down."
+  collars = coordinator.waiting_for.keys().sorted().map(collar => "{collar}")
+  noun = if collars.size == 1 { "collar" } else { "collars" }
+  "The coordinator is waiting for {noun} {collars.join(", ")}."
+}
