@@ -116,6 +116,19 @@ test "a run can end while the coordinator is down" with scenarios {
   })
 }
 
+test "a stalled run names the silent collars" with scenarios {
+  with_maps(() => {
+    result = run_command("run lane --silent 4 --silent 2 --crashes 0 --ticks 500")
+    expect result.exit_code == 3
+    expect result.stdout.lines()[..2] == [
+      "The move is unfinished after 500 ticks, at stage 0 of 2.",
+      "The coordinator is waiting for collars 2, 4.",
+    ]
+    expect run_command("run lane --silent 6")
+      == bad_input("--silent names a collar that isn't in the herd (see --help)")
+  })
+}
+
 test "a refused move sends nothing" with scenarios {
   with_maps(() => {
     expect run_command("run cliff --trace") == run_command("plan cliff")

@@ -7,23 +7,25 @@ import ./grid { Cell, trails }
 import ./messages { Message }
 import ./nodes { Fate }
 import ./plan { Plan }
+import ./silence { Silence }
 
 pub type Percent = F64 where 0.0 <= it <= 100.0, "must be from 0 to 100"
 pub type Count = Int where 1 <= it <= 1 << 56  // This is the largest Size.
 
 pub data Settings {
-  collars: Count = 5,       // how many animals are in the herd
-  seed: Int = 1,            // the same seed repeats a run
-  loss: Percent = 20.0,     // percent of messages that are lost
-  repeats: Percent = 10.0,  // percent of the rest that are sent twice
-  delay: Count = 4,         // most messages take from 1 tick to this many
-  crashes: Percent = 1.0,   // percent chance that a node crashes in a tick
-  downtime: Count = 10,     // average ticks that a crashed node stays down
-  ticks: Count = 10_000,    // stop after this many, even if the move isn't complete
-  trace: Bool = false,      // print every message, crash and restart
-}
+  collars: Count = 5,          // how many animals are in the herd
+  seed: Int = 1,               // the same seed repeats a run
+  loss: Percent = 20.0,        // percent of messages that are lost
+  repeats: Percent = 10.0,     // percent of the rest that are sent twice
+  delay: Count = 4,            // most messages take from 1 tick to this many
+  crashes: Percent = 1.0,      // percent chance that a node crashes in a tick
+  downtime: Count = 10,        // average ticks that a crashed node stays down
+  silent: List<Silence> = [],  // silence COLLAR, COLLAR@TICK or COLLAR@FIRST-LAST
+  ticks: Count = 10_000,       // stop after this many, even if the move isn't complete
+  trace: Bool = false,         // print every message, crash and restart
+} where silent.all(each => each.collar <= collars), "--silent names a collar that isn't in the herd"
 
-pub Settings is cli.Cli
+pub Settings is cli.Cli { silent as "--silent WHO" }
 
 const chance_of_heeding_cue = 0.7
 
@@ -64,6 +66,7 @@ pub fn Simulation.is_over(self) -> Bool { @cluster.is_complete() or @tick >= @se
 
 // Runs one tick, and returns what happened in it.
 pub fn Simulation.advance(edit self) -> List<Event> {
+  @tick += 1
   @crash_or_restart(:coordinator)
   for collar in 1..=@settings.collars { @crash_or_restart(:collar(collar)) }
 
@@ -72,7 +75,7 @@ pub fn Simulation.advance(edit self) -> List<Event> {
     if @arrivals[index] <= @tick { @deliver(index) }
   }
 
-  if @tick % @settings.delay == 0 { @remind() }
+  if (@tick - 1) % @settings.delay == 0 { @remind() }
   for collar in 1..=@settings.collars {
     @graze(collar)
     @locate(collar)
@@ -83,7 +86,6 @@ pub fn Simulation.advance(edit self) -> List<Event> {
     @events.push(:crashed(node))
   }
 
-  @tick += 1
   replace(edit @events, [])
 }
 
@@ -111,7 +113,7 @@ fn Simulation.deliver(edit self, index: Int) {
     :ack(_, _) => :coordinator
   }
 
-  if not @cluster.is_up(receiver) { return @lose(index) }
+  if not @cluster.is_up(receiver) or @is_cut_off(message) { return @lose(index) }
 
   @events.push(:delivered(message))
   stage = @cluster.station.saved_stage
@@ -143,13 +145,19 @@ fn Simulation.transmit(edit self) {
   for _ in first..@cluster.network.size { @schedule_arrival() }
   for index in reverse first..@cluster.network.size {
     @events.push(:sent(@cluster.network[index]))
-    if @happens(@settings.loss) {
+    if @is_cut_off(@cluster.network[index]) or @happens(@settings.loss) {
       @lose(index)
     } else if @happens(@settings.repeats) {
       @events.push(:repeated(@cluster.network[index]))
       @cluster.repeat(index)
       @schedule_arrival()
     }
+  }
+}
+
+fn Simulation.is_cut_off(self, message: Message) -> Bool {
+  match message {
+    :offer(collar, _) | :ack(collar, _) => @settings.silent.any(each => each.covers(collar, @tick))
   }
 }
 

@@ -51,6 +51,21 @@ test "nothing opens if every message is lost" {
   expect run.tick == 200 and not run.cluster.is_complete()
 }
 
+test "a collar that falls silent stalls the move, and the rest get no more than a stage ahead" {
+  var run = start(lane, Settings { silent: [Silence { collar: 2, first_tick: 30 }], ticks: 2000 })
+  _ = run.finish()
+  stalled_at = run.cluster.herd[1].active().number
+  expect not run.cluster.is_complete() and 1 <= stalled_at < 3
+  expect run.cluster.herd.all(animal => stalled_at <= animal.active().number <= stalled_at + 1)
+}
+
+test "the move goes on when the silence ends" {
+  var run =
+    start(lane, Settings { silent: [Silence { collar: 2, first_tick: 30, last_tick: 1000 }] })
+  _ = run.finish()
+  expect run.cluster.is_complete() and run.tick > 1000
+}
+
 type Level = u8 where it <= 3
 
 test "on any map and network, water is shared at every tick and the herd arrives" (
