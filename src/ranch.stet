@@ -62,11 +62,23 @@ fn Ranch.add(edit self, cell: Cell, terrain: Terrain) {
   if terrain.is_new { @new_paddock.add(cell) }
 }
 
-// Draws the map with the ground inside a boundary as `o`, and the water inside it as `W`.
+// A long move on a large map has thousands of small stages, so each shows only its surroundings.
+const drawing_margin = 30
+
+// Draws the map around a boundary, with the ground inside it as `o`, and the water inside it as
+// `W`.
 pub fn Ranch.draw(self, boundary: Set<Cell>) -> Text {
-  var picture = ""
-  for row in 1..=@rows {
-    for column in 1..=@columns {
+  (top, bottom) = span_to_draw(boundary.map(cell => cell.row), @rows)
+  (left, right) = span_to_draw(boundary.map(cell => cell.column), @columns)
+  is_whole_map = (top, bottom, left, right) == (1, @rows, 1, @columns)
+  var picture = if is_whole_map {
+    ""
+  } else {
+    "Rows {top} to {bottom}, columns {left} to {right}:\n"
+  }
+
+  for row in top..=bottom {
+    for column in left..=right {
       cell = Cell { row, column }
       picture.add(drawn_as(@walkable.has(cell), @water.has(cell), boundary.has(cell)))
     }
@@ -75,6 +87,11 @@ pub fn Ranch.draw(self, boundary: Set<Cell>) -> Text {
   }
 
   picture
+}
+
+fn span_to_draw(positions: [Int], size: Int) -> (Int, Int) {
+  (some(low), some(high)) = (positions.min(), positions.max()) else panic("a boundary has cells")
+  (max(low - drawing_margin, 1), min(high + drawing_margin, size))
 }
 
 table drawn_as(is_walkable: Bool, is_water: Bool, is_inside: Bool) -> Str {

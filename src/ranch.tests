@@ -29,3 +29,9 @@ test "a drawing shows what's inside the boundary" {
   ranch = parse("aA.\n#wB")
   expect ranch.draw(ranch.old_paddock) == "oW.\n#ww\n"
 }
+
+test "a drawing leaves out ground that's far from the boundary, and says so" {
+  ranch = parse(".".repeat(49) + "A" + ".".repeat(50))
+  margin = ".".repeat(30)
+  expect ranch.draw(ranch.old_paddock) == "Rows 1 to 1, columns 20 to 80:\n{margin}W{margin}\n"
+}
