@@ -22,6 +22,20 @@ printf 'Aa..bB\n' > lane
 expect_exit 0 "$PROGRAM" plan lane
 expect_text out 'Wo...w'
 
+# Separate processes give the same run for the same seed.
+expect_exit 0 "$PROGRAM" run lane --seed 7 --trace
+expect_text out 'The move is complete'
+mv out first
+expect_exit 0 "$PROGRAM" run lane --seed 7 --trace
+cmp first out
+
+expect_exit 3 "$PROGRAM" run lane --silent 2 --crashes 0
+expect_text out 'waiting for collar 2.'
+
+printf 'Aa#bB\n' > cliff
+expect_exit 1 "$PROGRAM" run cliff
+expect_text err 'impassable ground cuts off the new paddock'
+
 expect_exit 2 "$PROGRAM" plan missing
 expect_text err 'no such file or folder'
 
