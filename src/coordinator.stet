@@ -34,11 +34,7 @@ fn whole_herd(size: Size) -> Set<Int> {
   claim every collar: Int { result.has(collar) == (1 <= collar <= size) }
 
   var collars = Set<Int>()
-  for index in 0..size {
-    invariant every collar: Int { collars.has(collar) == (1 <= collar <= index) }
-
-    collars.add(index + 1)
-  }
+  for index in 0..size { collars.add(index + 1) }
 
   collars
 }

@@ -48,7 +48,6 @@ pub fn reachable(area: Set<Cell>, start: Cell) -> Set<Cell> {
   reached.add(start)
   proof stand_still(area, start)
   while frontier.size > 0 {
-    invariant reached.has(start)
     invariant every cell in frontier { reached.has(cell) }
     invariant every cell in reached { can_walk(area, start, cell) }
     invariant every cell in reached { frontier.has(cell) or is_explored(area, reached, cell) }
@@ -210,7 +209,11 @@ pub proof fn walk_on(area: Set<Cell>, from: Cell, via: Cell, to: Cell) {
   claim can_walk(area, from, to)
 
   stand_still(area, from)
+
+  // Turn the first walk around, so that both start from `via`.
   walk_via(area, from, via, from)
+
+  // Then join them there.
   walk_via(area, via, from, to)
 }
 
@@ -218,10 +221,4 @@ pub proof fn walk_on(area: Set<Cell>, from: Cell, via: Cell, to: Cell) {
 pub proof fn widen(area: Set<Cell>, larger: Set<Cell>, from: Cell, to: Cell) {
   require can_walk(area, from, to), every cell in area { larger.has(cell) }
   claim can_walk(larger, from, to)
-
-  prove every walk: Walk {
-    if is_walk(area, walk.cells, from, to) { can_walk(larger, from, to) }
-  } by {
-    walk_shows(larger, walk, from, to)
-  }
 }

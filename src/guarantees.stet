@@ -25,16 +25,13 @@ pub proof fn water_is_shared(cluster: Cluster, a: Int, b: Int) {
   i = cluster.herd[a].saved.number
   j = cluster.herd[b].saved.number
   later = max(max(i, j), 1)
+
+  // Both collars are on one of two consecutive stages, and those share water.
   prove later - 1 <= i <= later and later - 1 <= j <= later
   prove have_common_water(land, boundaries[later - 1].value, boundaries[later].value)
+
+  // Each animal is inside a boundary that's in one piece, so it can walk to that water.
   prove is_sound(land, boundaries[i].value) and is_sound(land, boundaries[j].value)
-  prove every cell: Cell {
-    if land.water.has(cell)
-        and boundaries[later - 1].value.has(cell)
-        and boundaries[later].value.has(cell) {
-      can_drink_at(land, cluster.herd[a], cell) and can_drink_at(land, cluster.herd[b], cell)
-    }
-  }
 }
 
 // An animal is inside its boundary, and that has no impassable ground in it.

@@ -54,9 +54,6 @@ pub fn Plan.checked(take land: Ranch, take boundaries: List<Boundary>) -> Plan? 
   if boundaries[boundaries.size - 1].value != land.new_paddock { return none }
   for stage, boundary in boundaries {
     invariant every i in 0..stage { is_sound(land, boundaries[i].value) }
-    invariant every i in 1..stage {
-      have_common_water(land, boundaries[i - 1].value, boundaries[i].value)
-    }
 
     if not land.walkable.has_all(boundary.value) { return none }
     if find_split(boundary.value) is not none { return none }

@@ -81,7 +81,6 @@ pub proof fn rules_out_every_plan(land: Ranch, reason: Refusal, boundaries: [Bou
     last = boundaries.size - 1
     prove plan.have_common_water(land, boundaries[0].value, boundaries[1].value)
     prove plan.have_common_water(land, boundaries[last - 1].value, boundaries[last].value)
-    prove plan.is_sound(land, boundaries[0].value) and plan.is_sound(land, boundaries[last].value)
     match reason {
       :missing(_) | :dry(_) => {}
       :split(:origin, from, to) => grid.widen(boundaries[0].value, land.old_paddock, from, to)
@@ -104,13 +103,14 @@ proof fn stages_lead_to(land: Ranch, boundaries: [Boundary], stage: Int, from: C
   if stage == 0 {
     grid.widen(area, land.walkable, from, to)
   } else {
-    prove plan.have_common_water(land, boundaries[stage - 1].value, area)
     prove every water: Cell {
       if boundaries[stage - 1].value.has(water) and area.has(water) {
         can_walk(land.walkable, from, to)
       }
     } by {
       stages_lead_to(land, boundaries, stage - 1, from, water)
+
+      // The rest of the way is inside this stage, which is all walkable.
       grid.widen(area, land.walkable, water, to)
       grid.walk_on(land.walkable, from, water, to)
     }
