@@ -17,3 +17,19 @@
 5. When I'm told that the move is complete, every collar is on the new paddock.
 6. A move is refused only if it can't be made safely, and the reason that I'm given is true.
 7. The same map, options and seed give the same run.
+
+## Other rules that a user would notice
+- Animals step north, south, east or west. A water point is a cell that they can stand on, so mark a
+  pond that they can't cross as impassable, with water points on its bank.
+- A run is one move, with a fixed herd that starts scattered over the old paddock.
+- Rows, columns, collars and ticks count from 1, and stages from 0.
+- A move is refused if a paddock is missing, has no water or is in pieces, or if there's no route
+  between them. Only the first reason is given.
+- Paddocks that share a water point need no stage between them.
+- The lane follows a shortest route, with a cell to spare on each side, and doesn't detour for water.
+  It starts a new leg at water that it passes, unless that would leave a leg of under 5 steps.
+- A move begins with a roll call at stage 0, so a collar that's silent from the start opens nothing.
+- The coordinator repeats its offer every `--delay` ticks. One message in ten may take up to 25 times
+  `--delay`. A message that reaches a node that's down counts as lost.
+- A silent collar still cues its animal toward a stage that it had already received, and may adopt it.
+- A drawing leaves out rows and columns that are more than 30 cells from the boundary.
