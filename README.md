@@ -40,8 +40,8 @@ A map has a line for each row, and a symbol for each cell:
 - **The plan** ([planner.stet](src/planner.stet), checked by [plan.stet](src/plan.stet)). Each
   boundary is in one piece, and shares a water point with the next.
 - **The coordinator** ([coordinator.stet](src/coordinator.stet)) offers a stage again and again until
-  every collar has acknowledged it. Then it saves the next stage's number, and offers that. So no two
-  collars are more than a stage apart. After a restart, it asks the whole herd again.
+  every collar has acknowledged it, and only then offers the next. So no two collars are more than a
+  stage apart. It saves each acknowledgment and each new stage, and resumes from those after a crash.
 - **A collar** ([collar.stet](src/collar.stet)) cues its animal toward an offered boundary. Once the
   animal is inside, it saves the stage, which makes it active, and then acknowledges it. It ignores
   earlier stages.

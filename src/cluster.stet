@@ -17,10 +17,8 @@ pub type Cluster {
   claim every message in @network { is_honest(@station, @herd, message) }
 
   // The coordinator only stops waiting for a collar that has saved the current stage.
-  claim if @station.memory is some(running) {
-    every i in 0..@herd.size {
-      running.waiting_for.has(i + 1) or @herd[i].saved.number == @station.saved_stage
-    }
+  claim every i in 0..@herd.size {
+    if @station.saved_acks.has(i + 1) { @herd[i].saved.number == @station.saved_stage }
   }
 
   // No collar ever goes back to an earlier stage, and the plan never changes.

@@ -25,7 +25,7 @@ pub fn Collar.handle(edit self, input: Input) -> Actions {
 }
 
 fn Collar.consider(edit self, offer: Stage) -> Actions {
-  // The coordinator asks again if it missed the acknowledgment, or forgot it in a crash.
+  // The coordinator asks again if it missed the acknowledgment, or crashed before saving it.
   if offer.number == @active.number { return Actions { ack: offer.number } }
 
   newest = @pending?.number else @active.number

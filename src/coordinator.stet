@@ -4,7 +4,7 @@ import ./messages { Message, Stage }
 import ./plan { Plan }
 
 // This is the coordinator's memory. The plan and the herd's size are saved before the move begins,
-// and the stage whenever it changes. A crash wipes the record of who has acknowledged it.
+// and its progress as it's made.
 pub type Coordinator {
   pub readonly plan: Frozen<Plan>,
   pub readonly herd_size: Size,  // Collars are numbered from 1.
@@ -16,18 +16,26 @@ pub type Coordinator {
 
 pub type Input = ack(collar: Int, number: Int) | timer
 
+// Acknowledgments are saved too. Otherwise a coordinator that crashed more often than it could hear
+// from the whole herd would never move on.
+pub type Record =
+  | acknowledged(collar: Int)
+  | opened(stage: Int)  // This discards the acknowledgments of the stage before.
+
 // The save has to finish before the messages are sent.
-pub data Actions { save: Int? = none, send: List<Message> = [] }
+pub data Actions { save: Record? = none, send: List<Message> = [] }
 
 // A move starts at stage 0, so nothing opens until every collar has answered once.
 pub fn Coordinator.start(
   take plan: Frozen<Plan>,
   herd_size: Size,
   saved_stage: Int,
+  saved_acks: Set<Int>,
 ) -> Coordinator {
   require 0 <= saved_stage < plan.boundaries.size
 
-  Coordinator { plan, herd_size, stage: saved_stage, waiting_for: whole_herd(herd_size) }
+  waiting_for = whole_herd(herd_size).difference(saved_acks)
+  Coordinator { plan, herd_size, stage: saved_stage, waiting_for }
 }
 
 fn whole_herd(size: Size) -> Set<Int> {
@@ -55,17 +63,20 @@ fn Coordinator.count_ack(edit self, collar: Int, number: Int) -> Actions {
   // The move goes on exactly when the last collar acknowledges the current stage.
   spec before = old self
   spec is_last_ack = number == before.stage
+    and before.waiting_for.has(collar)
     and every other in before.waiting_for { other == collar }
   spec moves_on = is_last_ack and before.stage < before.plan.last_stage()
   claim @stage == before.stage + if moves_on { 1 } else { 0 }
 
-  if number != @stage { return Actions {} }
+  if number != @stage or not @waiting_for.has(collar) { return Actions {} }
   @waiting_for.swap_remove(collar)
-  if not @waiting_for.is_empty() or @stage == @plan.last_stage() { return Actions {} }
+  if not @waiting_for.is_empty() or @stage == @plan.last_stage() {
+    return Actions { save: :acknowledged(collar) }
+  }
 
   @stage += 1
   @waiting_for = whole_herd(@herd_size)
-  Actions { save: @stage, send: @offers() }
+  Actions { save: :opened(@stage), send: @offers() }
 }
 
 fn Coordinator.offers(self) -> List<Message> {

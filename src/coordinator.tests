@@ -3,7 +3,7 @@ import ./ranch
 
 // The plan has the stages 0, 1 and 2, and the herd has two collars.
 fn started_at(stage: Int) -> Coordinator {
-  Coordinator.start(Frozen.of(planner.make_plan(ranch.parse("A.B"))), 2, stage)
+  Coordinator.start(Frozen.of(planner.make_plan(ranch.parse("A.B"))), 2, stage, Set())
 }
 
 fn sent(actions: Actions) -> List<Text> {
@@ -15,9 +15,9 @@ fn sent(actions: Actions) -> List<Text> {
 
 test "the next stage is saved and sent when the last collar acknowledges" {
   var coordinator = started_at(0)
-  expect coordinator.handle(:ack(2, 0)) == Actions {}
+  expect coordinator.handle(:ack(2, 0)) == Actions { save: :acknowledged(2) }
   actions = coordinator.handle(:ack(1, 0))
-  expect actions.save == 1 and sent(actions) == ["stage 1 to 1", "stage 1 to 2"]
+  expect actions.save == :opened(1) and sent(actions) == ["stage 1 to 1", "stage 1 to 2"]
 }
 
 test "a repeated or stale acknowledgment doesn't stand in for a missing one" {
@@ -38,6 +38,6 @@ test "the move is complete when every collar has acknowledged the last stage" {
   var coordinator = started_at(2)
   _ = coordinator.handle(:ack(1, 2))
   expect not coordinator.is_complete()
-  expect coordinator.handle(:ack(2, 2)) == Actions {}
+  expect coordinator.handle(:ack(2, 2)) == Actions { save: :acknowledged(2) }
   expect coordinator.is_complete() and coordinator.handle(:timer) == Actions {}
 }

@@ -60,7 +60,8 @@ pub fn Animal.restart(edit self) { @memory = Collar.start(@saved) }
 pub type Station {
   pub readonly plan: Frozen<Plan>,
   pub readonly herd_size: Size,
-  pub readonly saved_stage: Int,
+  pub readonly saved_stage: Int = 0,
+  pub readonly saved_acks: Set<Int> = Set(),
   pub readonly memory: Coordinator?,  // This is none while the station is down.
 }
   claim 0 <= @saved_stage < @plan.boundaries.size
@@ -68,10 +69,13 @@ pub type Station {
     running.stage == @saved_stage
       and running.herd_size == @herd_size
       and identical(running.plan, @plan)
+      and every collar in 1..=@herd_size {
+        running.waiting_for.has(collar) != @saved_acks.has(collar)
+      }
   }
 
 pub fn Station.new(take plan: Frozen<Plan>, herd_size: Size) -> Station {
-  Station { plan, herd_size, saved_stage: 0, memory: Coordinator.start(plan, herd_size, 0) }
+  Station { plan, herd_size, memory: Coordinator.start(plan, herd_size, 0, Set()) }
 }
 
 // Returns the messages that the coordinator sends.
@@ -79,7 +83,15 @@ pub fn Station.run(edit self, input: coordinator.Input, fate: Fate) -> List<Mess
   var running = @memory.take() else return []
   actions = running.handle(input)
   if fate is :crashes_before_save { return [] }
-  if actions.save is some(stage) { @saved_stage = stage }
+  match actions.save {
+    some(:acknowledged(collar)) => @saved_acks.add(collar)
+    some(:opened(stage)) => {
+      @saved_stage = stage
+      @saved_acks.clear()
+    }
+    none => {}
+  }
+
   if fate is :crashes_before_send { return [] }
   @memory = running
   actions.send
@@ -87,4 +99,6 @@ pub fn Station.run(edit self, input: coordinator.Input, fate: Fate) -> List<Mess
 
 pub fn Station.crash(edit self) { @memory = none }
 
-pub fn Station.restart(edit self) { @memory = Coordinator.start(@plan, @herd_size, @saved_stage) }
+pub fn Station.restart(edit self) {
+  @memory = Coordinator.start(@plan, @herd_size, @saved_stage, @saved_acks)
+}

@@ -34,13 +34,13 @@ test "a collar that crashes after it saves keeps the new stage, and acknowledges
   expect animal.receive(stage(1), :survives) == 1
 }
 
-test "a restarted coordinator asks the whole herd again" {
+test "a restarted coordinator asks only the collars whose acknowledgments it hadn't saved" {
   var station = Station.new(lane(), 2)
   _ = station.run(:ack(1, 0), :survives)
   station.crash()
   expect station.run(:timer, :survives) == []
   station.restart()
-  expect station.run(:timer, :survives) == [:offer(1, stage(0)), :offer(2, stage(0))]
+  expect station.run(:timer, :survives) == [:offer(2, stage(0))]
 }
 
 test "a coordinator that crashes as it moves on resumes from what it saved" {

@@ -45,6 +45,12 @@ test "a rough run has every kind of fault, and stale offers that arrive" {
   expect stale > 0
 }
 
+test "a coordinator that keeps crashing still hears from a large herd" {
+  var run = start(lane, Settings { collars: 50, loss: 50.0, crashes: 10.0, ticks: 3000 })
+  _ = run.finish()
+  expect run.cluster.is_complete()
+}
+
 test "nothing opens if every message is lost" {
   var run = start(lane, Settings { loss: 100.0, ticks: 200 })
   expect not run.finish().any(event => event is :opened(_) | :adopted(_, _, _))
