@@ -99,7 +99,6 @@ proof fn stages_lead_to(land: Ranch, boundaries: [Boundary], stage: Int, from: C
   decreases stage
 
   area = boundaries[stage].value
-  prove plan.is_sound(land, area)
   if stage == 0 {
     grid.widen(area, land.walkable, from, to)
   } else {
