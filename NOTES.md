@@ -26,10 +26,12 @@
 - A move is refused if a paddock is missing, has no water or is in pieces, or if there's no route
   between them. Only the first reason is given.
 - Paddocks that share a water point need no stage between them.
-- The lane follows a shortest route, with a cell to spare on each side, and doesn't detour for water.
-  It starts a new leg at water that it passes, unless that would leave a leg of under 5 steps.
+- The lane follows a shortest route, with a cell to spare on each side, and doesn't detour for
+  water. It starts a new leg at water that it passes, unless that would leave a leg of under 5
+  steps.
 - A move begins with a roll call at stage 0, so a collar that's silent from the start opens nothing.
-- The coordinator repeats its offer every `--delay` ticks. One message in ten may take up to 25 times
-  `--delay`. A message that reaches a node that's down counts as lost.
-- A silent collar still cues its animal toward a stage that it had already received, and may adopt it.
+- The coordinator repeats its offer every `--delay` ticks. One message in ten may take up to 25
+  times `--delay`. A message that reaches a node that's down counts as lost.
+- A silent collar still cues its animal toward a stage that it had already received, and may adopt
+  it.
 - A drawing leaves out rows and columns that are more than 30 cells from the boundary.

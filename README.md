@@ -15,7 +15,8 @@ simulated network that loses, delays and repeats messages, while any node may cr
     tmp/main run --help                          # list the options
 
 It exits with 0 when it's done, 1 if the move is refused, 2 for a bad map or option, 3 if the move
-is unfinished when the ticks run out, and 4 if output was lost.
+is unfinished when the ticks run out, and 4 if output was lost. Only memory limits the size of a map
+or a herd, and it exits with 102 if that runs out.
 
 A map has a line for each row, and a symbol for each cell:
 
@@ -39,9 +40,10 @@ A map has a line for each row, and a symbol for each cell:
 ## How it works
 - **The plan** ([planner.stet](src/planner.stet), checked by [plan.stet](src/plan.stet)). Each
   boundary is in one piece, and shares a water point with the next.
-- **The coordinator** ([coordinator.stet](src/coordinator.stet)) offers a stage again and again until
-  every collar has acknowledged it, and only then offers the next. So no two collars are more than a
-  stage apart. It saves each acknowledgment and each new stage, and resumes from those after a crash.
+- **The coordinator** ([coordinator.stet](src/coordinator.stet)) offers a stage again and again
+  until every collar has acknowledged it, and only then offers the next. So no two collars are more
+  than a stage apart. It saves each acknowledgment and each new stage, and resumes from those after
+  a crash.
 - **A collar** ([collar.stet](src/collar.stet)) cues its animal toward an offered boundary. Once the
   animal is inside, it saves the stage, which makes it active, and then acknowledges it. It ignores
   earlier stages.
@@ -59,7 +61,8 @@ animals' steps ([guarantees.stet](src/guarantees.stet) and [cluster.stet](src/cl
 - When the coordinator counts the move as complete, every collar is on the new paddock.
 
 It's also proved that the reason for a refusal is true of the map, and that it rules out every plan
-whose boundaries are each in one piece and share water with the next ([refusal.stet](src/refusal.stet)).
+whose boundaries are each in one piece and share water with the next
+([refusal.stet](src/refusal.stet)).
 
 The proofs are about the simulated hardware. There, a save is all or nothing, a message is never
 corrupted, a collar knows where its animal is, and an animal never crosses its active boundary, even

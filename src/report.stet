@@ -63,12 +63,13 @@ pub fn outcome(cluster: Cluster, ticks: Int) -> Text {
   }
 
   move = cluster.station.plan
+  current = cluster.station.saved_stage
   stages = cluster.herd.map(animal => animal.active()).sorted_by(stage => stage.number)
   water = common_water(move.land, stages[0].boundary.value, stages[stages.size - 1].boundary.value)
     else panic("any two collars share water")
 
   [
-    "The move is unfinished after {time}, at stage {cluster.station.saved_stage} of {move.last_stage()}.",
+    "The move is unfinished after {time}, at stage {current} of {move.last_stage()}.",
     holdup(cluster),
     "Every animal can walk to the water at {water}.",
   ].join("\n")
