@@ -1,6 +1,6 @@
 // The nodes and the network between them. Each method is one thing that can happen, and the claims
 // hold after any of them in any order, so they cover every run, whatever drives it.
-import ./grid { Cell }
+import ./grid { Cell, is_beside }
 import ./messages { Message, Stage }
 import ./nodes { Animal, Fate, Station }
 import ./plan { Plan }
@@ -26,6 +26,14 @@ pub type Cluster {
     @herd.size == (old @herd).size
       and identical(@station.plan, old @station.plan)
       and every i in 0..@herd.size { @herd[i].active().number >= (old @herd)[i].active().number }
+  }
+
+  // An animal only ever moves to a cell beside it, so it can't jump over a fence or a rock.
+  claim every method {
+    @herd.size == (old @herd).size and every i in 0..@herd.size {
+      @herd[i].position == (old @herd)[i].position
+        or is_beside((old @herd)[i].position, @herd[i].position)
+    }
   }
 
 // The stage is one of the plan's, and the coordinator has reached it.

@@ -2,7 +2,7 @@
 // storage, which it keeps. A save is all or nothing.
 import ./collar { Collar }
 import ./coordinator { Coordinator }
-import ./grid { Cell }
+import ./grid { Cell, is_beside }
 import ./messages { Message, Stage }
 import ./plan { Plan }
 
@@ -32,6 +32,9 @@ pub fn Animal.active(self) -> read Stage {
 
 // The collar turns the animal back if it tries to leave the boundary.
 pub fn Animal.step_to(edit self, cell: Cell) {
+  spec is_allowed = is_beside(old @position, cell) and (old @saved).boundary.value.has(cell)
+  claim @position == if is_allowed { cell } else { old @position }
+
   if @position.neighbors().has(cell) and @active().boundary.value.has(cell) { @position = cell }
 }
 

@@ -11,7 +11,20 @@ fn offered_the_lane() -> Animal {
   animal
 }
 
-test "an animal moves a cell at a time, and stays inside even while its collar is down" {
+test "an animal steps north, south, east or west, and can't jump or cut a corner" {
+  field = Stage { number: 0, boundary: Frozen.of(ranch.parse("aaaa\naaaa\naaaa").old_paddock) }
+  start = Cell { row: 2, column: 2 }
+  moves = field.boundary.value.keys().filter(cell => {
+    var animal = Animal.new(start, field)
+    animal.step_to(cell)
+    expect animal.position == cell or animal.position == start
+    animal.position != start
+  })
+
+  expect moves.map(cell => (cell.row, cell.column)) == [(1, 2), (2, 1), (2, 3), (3, 2)]
+}
+
+test "an animal stays inside its boundary, even while its collar is down" {
   var animal = offered_the_lane()
   if each(false, true) { animal.crash() }
   animal.step_to(column(2))
