@@ -7,7 +7,7 @@ import ./nodes { Animal }
 import ./plan { have_common_water, is_sound }
 import ./ranch { Ranch }
 
-spec fn can_drink_at(land: Ranch, animal: Animal, cell: Cell) -> Bool {
+pub spec fn can_drink_at(land: Ranch, animal: Animal, cell: Cell) -> Bool {
   land.water.has(cell) and can_walk(animal.active().boundary.value, animal.position, cell)
 }
 

@@ -1,5 +1,7 @@
 // Tells the rancher what happened in a run.
 import ./cluster { Cluster, Node }
+import ./grid { Cell }
+import ./guarantees { can_drink_at }
 import ./messages { Message }
 import ./plan { common_water }
 import ./simulation { Event }
@@ -57,6 +59,19 @@ pub Tally is Shown {
 
 // Says where the move stands, and if it's unfinished, what's holding it up.
 pub fn outcome(cluster: Cluster, ticks: Int) -> Text {
+  // It calls the move complete only if every collar is on the new paddock.
+  spec land = cluster.station.plan.land
+  claim result.starts_with("The move is complete") == cluster.is_complete()
+  claim if result.starts_with("The move is complete") {
+    every animal in cluster.herd { animal.active().boundary.value == land.new_paddock }
+  }
+
+  // Otherwise it names water that the whole herd can reach.
+  claim cluster.is_complete() or any water: Cell {
+    result.ends_with("Every animal can walk to the water at {water}.")
+      and every animal in cluster.herd { can_drink_at(land, animal, water) }
+  }
+
   time = ticks.with_noun("tick", "ticks")
   if cluster.is_complete() {
     return "The move is complete after {time}. Every collar is on the new paddock."
@@ -64,15 +79,23 @@ pub fn outcome(cluster: Cluster, ticks: Int) -> Text {
 
   move = cluster.station.plan
   current = cluster.station.saved_stage
-  stages = cluster.herd.map(animal => animal.active()).sorted_by(stage => stage.number)
-  water = common_water(move.land, stages[0].boundary.value, stages[stages.size - 1].boundary.value)
-    else panic("any two collars share water")
+  water = water_for_all(cluster)
+  "The move is unfinished after {time}, at stage {current} of {move.last_stage()}.\n"
+    + "{holdup(cluster)}\n"
+    + "Every animal can walk to the water at {water}."
+}
 
-  [
-    "The move is unfinished after {time}, at stage {current} of {move.last_stage()}.",
-    holdup(cluster),
-    "Every animal can walk to the water at {water}.",
-  ].join("\n")
+// The herd spans at most two stages, so water that the earliest shares with the latest will do.
+fn water_for_all(cluster: Cluster) -> Cell {
+  require cluster.herd.size > 0
+  claim never panics
+  claim every animal in cluster.herd { can_drink_at(cluster.station.plan.land, animal, result) }
+
+  stages = cluster.herd.map(animal => animal.active())
+  rear = stages.min_by(stage => stage.number) else panic("there's a herd")
+  front = stages.max_by(stage => stage.number) else panic("there's a herd")
+  common_water(cluster.station.plan.land, rear.boundary.value, front.boundary.value)
+    else panic("any two collars share water")
 }
 
 fn holdup(cluster: Cluster) -> Text {

@@ -1,0 +1,32 @@
+import ./model
+import ./planner
+import ./ranch
+import ./simulation { Settings, Simulation }
+
+// Each leg leaves the water behind it, so the first water in a boundary isn't in the next one.
+const map = "Aa....w.....w....bB"
+
+test "wherever a run stops, the whole herd can reach the water that's named" {
+  var run = Simulation.new(planner.make_plan(ranch.parse(map)), Settings { seed: each(1..4) })
+  var split_at = Set<Int>()
+  while not run.is_over() {
+    stages = run.cluster.herd.map(animal => animal.active().number).sorted()
+    if stages[0] != stages[stages.size - 1] { split_at.add(stages[0]) }
+
+    last_line = outcome(run.cluster, run.tick).lines()[2]
+    named = model.water(map).filter(spot => {
+      last_line == "Every animal can walk to the water at row {spot.0}, column {spot.1}."
+    })
+
+    expect named.size == 1
+    for animal in run.cluster.herd {
+      boundary = animal.active().boundary.value.map(cell => (cell.row, cell.column))
+      expect model.range(map, boundary, (animal.position.row, animal.position.column)).has(named[0])
+    }
+
+    _ = run.advance()
+  }
+
+  // The herd was seen astride each pair of stages.
+  expect split_at.keys() == [0, 1, 2, 3]
+}
