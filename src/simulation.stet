@@ -66,6 +66,14 @@ pub fn Simulation.is_over(self) -> Bool { @cluster.is_complete() or @tick >= @se
 
 // Runs one tick, and returns what happened in it.
 pub fn Simulation.advance(edit self) -> List<Event> {
+  claim @tick == old @tick + 1
+
+  // No message reaches a silent collar or is heard from one, even if it was already in flight.
+  claim before Cluster.deliver(cluster, index, _) {
+    cluster.network.get(index) is some(message)
+      and not is_silenced(old @settings, message, old @tick + 1)
+  }
+
   @tick += 1
   @crash_or_restart(:coordinator)
   for collar in 1..=@settings.collars { @crash_or_restart(:collar(collar)) }
@@ -87,6 +95,17 @@ pub fn Simulation.advance(edit self) -> List<Event> {
   }
 
   replace(edit @events, [])
+}
+
+spec fn is_silenced(settings: Settings, message: Message, tick: Int) -> Bool {
+  collar = match message {
+    :offer(to, _) => to
+    :ack(from, _) => from
+  }
+
+  any gap in settings.silent {
+    gap.collar == collar and gap.first_tick <= tick <= (gap.last_tick else tick)
+  }
 }
 
 fn Simulation.one_in(edit self, count: Count) -> Bool { @rng.below(count) == 0 }

@@ -72,6 +72,40 @@ test "the move goes on when the silence ends" {
   expect run.cluster.is_complete() and run.tick > 1000
 }
 
+fn collar_of(message: Message) -> Int {
+  match message {
+    :offer(collar, _) | :ack(collar, _) => collar
+  }
+}
+
+test "messages that are in flight when a collar falls silent are lost, in both directions" {
+  var in_flight = List<Message>()
+  for first_tick in 2..=20 {
+    silent = [Silence { collar: 2, first_tick }]
+    var run = start(lane, Settings { loss: 0.0, crashes: 0.0, silent, ticks: 200 })
+    for _ in 1..first_tick { _ = run.advance() }
+    in_flight.extend(run.cluster.network)
+
+    expect not run.finish().any(event => event is :delivered(message) and collar_of(message) == 2)
+    expect not run.cluster.network.any(message => collar_of(message) == 2)
+  }
+
+  expect in_flight.any(message => message is :offer(2, _))
+  expect in_flight.any(message => message is :ack(2, _))
+}
+
+test "messages that are sent during a silence are lost, and don't arrive after it" {
+  silent = [Silence { collar: 1, last_tick: 40 }]
+  var run = start(lane, Settings { collars: 1, loss: 0.0, crashes: 0.0, silent })
+  for _ in 1..=40 {
+    _ = run.advance()
+    expect run.cluster.network == []
+  }
+
+  _ = run.advance()
+  expect run.cluster.network.size > 0
+}
+
 type Level = u8 where it <= 3
 
 test "on any map and network, water is shared at every tick and the herd arrives" (
