@@ -35,14 +35,76 @@ table Terrain | symbol: u8 | is_walkable: Bool | is_water: Bool | is_old: Bool |
   both_water  | 'X'        | true              | true           | true         | true
 }
 
+// The spec functions below say what a map means in the README's terms, and don't use Terrain.
+spec fn symbol_at(lines: [Str], cell: Cell) -> u8? {
+  if 1 <= cell.row <= lines.size { lines[cell.row - 1].bytes.get(cell.column - 1) } else { none }
+}
+
+spec fn is_known(symbol: u8) -> Bool {
+  symbol is '#' | '.' | 'w' | 'a' | 'A' | 'b' | 'B' | 'x' | 'X'
+}
+
+// The ranch takes this cell to be just what the symbol says. With no symbol, it's off the map.
+spec fn agrees(ranch: Ranch, cell: Cell, symbol: u8?) -> Bool {
+  ranch.walkable.has(cell) == (symbol is some('.' | 'w' | 'a' | 'A' | 'b' | 'B' | 'x' | 'X'))
+    and ranch.water.has(cell) == (symbol is some('w' | 'A' | 'B' | 'X'))
+    and ranch.old_paddock.has(cell) == (symbol is some('a' | 'A' | 'x' | 'X'))
+    and ranch.new_paddock.has(cell) == (symbol is some('b' | 'B' | 'x' | 'X'))
+}
+
+pub spec fn is_drawn_by(ranch: Ranch, lines: [Str]) -> Bool {
+  ranch.rows == lines.size
+    and (every line in lines { line.size == ranch.columns })
+    and every cell: Cell { agrees(ranch, cell, symbol_at(lines, cell)) }
+}
+
+spec fn is_well_formed(lines: [Str]) -> Bool {
+  lines.size > 0 and every line in lines {
+    line.size == lines[0].size and every symbol in line.bytes { is_known(symbol) }
+  }
+}
+
+spec fn is_mistake_in(lines: [Str], mistake: MapError) -> Bool {
+  match mistake {
+    :empty => lines.size == 0
+    :unknown_symbol(cell) => symbol_at(lines, cell) is some(symbol) and not is_known(symbol)
+    :uneven_row(row, columns, expected) => 1 <= row <= lines.size
+      and columns == lines[row - 1].size
+      and expected == lines[0].size
+      and columns != expected
+  }
+}
+
 // Reads a map, which has a line for each row and a symbol for each cell.
 pub fn parse(text: Str) -> Ranch {
+  spec written = text.trim_end().lines()
+  claim succeeds == is_well_formed(written)
+  claim if succeeds { is_drawn_by(result, written) }
+  claim if fails MapError(mistake) { is_mistake_in(written, mistake) }
+  claim never panics
+
   lines = text.trim_end().lines()
   first = lines.first() else fail MapError.empty
   var ranch = Ranch { rows: lines.size, columns: first.size }
   for index, line in lines {
+    invariant ranch.rows == lines.size and ranch.columns == first.size
+    invariant every i in 0..index {
+      lines[i].size == first.size and every symbol in lines[i].bytes { is_known(symbol) }
+    }
+
+    invariant every cell: Cell {
+      agrees(ranch, cell, if cell.row <= index { symbol_at(lines, cell) } else { none })
+    }
+
     row = index + 1
     for offset, symbol in line.bytes {
+      invariant ranch.rows == lines.size and ranch.columns == first.size
+      invariant every i in 0..offset { is_known(line.bytes[i]) }
+      invariant every cell: Cell {
+        is_read = cell.row < row or (cell.row == row and cell.column <= offset)
+        agrees(ranch, cell, if is_read { symbol_at(lines, cell) } else { none })
+      }
+
       cell = Cell { row, column: offset + 1 }
       terrain = Terrain.all.first_where(each => each.symbol == symbol)
         else fail MapError.unknown_symbol(cell)
