@@ -7,6 +7,11 @@ pub Cell is Shown {
   fn text(self) -> Text { "row {@row}, column {@column}" }
 }
 
+// No text is long enough to hold a cell beyond this, so finding its neighbors can't overflow.
+pub spec fn is_on_grid(cell: Cell) -> Bool {
+  1 <= cell.row <= 1 << 56 and 1 <= cell.column <= 1 << 56
+}
+
 pub fn Cell.neighbors(self) -> [Cell; 4] {
   claim every cell: Cell { result.has(cell) == is_beside(self, cell) }
 
@@ -42,7 +47,10 @@ pub spec fn can_walk(area: Set<Cell>, from: Cell, to: Cell) -> Bool {
 // Returns every cell that an animal can walk to from `start`, without leaving the area.
 pub fn reachable(area: Set<Cell>, start: Cell) -> Set<Cell> {
   require area.has(start)
+  proved require every cell in area { is_on_grid(cell) }
   claim every cell: Cell { result.has(cell) == can_walk(area, start, cell) }
+  claim never panics
+  claim terminates
 
   var reached = Set<Cell>(), frontier: List<Cell> = [start]
   reached.add(start)
@@ -51,11 +59,16 @@ pub fn reachable(area: Set<Cell>, start: Cell) -> Set<Cell> {
     invariant every cell in frontier { reached.has(cell) }
     invariant every cell in reached { can_walk(area, start, cell) }
     invariant every cell in reached { frontier.has(cell) or is_explored(area, reached, cell) }
+    invariant every cell in reached { area.has(cell) }
+    decreases area.keys().count(cell => not reached.has(cell)) + frontier.size
 
+    spec work_left = area.keys().count(cell => not reached.has(cell)) + frontier.size
     here = frontier.pop() else panic("the frontier isn't empty")
     around = here.neighbors()
     for at, next in around {
       invariant reached.has(start) and reached.has(here)
+      invariant every cell in reached { area.has(cell) }
+      invariant area.keys().count(cell => not reached.has(cell)) + frontier.size < work_left
       invariant every cell in frontier { reached.has(cell) }
       invariant every cell in reached { can_walk(area, start, cell) }
       invariant every cell in reached {
@@ -91,6 +104,7 @@ pub spec fn is_one_piece(area: Set<Cell>) -> Bool {
 
 // Returns two cells of the area with no walk between them, or none if it's in one piece.
 pub fn find_split(area: Set<Cell>) -> (Cell, Cell)? {
+  proved require every cell in area { is_on_grid(cell) }
   claim (result is none) == is_one_piece(area)
   claim if result is some((from, to)) {
     area.has(from) and area.has(to) and not can_walk(area, from, to)

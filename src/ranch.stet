@@ -1,14 +1,17 @@
 // The rancher's map, and how it's read and drawn.
-import ./grid { Cell }
+import ./grid { Cell, is_on_grid }
 
-pub data Ranch {
-  rows: Int = 0,
-  columns: Int = 0,
-  walkable: Set<Cell> = Set(),  // Every cell that isn't impassable, including the water points.
-  water: Set<Cell> = Set(),
-  old_paddock: Set<Cell> = Set(),
-  new_paddock: Set<Cell> = Set(),
+pub type Ranch {
+  pub readonly rows: Int = 0,
+  pub readonly columns: Int = 0,
+  pub readonly walkable: Set<Cell> = Set(),  // Every cell that isn't impassable, including water.
+  pub readonly water: Set<Cell> = Set(),
+  pub readonly old_paddock: Set<Cell> = Set(),
+  pub readonly new_paddock: Set<Cell> = Set(),
 }
+  claim every cell in @walkable { is_on_grid(cell) }
+  claim every cell in @old_paddock { @walkable.has(cell) }
+  claim every cell in @new_paddock { @walkable.has(cell) }
 
 pub type MapError = empty | unknown_symbol(Cell) | uneven_row(row: Int, columns: Int, expected: Int)
 
@@ -118,6 +121,8 @@ pub fn parse(text: Str) -> Ranch {
 }
 
 fn Ranch.add(edit self, cell: Cell, terrain: Terrain) {
+  proved require is_on_grid(cell)
+
   if terrain.is_walkable { @walkable.add(cell) }
   if terrain.is_water { @water.add(cell) }
   if terrain.is_old { @old_paddock.add(cell) }

@@ -49,9 +49,25 @@ pub spec fn is_true(land: Ranch, reason: Refusal) -> Bool {
   }
 }
 
+spec fn can_keep_herd(land: Ranch, paddock: Set<Cell>) -> Bool {
+  is_one_piece(paddock) and any cell in paddock { land.water.has(cell) }
+}
+
+// Each paddock is in one piece and has water, and there's a way from one to the other.
+pub spec fn can_move(land: Ranch) -> Bool {
+  can_keep_herd(land, land.old_paddock)
+    and can_keep_herd(land, land.new_paddock)
+    and every from in land.old_paddock {
+      every to in land.new_paddock { can_walk(land.walkable, from, to) }
+    }
+}
+
 // Returns the first reason why the move can't be made, or none if it can.
 pub fn find(land: Ranch) -> Refusal? {
   claim if result is some(reason) { is_true(land, reason) }
+  claim (result is none) == can_move(land)
+  claim never panics
+  claim terminates
 
   if paddock_fault(land, :origin, land.old_paddock) is some(reason) { return reason }
   if paddock_fault(land, :destination, land.new_paddock) is some(reason) { return reason }
@@ -59,12 +75,24 @@ pub fn find(land: Ranch) -> Refusal? {
   // Each paddock is in one piece, so any of its cells will do.
   from = land.old_paddock.key_at(0)
   to = land.new_paddock.key_at(0)
-  if reachable(land.walkable, from).has(to) { none } else { :no_route(from, to) }
+  if not reachable(land.walkable, from).has(to) { return :no_route(from, to) }
+
+  prove every start in land.old_paddock {
+    every end in land.new_paddock { can_walk(land.walkable, start, end) }
+  } by {
+    grid.widen(land.old_paddock, land.walkable, start, from)
+    grid.widen(land.new_paddock, land.walkable, to, end)
+    grid.walk_on(land.walkable, start, from, to)
+    grid.walk_on(land.walkable, start, to, end)
+  }
+
+  none
 }
 
 fn paddock_fault(land: Ranch, paddock: Paddock, cells: Set<Cell>) -> Refusal? {
   proved require identical(cells, cells_of(land, paddock))
   claim if result is some(reason) { is_true(land, reason) }
+  claim (result is none) == can_keep_herd(land, cells)
 
   if cells.is_empty() { return :missing(paddock) }
   if not cells.has_any(land.water) { return :dry(paddock) }
