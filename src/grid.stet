@@ -126,24 +126,106 @@ pub fn find_split(area: Set<Cell>) -> (Cell, Cell)? {
   none
 }
 
+// A goal stays put, and any other cell steps to a neighbor that's earlier in the map. So following
+// the steps can't go around in a circle.
+pub spec fn leads_to_goals(next_step: Map<Cell, Cell>, area: Set<Cell>, goals: Set<Cell>) -> Bool {
+  every cell, next in next_step {
+    area.has(cell)
+      and next_step.has(next)
+      and if goals.has(cell) {
+        next == cell
+      } else {
+        is_beside(cell, next) and rank(next_step, next) < rank(next_step, cell)
+      }
+  }
+}
+
+pub spec fn rank(next_step: Map<Cell, Cell>, cell: Cell) -> Int { next_step.position(cell) else 0 }
+
 // Maps each cell that can reach a goal inside the area to its next step toward the nearest one.
 // A goal maps to itself, and nearer cells come first.
 pub fn trails(area: Set<Cell>, goals: Set<Cell>) -> Map<Cell, Cell> {
+  proved require every cell in area { is_on_grid(cell) }
+  claim leads_to_goals(result, area, goals)
+  claim every goal in goals {
+    every cell: Cell {
+      if can_walk(area, cell, goal) { result.has(cell) }
+    }
+  }
+
+  claim never panics
+  claim terminates
+
   var next_step = Map<Cell, Cell>(), explored = 0
   for goal in goals {
+    invariant every cell, next in next_step { area.has(cell) and goals.has(cell) and next == cell }
+    invariant every cell in goals {
+      if area.has(cell) and not _rest.has(cell) { next_step.has(cell) }
+    }
+
     if area.has(goal) { next_step[goal] = goal }
   }
 
   while explored < next_step.size {
+    invariant 0 <= explored <= next_step.size
+    invariant leads_to_goals(next_step, area, goals)
+    invariant every goal in goals {
+      if area.has(goal) { next_step.has(goal) }
+    }
+
+    invariant every i in 0..explored { is_expanded(area, next_step, next_step.key_at(i)) }
+    decreases area.size - explored
+
+    proof pigeonhole(next_step.keys(), cell => cell, area.keys())
     here = next_step.key_at(explored)
-    for cell in here.neighbors() {
+    around = here.neighbors()
+    for at, cell in around {
+      invariant explored < next_step.size and next_step.key_at(explored) == here
+      invariant leads_to_goals(next_step, area, goals)
+      invariant every goal in goals {
+        if area.has(goal) { next_step.has(goal) }
+      }
+
+      invariant every i in 0..explored { is_expanded(area, next_step, next_step.key_at(i)) }
+      invariant every i in 0..at {
+        if area.has(around[i]) { next_step.has(around[i]) }
+      }
+
       if area.has(cell) and not next_step.has(cell) { next_step[cell] = here }
     }
 
     explored += 1
   }
 
+  prove every goal in goals {
+    every cell: Cell {
+      if can_walk(area, cell, goal) { next_step.has(cell) }
+    }
+  } by {
+    trails_reach(area, next_step, cell, goal)
+  }
+
   next_step
+}
+
+spec fn is_expanded(area: Set<Cell>, next_step: Map<Cell, Cell>, cell: Cell) -> Bool {
+  every next: Cell {
+    if area.has(next) and is_beside(cell, next) { next_step.has(next) }
+  }
+}
+
+// Once every cell in the map is expanded, the trails have spread back along any walk to one.
+proof fn trails_reach(area: Set<Cell>, next_step: Map<Cell, Cell>, from: Cell, to: Cell) {
+  require next_step.has(to), can_walk(area, from, to)
+  require every cell, _ in next_step { is_expanded(area, next_step, cell) }
+  claim next_step.has(from)
+
+  prove every walk: Walk {
+    if is_walk(area, walk.cells, from, to) { next_step.has(from) }
+  } by {
+    prove every back in 0..walk.cells.size { next_step.has(walk.cells[walk.cells.size - 1 - back]) }
+    prove next_step.has(walk.cells[walk.cells.size - 1 - (walk.cells.size - 1)])
+  }
 }
 
 spec fn is_explored(area: Set<Cell>, reached: Set<Cell>, cell: Cell) -> Bool {
