@@ -29,6 +29,11 @@ pub spec fn is_beside(a: Cell, b: Cell) -> Bool {
     or (a.column == b.column and (a.row == b.row + 1 or b.row == a.row + 1))
 }
 
+// The cell is in the area, or one step from it.
+pub spec fn touches(area: Set<Cell>, cell: Cell) -> Bool {
+  any near in area { near == cell or is_beside(near, cell) }
+}
+
 pub spec data Walk { cells: List<Cell> }
 
 pub spec fn is_walk(area: Set<Cell>, cells: [Cell], from: Cell, to: Cell) -> Bool {
