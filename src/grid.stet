@@ -122,12 +122,7 @@ pub fn find_split(area: Set<Cell>) -> (Cell, Cell)? {
     if not reached.has(cell) { return (hub, cell) }
   }
 
-  prove every from: Cell, to: Cell {
-    if area.has(from) and area.has(to) { can_walk(area, from, to) }
-  } by {
-    walk_via(area, hub, from, to)
-  }
-
+  proof gather_at(area, hub)
   none
 }
 
@@ -322,4 +317,80 @@ pub proof fn walk_on(area: Set<Cell>, from: Cell, via: Cell, to: Cell) {
 pub proof fn widen(area: Set<Cell>, larger: Set<Cell>, from: Cell, to: Cell) {
   require can_walk(area, from, to), every cell in area { larger.has(cell) }
   claim can_walk(larger, from, to)
+}
+
+// An area is in one piece if it's a cell and some of its neighbors.
+pub proof fn star_is_one_piece(star: Set<Cell>, hub: Cell) {
+  require star.has(hub), every cell in star { cell == hub or is_beside(hub, cell) }
+  claim is_one_piece(star)
+
+  stand_still(star, hub)
+  prove every cell in star { can_walk(star, hub, cell) } by {
+    if cell != hub { step_on(star, hub, hub, cell) }
+  }
+
+  gather_at(star, hub)
+}
+
+// An area stays in one piece if it gains a cell that it touches, and some of that cell's neighbors.
+pub proof fn add_star(area: Set<Cell>, hub: Cell, larger: Set<Cell>) {
+  require is_one_piece(area), touches(area, hub), larger.has(hub)
+  require every cell in area { larger.has(cell) }
+  require every cell in larger { area.has(cell) or cell == hub or is_beside(hub, cell) }
+  claim is_one_piece(larger)
+
+  stand_still(larger, hub)
+  prove every cell in larger { can_walk(larger, hub, cell) } by {
+    if area.has(cell) {
+      walk_into(area, larger, hub, cell)
+    } else if cell != hub {
+      step_on(larger, hub, hub, cell)
+    }
+  }
+
+  gather_at(larger, hub)
+}
+
+// An animal that's next to an area in one piece can walk to any cell of it.
+proof fn walk_into(piece: Set<Cell>, larger: Set<Cell>, from: Cell, to: Cell) {
+  require is_one_piece(piece), touches(piece, from), piece.has(to)
+  require larger.has(from), every cell in piece { larger.has(cell) }
+  claim can_walk(larger, from, to)
+
+  stand_still(larger, from)
+  prove every near in piece {
+    if near == from or is_beside(near, from) { can_walk(larger, from, to) }
+  } by {
+    if near != from { step_on(larger, from, from, near) }
+    widen(piece, larger, near, to)
+    walk_on(larger, from, near, to)
+  }
+}
+
+// Two areas that are each in one piece make one piece together, if they touch.
+pub proof fn join_pieces(a: Set<Cell>, b: Set<Cell>, both: Set<Cell>) {
+  require is_one_piece(a), is_one_piece(b), any cell in b { touches(a, cell) }
+  require every cell: Cell { both.has(cell) == (a.has(cell) or b.has(cell)) }
+  claim is_one_piece(both)
+
+  prove every hub in b {
+    if touches(a, hub) { is_one_piece(both) }
+  } by {
+    prove every cell in both { can_walk(both, hub, cell) } by {
+      if a.has(cell) { walk_into(a, both, hub, cell) } else { widen(b, both, hub, cell) }
+    }
+
+    gather_at(both, hub)
+  }
+}
+
+proof fn gather_at(area: Set<Cell>, hub: Cell) {
+  require every cell in area { can_walk(area, hub, cell) }
+  claim is_one_piece(area)
+
+  prove every from: Cell, to: Cell {
+    if area.has(from) and area.has(to) { can_walk(area, from, to) }
+  } by {
+    walk_via(area, hub, from, to)
+  }
 }

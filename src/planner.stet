@@ -1,7 +1,7 @@
 // Chooses the boundaries. The herd takes a lane along a shortest route between the paddocks. Where
 // the lane passes water, the herd gathers, and the ground behind it closes as the next leg opens.
 import ./grid { Cell, is_beside, touches, trails }
-import ./plan { Boundary, Plan, common_water }
+import ./plan { Boundary, Plan, common_water, have_common_water, is_safe, is_sound }
 import ./ranch { Ranch }
 import ./refusal { Refusal, can_move }
 
@@ -10,8 +10,11 @@ const min_steps_per_leg = 5
 
 // Plans the move, or fails with a Refusal.
 pub fn make_plan(land: Ranch) -> Plan {
+  claim succeeds == can_move(land)
   claim if succeeds { identical(result.land, land) }
   claim if fails Refusal(reason) { refusal.is_true(land, reason) }
+  claim never panics
+  claim terminates
 
   if refusal.find(land) is some(reason) { fail reason }
   Plan.checked(land, propose(land)) else panic("a move that isn't refused has a safe plan")
@@ -19,6 +22,7 @@ pub fn make_plan(land: Ranch) -> Plan {
 
 fn propose(land: Ranch) -> List<Boundary> {
   proved require can_move(land)
+  claim is_safe(land, result)
 
   var boundaries: List<Boundary> = [Frozen.of(land.old_paddock)]
   if common_water(land, land.old_paddock, land.new_paddock) is none {
@@ -29,22 +33,54 @@ fn propose(land: Ranch) -> List<Boundary> {
   boundaries
 }
 
+// The first stage takes in the old paddock, and each one is sound and shares water with the next.
+spec fn sets_out_safely(land: Ranch, stages: [Boundary]) -> Bool {
+  (every i in 0..stages.size { is_sound(land, stages[i].value) })
+    and (every i in 1..stages.size {
+      have_common_water(land, stages[i - 1].value, stages[i].value)
+    })
+    and if stages.size > 0 {
+      every cell in land.old_paddock { stages[0].value.has(cell) }
+    }
+}
+
 // The first leg includes the old paddock, and the last one the new paddock. Each of the others
 // shares a stop, and its water, with the leg on either side.
 fn legs(land: Ranch, route: [Cell]) -> List<Boundary> {
+  proved require can_move(land), is_route(land, route)
+  claim result.size > 0 and sets_out_safely(land, result)
+  claim every cell in land.new_paddock { result[result.size - 1].value.has(cell) }
+
   var finished = List<Boundary>(), leg = land.old_paddock, steps = 0
   for index, cell in route {
+    invariant sets_out_safely(land, finished) and is_sound(land, leg)
+    invariant if finished.size == 0 {
+      every each in land.old_paddock { leg.has(each) }
+    } else {
+      have_common_water(land, finished[finished.size - 1].value, leg)
+    }
+
+    invariant if index == 0 { finished.size == 0 } else { leg.has(route[index - 1]) }
+    invariant 0 <= steps <= index
+
     lane = lane_at(land, cell)
+    spec behind = leg
+    prove touches(behind, cell)
     leg.extend(lane)
+    proof grid.add_star(behind, cell, leg)
     steps += 1
     steps_left = route.size - index
     if min(steps, steps_left) >= min_steps_per_leg and lane.any(each => land.water.has(each)) {
       finished.push(Frozen.of(replace(edit leg, Set.of(lane))))
+      proof grid.star_is_one_piece(leg, cell)
       steps = 0
     }
   }
 
-  finished.push(Frozen.of(leg.union(land.new_paddock)))
+  spec approach = leg
+  last_leg = leg.union(land.new_paddock)
+  proof grid.join_pieces(approach, land.new_paddock, last_leg)
+  finished.push(Frozen.of(last_leg))
   finished
 }
 
@@ -89,5 +125,10 @@ fn shortest_route(land: Ranch) -> List<Cell> {
 
 // The lane has a cell to spare on each side of the route, where the ground allows.
 fn lane_at(land: Ranch, cell: Cell) -> List<Cell> {
+  proved require land.walkable.has(cell)
+  claim every each: Cell {
+    result.has(each) == (land.walkable.has(each) and (each == cell or is_beside(cell, each)))
+  }
+
   [cell] + cell.neighbors().filter(side => land.walkable.has(side))
 }
