@@ -53,9 +53,13 @@ pub type Simulation {
   cues: Map<Int, Map<Cell, Cell>> = Map(),  // For each stage, the way into it from the one before.
   events: List<Event> = [],
 }
+  claim every method { goes_on_from(old @cluster, @cluster) }
 
 // Scatters the herd over the old paddock.
-pub fn Simulation.new(take move: Plan, settings: Settings) -> Simulation {
+pub fn Simulation.new(take move: Plan, settings: Settings) -> Simulation uses nothing {
+  claim identical(result.cluster.station.plan.value, old move)
+  claim result.cluster.herd.size == settings.collars
+
   var rng = random.new(settings.seed)
   paddock = move.land.old_paddock
   positions = List.filled_by(settings.collars, _ => paddock.key_at(rng.below(paddock.size)))
@@ -65,7 +69,7 @@ pub fn Simulation.new(take move: Plan, settings: Settings) -> Simulation {
 pub fn Simulation.is_over(self) -> Bool { @cluster.is_complete() or @tick >= @settings.ticks }
 
 // Runs one tick, and returns what happened in it.
-pub fn Simulation.advance(edit self) -> List<Event> {
+pub fn Simulation.advance(edit self) -> List<Event> uses nothing {
   claim @tick == old @tick + 1
 
   // No message reaches a silent collar or is heard from one, even if it was already in flight.
@@ -76,25 +80,44 @@ pub fn Simulation.advance(edit self) -> List<Event> {
 
   @tick += 1
   @crash_or_restart(:coordinator)
-  for collar in 1..=@settings.collars { @crash_or_restart(:collar(collar)) }
+  for collar in 1..=@settings.collars {
+    invariant goes_on_from(old @cluster, @cluster)
+
+    @crash_or_restart(:collar(collar))
+  }
 
   // This goes backward because a removal moves the last message into the gap.
   for index in reverse 0..@cluster.network.size {
+    invariant goes_on_from(old @cluster, @cluster)
+
     if @arrivals[index] <= @tick { @deliver(index) }
   }
 
   if (@tick - 1) % @settings.delay == 0 { @remind() }
   for collar in 1..=@settings.collars {
+    invariant goes_on_from(old @cluster, @cluster)
+
     @graze(collar)
     @locate(collar)
   }
 
   for node, _ in replace(edit @crashing, Map()) {
+    invariant goes_on_from(old @cluster, @cluster)
+
     @cluster.crash(node)
     @events.push(:crashed(node))
   }
 
   replace(edit @events, [])
+}
+
+// Cluster's own claim says this of each of its methods, but wouldn't stop a tick from replacing it.
+spec fn goes_on_from(before: Cluster, after: Cluster) -> Bool {
+  identical(after.station.plan, before.station.plan)
+    and after.herd.size == before.herd.size
+    and every i in 0..after.herd.size {
+      after.herd[i].active().number >= before.herd[i].active().number
+    }
 }
 
 spec fn is_silenced(settings: Settings, message: Message, tick: Int) -> Bool {
