@@ -26,6 +26,19 @@ table Exit    | code: u8 {
 type Failure { exit: Exit, message: Text }
 
 fn plan_move(map: cli.File) -> Plan {
+  // A plan or a refusal is about the map that's in the file.
+  claim before planner.make_plan(land) {
+    any io.read_text(path, _) returned text {
+      path == map.path() and ranch.is_drawn_by(land, text.trim_end().lines())
+    }
+  }
+
+  claim if succeeds {
+    any planner.make_plan(_) returned move { identical(move, result) }
+  }
+
+  claim if fails Failure(failure) { (failure.exit is :refused) == planner.make_plan failed _ }
+
   text = io.read_text(map.path()) catch e {
     fail Failure { exit: :bad_input, message: e.unquoted() }
   }
@@ -53,6 +66,17 @@ fn print_plan(map: cli.File) -> Exit {
 }
 
 fn print_run(map: cli.File, settings: Settings) -> Exit {
+  // The report is about that plan and the whole herd, and the exit code agrees with it.
+  claim before report.outcome(cluster, _) {
+    cluster.herd.size == settings.collars and any plan_move(file) returned move {
+      file == map and identical(cluster.station.plan.value, move)
+    }
+  }
+
+  claim if succeeds {
+    any report.outcome(cluster, _) returned _ { (result is :done) == cluster.is_complete() }
+  }
+
   var run = Simulation.new(plan_move(map), settings), tally = report.Tally.new()
   io.with_stdout(print => {
     while not run.is_over() {
