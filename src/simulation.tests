@@ -106,6 +106,80 @@ test "messages that are sent during a silence are lost, and don't arrive after i
   expect run.cluster.network.size > 0
 }
 
+fn receiver_of(message: Message) -> Node {
+  if message is :offer(collar, _) { :collar(collar) } else { :coordinator }
+}
+
+test "the events tell what really happened, and an animal takes one step in a tick" (seed: u16) {
+  var run = start(lane, Settings { collars: 3, seed, repeats: 30.0, crashes: 5.0, ticks: 300 })
+  var down = Set<Node>(), stages = [0; 3], opened = 0, in_flight = List<Message>()
+  while not run.is_over() {
+    before = run.cluster.herd.map(animal => animal.position)
+    for event in run.advance() {
+      match event {
+        :opened(stage) => opened = stage
+        :adopted(collar, stage, position) => {
+          expect position == run.cluster.herd[collar - 1].position
+          stages[collar - 1] = stage
+        }
+        :crashed(node) => expect down.add(node)
+        :restarted(node) => expect down.swap_remove(node)
+        :sent(message) | :repeated(message) => in_flight.push(message)
+        :lost(message) | :delivered(message) => {
+          expect event is :lost(_) or not down.has(receiver_of(message))
+          _ = in_flight.remove(in_flight.find(message) else panic("it was sent"))
+        }
+      }
+    }
+
+    expect opened == run.cluster.station.saved_stage and in_flight.size == run.cluster.network.size
+    expect down.has(:coordinator) == (run.cluster.station.memory is none)
+    for index, animal in run.cluster.herd {
+      expect down.has(:collar(index + 1)) == (animal.memory is none)
+      expect stages[index] == animal.active().number
+      (from, to) = (before[index], animal.position)
+      expect (from.row - to.row).abs() + (from.column - to.column).abs() <= 1
+    }
+  }
+}
+
+test "a crash comes before a save in some runs, and after it in others" {
+  var was_saved = Set<Bool>()
+  for seed in 0..100 {
+    var run = start(lane, Settings { collars: 1, seed, crashes: 30.0, downtime: 1, ticks: 50 })
+    while not run.is_over() and run.cluster.station.saved_stage == 0 {
+      events = run.advance()
+      if events.has(:delivered(:ack(1, 0))) and events.has(:crashed(:coordinator)) {
+        was_saved.add(events.has(:opened(1)))
+      }
+    }
+  }
+
+  expect was_saved.size == 2
+}
+
+test "the coordinator repeats its offer at the pace of the delay" {
+  var run = start(lane, Settings { collars: 1, loss: 100.0, crashes: 0.0, delay: 7 })
+  var offered_at = List<Int>()
+  for tick in 1..=25 {
+    if run.advance().any(event => event is :sent(_)) { offered_at.push(tick) }
+  }
+
+  expect offered_at == [1, 8, 15, 22]
+}
+
+test "a crashed node stays down for the downtime, on average" {
+  downtime = each(2, 30)
+  var run = start(lane, Settings { collars: 50, loss: 100.0, crashes: 10.0, downtime })
+  var ticks_down = 0, restarts = 0
+  for _ in 0..1000 {
+    restarts += run.advance().count(event => event is :restarted(:collar(_)))
+    ticks_down += run.cluster.herd.count(animal => animal.memory is none)
+  }
+
+  expect 0.9 <= F64(ticks_down) / F64(restarts * downtime) <= 1.1
+}
+
 type Level = u8 where it <= 3
 
 test "on any map and network, water is shared at every tick and the herd arrives" (
