@@ -22,15 +22,16 @@ pub fn water(map: Str) -> List<Spot> { spots(map, "wABX") }
 pub fn old_paddock(map: Str) -> List<Spot> { spots(map, "aAxX") }
 pub fn new_paddock(map: Str) -> List<Spot> { spots(map, "bBxX") }
 
+fn with_neighbors(ground: [Spot], reached: [Spot]) -> List<Spot> {
+  ground.filter(spot => reached.any(near => (near.0 - spot.0).abs() + (near.1 - spot.1).abs() <= 1))
+}
+
 // Returns where an animal at `start` can walk, without leaving the boundary.
 pub fn range(map: Str, boundary: [Spot], start: Spot) -> List<Spot> {
   ground = walkable(map).filter(spot => boundary.has(spot))
   var reached = ground.filter(spot => spot == start)
   loop {
-    grown = ground.filter(spot => {
-      reached.any(near => (near.0 - spot.0).abs() + (near.1 - spot.1).abs() <= 1)
-    })
-
+    grown = with_neighbors(ground, reached)
     if grown.size == reached.size { return reached }
     reached = grown
   }
@@ -50,6 +51,17 @@ pub fn can_move(map: Str) -> Bool {
   can_keep_herd(map, old_paddock(map))
     and can_keep_herd(map, new_paddock(map))
     and range(map, walkable(map), old_paddock(map)[0]).has(new_paddock(map)[0])
+}
+
+// The fewest cells that an animal has to cross between the paddocks, which have to be joined.
+pub fn cells_between(map: Str) -> Int {
+  var reached = old_paddock(map), steps = 0
+  while not new_paddock(map).any(spot => reached.has(spot)) {
+    reached = with_neighbors(walkable(map), reached)
+    steps += 1
+  }
+
+  max(steps - 1, 0)
 }
 
 // Makes a map with scattered rocks and water, and two paddocks that may touch or overlap.

@@ -33,6 +33,10 @@ test "a lane beside a stream doesn't stop at every step" {
   expect drawings("A..............B\n#wwwwwwwwwwwwww#").size == 5
 }
 
+test "the lane passes water without stopping, if that would leave a short leg" {
+  expect drawings(each("A.w.........B", "A.........w.B")).size == 3
+}
+
 // Returns whether the move was planned.
 fn check_against_model(map: Str) -> Bool {
   move = make_plan(ranch.parse(map)) catch _ {
@@ -41,6 +45,10 @@ fn check_against_model(map: Str) -> Bool {
   }
 
   expect model.can_move(map)
+  if not model.share_water(map, model.old_paddock(map), model.new_paddock(map)) {
+    expect shortest_route(move.land).size == model.cells_between(map)
+  }
+
   stages = move.boundaries.map(boundary => boundary.value.map(cell => (cell.row, cell.column)))
   expect stages[0].sorted() == model.old_paddock(map)
   expect stages[stages.size - 1].sorted() == model.new_paddock(map)

@@ -35,3 +35,9 @@ test "a drawing leaves out ground that's far from the boundary, and says so" {
   margin = ".".repeat(30)
   expect ranch.draw(ranch.old_paddock) == "Rows 1 to 1, columns 20 to 80:\n{margin}W{margin}\n"
 }
+
+test "a drawing leaves out distant rows too" {
+  ranch = parse(".\n".repeat(49) + "A\n" + ".\n".repeat(50))
+  margin = ".\n".repeat(30)
+  expect ranch.draw(ranch.old_paddock) == "Rows 20 to 80, columns 1 to 1:\n{margin}W\n{margin}"
+}
