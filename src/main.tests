@@ -4,6 +4,7 @@ import server/scenarios { CommandResult, run_command }
 fn with_maps(scene: fn()) {
   files = [
     ("lane", "Aa..bB\n"),
+    ("stops", "A....w....w....B\n"),
     ("typo", "Aa?bB\n"),
     ("uneven", "Aa\nB\n"),
     ("empty", ""),
@@ -32,6 +33,27 @@ test "plan draws each stage" with scenarios {
 
     """
   with_maps(() => { expect run_command("plan lane") == CommandResult { stdout } })
+}
+
+test "plan names the water that each stage shares with the one before" with scenarios {
+  stdout = """
+    Stage 0, the old paddock: 1 cell
+    W....w....w....w
+
+    Stage 1: 7 cells, sharing the water at row 1, column 1 with stage 0
+    WooooWo...w....w
+
+    Stage 2: 8 cells, sharing the water at row 1, column 6 with stage 1
+    w...oWooooWo...w
+
+    Stage 3: 7 cells, sharing the water at row 1, column 11 with stage 2
+    w....w...oWooooW
+
+    Stage 4, the new paddock: 1 cell, sharing the water at row 1, column 16 with stage 3
+    w....w....w....W
+
+    """
+  with_maps(() => { expect run_command("plan stops") == CommandResult { stdout } })
 }
 
 fn refused(reason: Str) -> CommandResult {

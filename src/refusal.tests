@@ -18,3 +18,14 @@ test "a paddock that's cut off is refused, and one that a detour reaches isn't" 
   expect reason_for("A#\n#B") == :no_route(at(1, 1), at(2, 2))
   expect reason_for("A#B\n...") is none
 }
+
+fn explanation(map: Str) -> Text { "{reason_for(map) else panic("it's refused")}" }
+
+test "an explanation names the paddock that's at fault, and the symbol that would mend it" {
+  expect explanation("B") == "the old paddock isn't on the map. Mark it with a."
+  expect explanation("A") == "the new paddock isn't on the map. Mark it with b."
+  expect explanation("aB") == "the old paddock has no water point. Mark one with A."
+  expect explanation("Ab") == "the new paddock has no water point. Mark one with B."
+  expect explanation("A.aB").starts_with("the old paddock is in pieces")
+  expect explanation("AB.b").starts_with("the new paddock is in pieces")
+}

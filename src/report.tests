@@ -13,7 +13,9 @@ test "wherever a run stops, the whole herd can reach the water that's named" {
     stages = run.cluster.herd.map(animal => animal.active().number).sorted()
     if stages[0] != stages[stages.size - 1] { split_at.add(stages[0]) }
 
-    last_line = outcome(run.cluster, run.tick).lines()[2]
+    [standing, _, last_line] =
+      outcome(run.cluster, run.tick).lines() else panic("it has three lines")
+    expect standing.ends_with("at stage {run.cluster.station.saved_stage} of 4.")
     named = model.water(map).filter(spot => {
       last_line == "Every animal can walk to the water at row {spot.0}, column {spot.1}."
     })
@@ -29,4 +31,25 @@ test "wherever a run stops, the whole herd can reach the water that's named" {
 
   // The herd was seen astride each pair of stages.
   expect split_at.keys() == [0, 1, 2, 3]
+}
+
+const ack = Message.ack(2, 1)
+
+test describe {
+  :crashed(:collar(2))     => "collar 2 crashes"
+  :restarted(:coordinator) => "the coordinator restarts"
+  :sent(ack)               => "sent ack of stage 1 from collar 2"
+  :repeated(ack)           => "repeated ack of stage 1 from collar 2"
+  :lost(ack)               => "lost ack of stage 1 from collar 2"
+  :delivered(ack)          => "delivered ack of stage 1 from collar 2"
+}
+
+test "a tally counts each kind of event by itself" {
+  var tally = Tally.new()
+  kinds = [Event.crashed(:coordinator), :lost(ack), :repeated(ack), :sent(ack), :delivered(ack)]
+  for index, event in kinds {
+    for _ in 0..=index { tally.count(event) }
+  }
+
+  expect "{tally}" == "Messages: 4 sent, 3 repeated, 2 lost. Crashes: 1."
 }

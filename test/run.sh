@@ -39,5 +39,13 @@ expect_text err 'impassable ground cuts off the new paddock'
 expect_exit 2 "$PROGRAM" plan missing
 expect_text err 'no such file or folder'
 
+# A full disk mustn't look like a finished move. Only some systems have this device.
+if [ -c /dev/full ]; then
+  for command in plan run; do
+    expect_exit 4 sh -c '"$0" "$1" lane > /dev/full' "$PROGRAM" "$command"
+    expect_text err 'the output is incomplete'
+  done
+fi
+
 expect_exit 0 "$PROGRAM" --help
 expect_text out usage
