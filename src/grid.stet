@@ -329,6 +329,7 @@ pub proof fn star_is_one_piece(star: Set<Cell>, hub: Cell) {
     if cell != hub { step_on(star, hub, hub, cell) }
   }
 
+  // Any two cells are joined by way of the hub.
   gather_at(star, hub)
 }
 

@@ -61,7 +61,6 @@ fn legs(land: Ranch, route: [Cell]) -> List<Boundary> {
     }
 
     invariant if index == 0 { finished.size == 0 } else { leg.has(route[index - 1]) }
-    invariant 0 <= steps <= index
 
     lane = lane_at(land, cell)
     spec behind = leg

@@ -80,9 +80,13 @@ pub fn outcome(cluster: Cluster, ticks: Int) -> Text {
   move = cluster.station.plan
   current = cluster.station.saved_stage
   water = water_for_all(cluster)
-  "The move is unfinished after {time}, at stage {current} of {move.last_stage()}.\n"
+  text = "The move is unfinished after {time}, at stage {current} of {move.last_stage()}.\n"
     + "{holdup(cluster)}\n"
     + "Every animal can walk to the water at {water}."
+
+  // This is the first letter that tells it from a complete move's report.
+  prove text.bytes["The move is ".size] == 'u'
+  text
 }
 
 // The herd spans at most two stages, so water that the earliest shares with the latest will do.

@@ -80,30 +80,20 @@ pub fn Simulation.advance(edit self) -> List<Event> uses nothing {
 
   @tick += 1
   @crash_or_restart(:coordinator)
-  for collar in 1..=@settings.collars {
-    invariant goes_on_from(old @cluster, @cluster)
-
-    @crash_or_restart(:collar(collar))
-  }
+  for collar in 1..=@settings.collars { @crash_or_restart(:collar(collar)) }
 
   // This goes backward because a removal moves the last message into the gap.
   for index in reverse 0..@cluster.network.size {
-    invariant goes_on_from(old @cluster, @cluster)
-
     if @arrivals[index] <= @tick { @deliver(index) }
   }
 
   if (@tick - 1) % @settings.delay == 0 { @remind() }
   for collar in 1..=@settings.collars {
-    invariant goes_on_from(old @cluster, @cluster)
-
     @graze(collar)
     @locate(collar)
   }
 
   for node, _ in replace(edit @crashing, Map()) {
-    invariant goes_on_from(old @cluster, @cluster)
-
     @cluster.crash(node)
     @events.push(:crashed(node))
   }
