@@ -1,0 +1,190 @@
+// Lemmas about walks, and the terms that the searches in grid.stet use in their invariants.
+part of grid
+
+spec fn is_expanded(area: Set<Cell>, next_step: Map<Cell, Cell>, cell: Cell) -> Bool {
+  every next: Cell {
+    if area.has(next) and is_beside(cell, next) { next_step.has(next) }
+  }
+}
+
+// Once every cell in the map is expanded, the trails have spread back along any walk to one.
+proof fn trails_reach(area: Set<Cell>, next_step: Map<Cell, Cell>, from: Cell, to: Cell) {
+  require next_step.has(to), can_walk(area, from, to)
+  require every cell, _ in next_step { is_expanded(area, next_step, cell) }
+  claim next_step.has(from)
+
+  prove every walk: Walk {
+    if is_walk(area, walk.cells, from, to) { next_step.has(from) }
+  } by {
+    prove every back in 0..walk.cells.size { next_step.has(walk.cells[walk.cells.size - 1 - back]) }
+    prove next_step.has(walk.cells[walk.cells.size - 1 - (walk.cells.size - 1)])
+  }
+}
+
+spec fn is_explored(area: Set<Cell>, reached: Set<Cell>, cell: Cell) -> Bool {
+  every next: Cell {
+    if area.has(next) and is_beside(cell, next) { reached.has(next) }
+  }
+}
+
+proof fn walk_shows(area: Set<Cell>, walk: Walk, from: Cell, to: Cell) {
+  require is_walk(area, walk.cells, from, to)
+  claim can_walk(area, from, to)
+}
+
+proof fn stand_still(area: Set<Cell>, cell: Cell) {
+  require area.has(cell)
+  claim can_walk(area, cell, cell)
+
+  walk_shows(area, Walk { cells: [cell] }, cell, cell)
+}
+
+proof fn step_on(area: Set<Cell>, from: Cell, via: Cell, to: Cell) {
+  require can_walk(area, from, via), is_beside(via, to), area.has(to)
+  claim can_walk(area, from, to)
+
+  prove every walk: Walk {
+    if is_walk(area, walk.cells, from, via) { can_walk(area, from, to) }
+  } by {
+    walk_shows(area, Walk { cells: walk.cells + [to] }, from, to)
+  }
+}
+
+// No walk leaves a set of cells that have all been explored.
+proof fn no_way_out(area: Set<Cell>, reached: Set<Cell>, from: Cell, to: Cell) {
+  require reached.has(from), can_walk(area, from, to)
+  require every cell in reached { is_explored(area, reached, cell) }
+  claim reached.has(to)
+
+  prove every walk: Walk {
+    if is_walk(area, walk.cells, from, to) { reached.has(to) }
+  } by {
+    stays_inside(area, reached, walk.cells, from, to, walk.cells.size - 1)
+  }
+}
+
+proof fn stays_inside(
+  area: Set<Cell>,
+  reached: Set<Cell>,
+  cells: [Cell],
+  from: Cell,
+  to: Cell,
+  at: Int,
+) {
+  require reached.has(from), is_walk(area, cells, from, to), 0 <= at < cells.size
+  require every cell in reached { is_explored(area, reached, cell) }
+  claim reached.has(cells[at])
+
+  if at > 0 { stays_inside(area, reached, cells, from, to, at - 1) }
+}
+
+// If two cells can be reached from one place, each can be reached from the other.
+proof fn walk_via(area: Set<Cell>, hub: Cell, from: Cell, to: Cell) {
+  require can_walk(area, hub, from), can_walk(area, hub, to)
+  claim can_walk(area, from, to)
+
+  prove every back: Walk, out: Walk {
+    if is_walk(area, back.cells, hub, from) and is_walk(area, out.cells, hub, to) {
+      can_walk(area, from, to)
+    }
+  } by {
+    walk_shows(area, Walk { cells: back.cells.reversed() + out.cells[1..] }, from, to)
+  }
+}
+
+// One walk can follow another.
+pub proof fn walk_on(area: Set<Cell>, from: Cell, via: Cell, to: Cell) {
+  require can_walk(area, from, via), can_walk(area, via, to)
+  claim can_walk(area, from, to)
+
+  stand_still(area, from)
+
+  // Turn the first walk around, so that both start from `via`.
+  walk_via(area, from, via, from)
+
+  // Then join them there.
+  walk_via(area, via, from, to)
+}
+
+// A walk inside an area is also a walk inside any larger one.
+pub proof fn widen(area: Set<Cell>, larger: Set<Cell>, from: Cell, to: Cell) {
+  require can_walk(area, from, to), every cell in area { larger.has(cell) }
+  claim can_walk(larger, from, to)
+}
+
+// An area is in one piece if it's a cell and some of its neighbors.
+pub proof fn star_is_one_piece(star: Set<Cell>, hub: Cell) {
+  require star.has(hub), every cell in star { cell == hub or is_beside(hub, cell) }
+  claim is_one_piece(star)
+
+  stand_still(star, hub)
+  prove every cell in star { can_walk(star, hub, cell) } by {
+    if cell != hub { step_on(star, hub, hub, cell) }
+  }
+
+  // Any two cells are joined by way of the hub.
+  gather_at(star, hub)
+}
+
+// An area stays in one piece if it gains a cell that it touches, and some of that cell's neighbors.
+pub proof fn add_star(area: Set<Cell>, hub: Cell, larger: Set<Cell>) {
+  require is_one_piece(area), touches(area, hub), larger.has(hub)
+  require every cell in area { larger.has(cell) }
+  require every cell in larger { area.has(cell) or cell == hub or is_beside(hub, cell) }
+  claim is_one_piece(larger)
+
+  stand_still(larger, hub)
+  prove every cell in larger { can_walk(larger, hub, cell) } by {
+    if area.has(cell) {
+      walk_into(area, larger, hub, cell)
+    } else if cell != hub {
+      step_on(larger, hub, hub, cell)
+    }
+  }
+
+  gather_at(larger, hub)
+}
+
+// An animal that's next to an area in one piece can walk to any cell of it.
+proof fn walk_into(piece: Set<Cell>, larger: Set<Cell>, from: Cell, to: Cell) {
+  require is_one_piece(piece), touches(piece, from), piece.has(to)
+  require larger.has(from), every cell in piece { larger.has(cell) }
+  claim can_walk(larger, from, to)
+
+  stand_still(larger, from)
+  prove every near in piece {
+    if near == from or is_beside(near, from) { can_walk(larger, from, to) }
+  } by {
+    if near != from { step_on(larger, from, from, near) }
+    widen(piece, larger, near, to)
+    walk_on(larger, from, near, to)
+  }
+}
+
+// Two areas that are each in one piece make one piece together, if they touch.
+pub proof fn join_pieces(a: Set<Cell>, b: Set<Cell>, both: Set<Cell>) {
+  require is_one_piece(a), is_one_piece(b), any cell in b { touches(a, cell) }
+  require every cell: Cell { both.has(cell) == (a.has(cell) or b.has(cell)) }
+  claim is_one_piece(both)
+
+  prove every hub in b {
+    if touches(a, hub) { is_one_piece(both) }
+  } by {
+    prove every cell in both { can_walk(both, hub, cell) } by {
+      if a.has(cell) { walk_into(a, both, hub, cell) } else { widen(b, both, hub, cell) }
+    }
+
+    gather_at(both, hub)
+  }
+}
+
+proof fn gather_at(area: Set<Cell>, hub: Cell) {
+  require every cell in area { can_walk(area, hub, cell) }
+  claim is_one_piece(area)
+
+  prove every from: Cell, to: Cell {
+    if area.has(from) and area.has(to) { can_walk(area, from, to) }
+  } by {
+    walk_via(area, hub, from, to)
+  }
+}
