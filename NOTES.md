@@ -21,6 +21,7 @@
 ## Other rules that a user would notice
 - Animals step north, south, east or west. A water point is a cell that they can stand on, so mark a
   pond that they can't cross as impassable, with water points on its bank.
+- Blank lines and spaces at the end of a map are ignored.
 - A run is one move, with a fixed herd that starts scattered over the old paddock.
 - Rows, columns, collars and ticks count from 1, and stages from 0.
 - A move is refused if a paddock is missing, has no water or is in pieces, or if there's no route

@@ -52,24 +52,51 @@ A map has a line for each row, and a symbol for each cell:
   happens next.
 
 ## What's proved
-These hold for any plan and herd, after any order of losses, delays, repeats, crashes, restarts and
-animals' steps ([guarantees.stet](src/guarantees.stet) and [cluster.stet](src/cluster.stet)):
+**The map** ([ranch.stet](src/ranch.stet)). A map is read if its rows are of one length and use only
+the symbols above. Each cell then means just what the table says, and nothing off the map is
+walkable. Otherwise the mistake that's found is really there. This starts from the file's lines, as
+Stet's library splits them, with the blank space at the end of the file dropped.
+
+**The plan** ([planner.stet](src/planner.stet) and [refusal.stet](src/refusal.stet)).
+- A move gets a plan exactly when each paddock is in one piece and has water, and there's a way
+  between them. Planning always ends, and never panics, unless memory runs out.
+- A plan goes from the old paddock to the new one. Each boundary is in one piece, has no impassable
+  ground, and shares water with the next. That's also checked on every call.
+- The reason for a refusal is true of the map, and rules out every plan of that kind. Plans with a
+  boundary in pieces aren't considered.
+
+**The move.** These hold for any plan and herd, after any order of losses, delays, repeats, crashes,
+restarts and animals' steps ([guarantees.stet](src/guarantees.stet) and
+[cluster.stet](src/cluster.stet)):
 - Any two animals can walk to the same water point, each inside its own collar's active boundary.
 - Every animal is inside its boundary, and no boundary includes impassable ground.
+- An animal only ever steps to a cell beside it.
 - No collar goes back to an earlier stage.
 - No stage is in flight until every collar has saved the one before.
 - When the coordinator counts the move as complete, every collar is on the new paddock.
 
-It's also proved that the reason for a refusal is true of the map, and that it rules out every plan
-whose boundaries are each in one piece and share water with the next
-([refusal.stet](src/refusal.stet)).
-
-The proofs are about the simulated hardware. There, a save is all or nothing, a message is never
+Those are about the simulated hardware. There, a save is all or nothing, a message is never
 corrupted, a collar knows where its animal is, and an animal never crosses its active boundary, even
 while its collar is down.
 
-## What's only tested or checked
-- The planner's stages are checked on every call, by a proved check, and the program panics if they
-  fail. That they pass for every move that isn't refused is tested against a plain model.
-- That the herd arrives in the end, if no collar stays silent, is tested.
-- So are reading the map, the wording of what's printed, and that a seed repeats its run.
+**A run** ([main.stet](src/main.stet), [simulation.stet](src/simulation.stet) and
+[report.stet](src/report.stet)).
+- The move that's planned, and reported on, is the one in the map's file, with as many collars as
+  were asked for. No tick changes the plan or the herd's size, or takes a collar back a stage.
+- No message to or from a collar is delivered while it's silent, even one that was already in
+  flight.
+- The closing report says "The move is complete" only if every collar is on the new paddock.
+  Otherwise every animal can walk to the water that it names. Printing the report, and how a cell's
+  row and column are written, are only tested.
+
+## What's only tested
+- The herd arrives in the end, if no collar stays silent, and a run doesn't panic on the way.
+- The lane follows a shortest route, which is compared with a plain model, and its legs end where
+  NOTES.md says.
+- The simulated faults happen, a message that's sent during a silence is lost, and an animal takes
+  at most one step in a tick.
+- The lines for each tick tell what really happened.
+- A seed repeats its run. The compiler also stops a simulation from using the clock, the system's
+  random numbers or any other input.
+- The options are read correctly, and the exit codes, the drawings and the rest of what's printed
+  are right, including the wording of a refusal.
