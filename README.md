@@ -52,10 +52,10 @@ A map has a line for each row, and a symbol for each cell:
   happens next.
 
 ## What's proved
-**The map** ([ranch.stet](src/ranch.stet)). A map is read if its rows are of one length and use only
-the symbols above. Each cell then means just what the table says, and nothing off the map is
-walkable. Otherwise the mistake that's found is really there. This starts from the file's lines, as
-Stet's library splits them, with the blank space at the end of the file dropped.
+**The map** ([ranch.stet](src/ranch.stet)). A map is accepted if it isn't empty, and its rows are of
+one length and use only the symbols above. Each cell then means just what the table says, and
+nothing off the map is walkable. Otherwise the mistake that's found is really there. This starts
+from the file's lines, as Stet's library splits them, with the blank space at the end dropped.
 
 **The plan** ([planner.stet](src/planner.stet) and [refusal.stet](src/refusal.stet)).
 - A move gets a plan exactly when each paddock is in one piece and has water, and there's a way
