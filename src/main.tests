@@ -151,6 +151,13 @@ test "a stalled run names the silent collars" with scenarios {
   })
 }
 
+test "a stalled run names the silent collar, even if it ends during a crash" with scenarios {
+  with_maps(() => {
+    result = run_command("run lane --silent 2 --downtime 1000000 --ticks 500")
+    expect result.stdout.lines()[1] == "The coordinator is down, and has yet to hear from collar 2."
+  })
+}
+
 test "a refused move sends nothing" with scenarios {
   with_maps(() => {
     expect run_command("run cliff --trace") == run_command("plan cliff")
