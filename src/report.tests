@@ -33,6 +33,34 @@ test "wherever a run stops, the whole herd can reach the water that's named" {
   expect split_at.keys() == [0, 1, 2, 3]
 }
 
+fn collars_named(report: Str) -> List<Int> {
+  report.lines()[1].words().filter_map(word => word.trim_chars(ascii_set(",.")).to_int())
+}
+
+// The collars that the coordinator would send its offer to, once it was running.
+fn collars_asked(take cluster: Cluster) -> List<Int> {
+  cluster.restart(:coordinator)
+  in_flight = cluster.network.size
+  cluster.remind(:survives)
+  cluster.network[in_flight..]
+    .filter_map(message => if message is :offer(collar, _) { collar } else { none })
+    .sorted()
+}
+
+test "wherever a run stops, the report names just the collars that hold it up" (seed: u16) {
+  settings = Settings { seed, crashes: 5.0, ticks: 300 }
+  var run = Simulation.new(planner.make_plan(ranch.parse(map)), settings)
+  while not run.is_over() {
+    named = collars_named(outcome(run.cluster, run.tick))
+    for index, animal in run.cluster.herd {
+      if animal.active().number < run.cluster.station.saved_stage { expect named.has(index + 1) }
+    }
+
+    expect named == collars_asked(run.cluster)
+    _ = run.advance()
+  }
+}
+
 const ack = Message.ack(2, 1)
 
 test describe {
