@@ -36,4 +36,6 @@
 - A message to or from a collar is lost if that collar is silent when it's sent or when it's due.
 - A silent collar still cues its animal toward a stage that it had already received, and may adopt
   it.
+- An unfinished move's report names the collars that the coordinator has yet to hear from, even if
+  the coordinator is down.
 - A drawing leaves out rows and columns that are more than 30 cells from the boundary.

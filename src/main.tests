@@ -127,7 +127,7 @@ test "a run can end while the coordinator is down" with scenarios {
     tick 1: the coordinator crashes
     tick 1: collar 1 crashes
     The move is unfinished after 1 tick, at stage 0 of 2.
-    The coordinator is down.
+    The coordinator is down, and has yet to hear from collar 1.
     Every animal can walk to the water at row 1, column 1.
     Messages: 0 sent, 0 repeated, 0 lost. Crashes: 2.
 

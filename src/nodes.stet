@@ -81,6 +81,11 @@ pub fn Station.new(take plan: Frozen<Plan>, herd_size: Size) -> Station {
   Station { plan, herd_size, memory: Coordinator.start(plan, herd_size, 0, Set()) }
 }
 
+// The collars whose acknowledgment of the current stage hasn't been saved, in order.
+pub fn Station.awaited_collars(self) -> List<Int> {
+  List.filled_by(@herd_size, index => index + 1).filter(collar => not @saved_acks.has(collar))
+}
+
 // Returns the messages that the coordinator sends.
 pub fn Station.run(edit self, input: coordinator.Input, fate: Fate) -> List<Message> {
   var running = @memory.take() else return []

@@ -102,9 +102,15 @@ fn water_for_all(cluster: Cluster) -> Cell {
     else panic("any two collars share water")
 }
 
+// A crash is seldom what has stalled a move, so the collars are named even during one.
 fn holdup(cluster: Cluster) -> Text {
-  coordinator = cluster.station.memory else return "The coordinator is down."
-  collars = coordinator.waiting_for.keys().sorted().map(collar => "{collar}")
+  collars = cluster.station.awaited_collars().map(collar => "{collar}")
   noun = if collars.size == 1 { "collar" } else { "collars" }
-  "The coordinator is waiting for {noun} {collars.join(", ")}."
+  names = "{noun} {collars.join(", ")}"
+  if cluster.is_up(:coordinator) { return "The coordinator is waiting for {names}." }
+  if collars.is_empty() {
+    return "The coordinator is down, but has heard from every collar."
+  }
+
+  "The coordinator is down, and has yet to hear from {names}."
 }

@@ -61,6 +61,15 @@ test "wherever a run stops, the report names just the collars that hold it up" (
   }
 }
 
+test "a coordinator that crashes after the very last acknowledgment is waiting for nobody" {
+  var run = Simulation.new(planner.make_plan(ranch.parse(map)), Settings {})
+  while not run.is_over() { _ = run.advance() }
+
+  var cluster = copy run.cluster
+  cluster.crash(:coordinator)
+  expect holdup(cluster) == "The coordinator is down, but has heard from every collar."
+}
+
 const ack = Message.ack(2, 1)
 
 test describe {
