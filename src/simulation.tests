@@ -51,6 +51,12 @@ test "a coordinator that keeps crashing still hears from a large herd" {
   expect run.cluster.is_complete()
 }
 
+test "a coordinator that crashes whenever its offer is due still moves the herd" {
+  var run = start(lane, Settings { crashes: 100.0, downtime: 1, delay: 4, ticks: 100_000 })
+  _ = run.finish()
+  expect run.cluster.is_complete()
+}
+
 test "nothing opens if every message is lost" {
   var run = start(lane, Settings { loss: 100.0, ticks: 200 })
   expect not run.finish().any(event => event is :opened(_) | :adopted(_, _, _))
