@@ -227,3 +227,23 @@ test "on any map and network, water is shared at every tick and the herd arrives
 
   expect run.cluster.is_complete() and ranges.all(range => range == model.new_paddock(map))
 }
+
+// At 100%, with a downtime of 1, the crashes keep a strict rhythm that a timer could fall in with.
+test "the herd arrives however often nodes crash, and whatever the pace of the offers" (
+  seed: u16,
+  crashes: Level,
+  downtime: Level,
+  delay: Level,
+) {
+  var run = start("Aa..bB", Settings {
+    collars: 2,
+    seed,
+    crashes: 25.0 * F64(1 + crashes),
+    downtime: 1 + downtime,
+    delay: 1 + delay,
+    ticks: 100_000,
+  })
+
+  _ = run.finish()
+  expect run.cluster.is_complete()
+}
