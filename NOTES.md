@@ -31,8 +31,10 @@
   water. It starts a new leg at water that it passes, unless that would leave a leg of under 5
   steps.
 - A move begins with a roll call at stage 0, so a collar that's silent from the start opens nothing.
-- The coordinator repeats its offer every `--delay` ticks. One message in ten may take up to 25
-  times `--delay`. A message that reaches a node that's down counts as lost.
+- The coordinator repeats its offer every `--delay` ticks. If it's down when one is due, it sends it
+  as soon as it restarts.
+- One message in ten may take up to 25 times `--delay`. A message that reaches a node that's down
+  counts as lost.
 - A message to or from a collar is lost if that collar is silent when it's sent or when it's due.
 - A silent collar still cues its animal toward a stage that it had already received, and may adopt
   it.

@@ -48,6 +48,7 @@ pub type Simulation {
   pub readonly tick: Int = 0,
   settings: Settings,
   rng: random.Rng,
+  reminder_due: Int = 1,  // The tick from which the coordinator should repeat its offer.
   arrivals: List<Int> = [],  // The tick when each message is due, in the network's order.
   crashing: Map<Node, Fate> = Map(),  // These nodes go down during this tick.
   cues: Map<Int, Map<Cell, Cell>> = Map(),  // For each stage, the way into it from the one before.
@@ -87,7 +88,7 @@ pub fn Simulation.advance(edit self) -> List<Event> uses nothing {
     if @arrivals[index] <= @tick { @deliver(index) }
   }
 
-  if (@tick - 1) % @settings.delay == 0 { @remind() }
+  if @tick >= @reminder_due { @remind() }
   for collar in 1..=@settings.collars {
     @graze(collar)
     @locate(collar)
@@ -155,8 +156,10 @@ fn Simulation.deliver(edit self, index: Int) {
   @transmit()
 }
 
+// A reminder stays due until it's sent. Otherwise crashes could fall on every one.
 fn Simulation.remind(edit self) {
   @cluster.remind(@fate_of(:coordinator))
+  if @cluster.is_up(:coordinator) { @reminder_due = @tick + @settings.delay }
   @transmit()
 }
 

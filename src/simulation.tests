@@ -30,16 +30,17 @@ test "no faults happen if they're turned off" {
 }
 
 test "a rough run has every kind of fault, and stale offers that arrive" {
-  var run = start(lane, Settings { loss: 30.0, repeats: 50.0, delay: 20, crashes: 2.0 })
+  var run =
+    start(lane, Settings { collars: 30, loss: 30.0, repeats: 50.0, delay: 20, crashes: 2.0 })
   events = run.finish()
   expect run.cluster.is_complete()
   expect events.any(event => event is :lost(_)) and events.any(event => event is :repeated(_))
   expect events.has(:restarted(:coordinator)) and events.has(:restarted(:collar(1)))
 
-  var stage_of_first = 0, stale = 0
+  var stages = [0; 30], stale = 0
   for event in events {
-    if event is :adopted(1, stage, _) { stage_of_first = stage }
-    if event is :delivered(:offer(1, stage)) and stage.number < stage_of_first { stale += 1 }
+    if event is :adopted(collar, stage, _) { stages[collar - 1] = stage }
+    if event is :delivered(:offer(to, stage)) and stage.number < stages[to - 1] { stale += 1 }
   }
 
   expect stale > 0
@@ -172,6 +173,16 @@ test "the coordinator repeats its offer at the pace of the delay" {
   }
 
   expect offered_at == [1, 8, 15, 22]
+}
+
+test "an offer that falls due during a crash goes out on restart, and none is early" (seed: u16) {
+  var run = start(lane, Settings { collars: 1, seed, loss: 100.0, crashes: 10.0, delay: 7 })
+  var ticks_since_offer = 7
+  for _ in 0..200 {
+    has_offered = run.advance().any(event => event is :sent(_))
+    expect has_offered == (ticks_since_offer >= 7 and run.cluster.is_up(:coordinator))
+    ticks_since_offer = if has_offered { 1 } else { ticks_since_offer + 1 }
+  }
 }
 
 test "a crashed node stays down for the downtime, on average" {
