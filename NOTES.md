@@ -4,9 +4,14 @@
 - **Does a crashed collar still hold its animal?** We assume so: the fence stays on the boundary
   that was saved last, and only the radio and the cues stop. If an animal could stray while its
   collar was down, no protocol could keep rule 1.
-- **May a paddock be in several pieces?** We refuse the move. The map doesn't say where the animals
-  are, and two animals in different pieces couldn't walk to the same water.
+- **May the old paddock be in several pieces?** We refuse the move. The map doesn't say where the
+  animals are, and two animals in different pieces couldn't walk to the same water.
+- **May the new paddock be in several pieces?** We refuse that too, even for one cell that's ringed
+  by rocks, though the move could be safe. On `Aa.Bb#b`, no animal could get to the last cell. The
+  alternative is to lead the herd into one piece that has water, and leave the rest ungrazed.
 - **May the herd cross ground that's in neither paddock?** We assume so, unless it's impassable.
+- **Will the same collars make a second move?** We assume not. A message has a stage's number, but
+  doesn't say which move it's from, so one left over from an earlier move could pass for a new one.
 
 ## Rules that must always hold
 1. Any two animals can walk to the same water point, each without leaving its own collar's boundary.
@@ -15,7 +20,8 @@
 4. Nobody is left behind: a stage isn't sent until every collar has saved the one before, however
    long a silent collar takes.
 5. When I'm told that the move is complete, every collar is on the new paddock.
-6. A move is refused only if it can't be made safely, and the reason that I'm given is true.
+6. A move is refused only if it can't be made safely, or a paddock is in pieces. The reason that I'm
+   given is true.
 7. The same map, options and seed give the same run.
 
 ## Other rules that a user would notice

@@ -15,8 +15,8 @@ simulated network that loses, delays and repeats messages, while any node may cr
     tmp/main run --help                          # list the options
 
 It exits with 0 when it's done, 1 if the move is refused, 2 for a bad map or option, 3 if the move
-is unfinished when the ticks run out, and 4 if output was lost. Only memory limits the size of a map
-or a herd, and it exits with 102 if that runs out.
+is unfinished when the ticks run out, and 4 if output was lost, or 141 if that was to a closed pipe.
+Only memory limits the size of a map or a herd, and it exits with 102 if it's refused more.
 
 A map has a line for each row, and a symbol for each cell:
 
@@ -63,7 +63,8 @@ from the file's lines, as Stet's library splits them, with the blank space at th
 - A plan goes from the old paddock to the new one. Each boundary is in one piece, has no impassable
   ground, and shares water with the next. That's also checked on every call.
 - The reason for a refusal is true of the map, and rules out every plan of that kind. Plans with a
-  boundary in pieces aren't considered.
+  boundary in pieces aren't considered, so a move to a new paddock that's in pieces is refused even
+  if the herd could safely be led into one of them.
 
 **The move.** These hold for any plan and herd, after any order of losses, delays, repeats, crashes,
 restarts and animals' steps ([guarantees.stet](src/guarantees.stet) and
@@ -86,11 +87,12 @@ while its collar is down.
 - No message to or from a collar is delivered while it's silent, even one that was already in
   flight.
 - The closing report says "The move is complete" only if every collar is on the new paddock.
-  Otherwise every animal can walk to the water that it names. Printing the report, and how a cell's
-  row and column are written, are only tested.
+  Otherwise every animal can walk to the water that it names. The stage and the collars that it
+  names, how a cell's row and column are written, and printing it are only tested.
 
 ## What's only tested
-- The herd arrives in the end, if no collar stays silent, and a run doesn't panic on the way.
+- The herd arrives in the end, however often nodes crash, if no collar stays silent and some
+  messages get through. A rough run may need more `--ticks`. A run doesn't panic on the way.
 - The lane follows a shortest route, which is compared with a plain model, and its legs end where
   NOTES.md says.
 - The simulated faults happen, a message that's sent during a silence is lost, and an animal takes
