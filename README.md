@@ -16,7 +16,8 @@ simulated network that loses, delays and repeats messages, while any node may cr
 
 It exits with 0 when it's done, 1 if the move is refused, 2 for a bad map or option, 3 if the move
 is unfinished when the ticks run out, and 4 if output was lost, or 141 if that was to a closed pipe.
-Only memory limits the size of a map or a herd, and it exits with 102 if it's refused more.
+Only memory limits the size of a map or a herd, and it exits with 102 if that runs out, unless the
+system kills it first.
 
 A map has a line for each row, and a symbol for each cell:
 
