@@ -1,17 +1,7 @@
 # Notes
 
 ## Open questions about the spec
-- **Does a crashed collar still hold its animal?** We assume so: the fence stays on the boundary
-  that was saved last, and only the radio and the cues stop. If an animal could stray while its
-  collar was down, no protocol could keep rule 1.
-- **May the old paddock be in several pieces?** We refuse the move. The map doesn't say where the
-  animals are, and two animals in different pieces couldn't walk to the same water.
-- **May the new paddock be in several pieces?** We refuse that too, even for one cell that's ringed
-  by rocks, though the move could be safe. On `Aa.Bb#b`, no animal could get to the last cell. The
-  alternative is to lead the herd into one piece that has water, and leave the rest ungrazed.
-- **May the herd cross ground that's in neither paddock?** We assume so, unless it's impassable.
-- **Will the same collars make a second move?** We assume not. A message has a stage's number, but
-  doesn't say which move it's from, so one left over from an earlier move could pass for a new one.
+None.
 
 ## Rules that must always hold
 1. Any two animals can walk to the same water point, each without leaving its own collar's boundary.
@@ -20,22 +10,29 @@
 4. Nobody is left behind: a stage isn't sent until every collar has saved the one before, however
    long a silent collar takes.
 5. When I'm told that the move is complete, every collar is on the new paddock.
-6. A move is refused only if it can't be made safely, or a paddock is in pieces. The reason that I'm
-   given is true.
+6. A move is refused only if it can't be made safely, a paddock is in pieces, or rule 9 allows it.
+   The reason that I'm given is true.
 7. The same map, options and seed give the same run.
+8. With `--max-walk N`, every animal is at every moment within N steps of water inside its own
+   collar's boundary, whatever is lost or crashes.
+9. A limit refuses a move only if no stages, each in one piece, could keep it, and the smallest
+   limit that I'm told really works.
 
 ## Other rules that a user would notice
 - Animals step north, south, east or west. A water point is a cell that they can stand on, so mark a
   pond that they can't cross as impassable, with water points on its bank.
 - Blank lines and spaces at the end of a map are ignored.
-- A run is one move, with a fixed herd that starts scattered over the old paddock.
+- A run is one move, with a fixed herd that starts scattered over the old paddock. The herd's size
+  has no limit.
+- A crashed collar holds its animal inside the boundary that it saved last.
+- The herd may cross ground that's in neither paddock, unless it's impassable.
 - Rows, columns, collars and ticks count from 1, and stages from 0.
-- A move is refused if a paddock is missing, has no water or is in pieces, or if there's no route
-  between them. Only the first reason is given.
+- A move is refused if either paddock is missing, has no water or is in pieces, or if there's no
+  route between them. Only the first reason is given.
 - Paddocks that share a water point need no stage between them.
-- The lane follows a shortest route, with a cell to spare on each side, and doesn't detour for
-  water. It starts a new leg at water that it passes, unless that would leave a leg of under 5
-  steps.
+- Without a limit, the lane follows a shortest route, with a cell to spare on each side, and doesn't
+  detour for water. It starts a new leg at water that it passes, unless that would leave a leg of
+  under 5 steps.
 - A move begins with a roll call at stage 0, so a collar that's silent from the start opens nothing.
 - The coordinator repeats its offer every `--delay` ticks. If it's down when one is due, it sends it
   as soon as it restarts.
@@ -47,3 +44,23 @@
 - An unfinished move's report names the collars that the coordinator has yet to hear from, even if
   the coordinator is down.
 - A drawing leaves out rows and columns that are more than 30 cells from the boundary.
+
+With `--max-walk N`:
+- N is a whole number, at least 1. A cell's walk is the fewest steps from it to a water point, all
+  inside the same boundary.
+- The route runs from a water point in the old paddock to one in the new, with at most 2N+1 steps
+  from each water point that it stands on to the next. It has the fewest steps of any such route,
+  even if it doubles back.
+- A leg ends at the first water point on the route that's at least 5 steps from the leg's start and
+  from the route's end, and the next leg starts there.
+- A leg's boundary is its stretch of route and the passable cells beside that. The first also takes
+  in the old paddock, and the last the new. Then the cells whose walk is over N are left out.
+- Each stage's heading ends with its longest walk. An unfinished run gives the longest among the
+  stages that collars are on now.
+- After the other reasons, a move is refused if the old paddock, or else the new one, has a walk
+  over N. The refusal names its farthest cell, the first by row and then column.
+- Failing that, it's refused if no route keeps the limit. The refusal takes a route whose longest
+  stretch between water points is as short as can be, and names that stretch in the direction of
+  travel.
+- Both refusals give the smallest limit that allows the move, which covers both paddocks and the
+  route. It's written without commas, so that it can be given to `--max-walk` as it is.
