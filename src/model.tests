@@ -64,6 +64,21 @@ pub fn cells_between(map: Str) -> Int {
   max(steps - 1, 0)
 }
 
+// The fewest steps over this ground from one of the starts, for each spot that can be reached.
+pub fn steps_from(ground: [Spot], starts: [Spot]) -> Map<Spot, Int> {
+  var found = Map<Spot, Int>(), edge = ground.filter(spot => starts.has(spot)), steps = 0
+  while edge.size > 0 {
+    for spot in edge { found[spot] = steps }
+    edge = with_neighbors(ground.filter(spot => not found.has(spot)), edge)
+    steps += 1
+  }
+
+  found
+}
+
+// Each spot's walk to water inside the boundary.
+pub fn walks(map: Str, boundary: [Spot]) -> Map<Spot, Int> { steps_from(boundary, water(map)) }
+
 // Makes a map with scattered rocks and water, and two paddocks that may touch or overlap.
 pub fn random_map(seed: Int) -> Text {
   var rng = random.new(seed), map = ""

@@ -1,0 +1,26 @@
+import ./model
+import ./ranch
+
+fn farthest_in_old_paddock(map: Str) -> (Int, Int, Int) {
+  land = ranch.parse(map)
+  Farthest { cell, steps } = farthest(land.old_paddock, land.water)
+  (cell.row, cell.column, steps)
+}
+
+test "a walk stays inside the boundary, and water outside it doesn't count" {
+  expect farthest_in_old_paddock("Aaaaw") == (1, 4, 3)
+  expect farthest_in_old_paddock("A.a\naaa") == (1, 3, 4)
+  expect farthest_in_old_paddock("A") == (1, 1, 0)
+}
+
+test "the farthest cell is the first by row, and then by column" {
+  expect farthest_in_old_paddock("aAa") == (1, 1, 1)
+  expect farthest_in_old_paddock("Aa\naA") == (1, 2, 1)
+}
+
+test "each cell's walk is the fewest steps to water" (seed: Int) {
+  map = model.random_map(seed)
+  land = ranch.parse(map)
+  found = steps_to(land.walkable, land.water).map((cell, steps) => ((cell.row, cell.column), steps))
+  expect Map.of_pairs(found) == model.walks(map, model.walkable(map))
+}
