@@ -1,13 +1,21 @@
 // A plan is the list of boundaries that a herd goes through. Only a safe one can be made, so the
 // planner that proposes it doesn't have to be trusted.
+import ./distance { farthest }
 import ./grid { Cell, find_split, is_one_piece }
 import ./ranch { Ranch }
 
 // The cells that an animal may stand on. The plan, the messages and the collars share one copy.
 pub type Boundary = Frozen<Set<Cell>>
 
+// The most steps that an animal may have to walk to water, inside its boundary.
+pub type MaxWalk = Int where it >= 1, "must be at least 1"
+
 // A boundary's position in the list is its stage's number.
-pub type Plan { pub readonly land: Ranch, pub readonly boundaries: List<Boundary> }
+pub type Plan {
+  pub readonly land: Ranch,
+  pub readonly boundaries: List<Boundary>,
+  pub readonly max_walk: MaxWalk?,
+}
   claim is_safe(@land, @boundaries)
 
 // Collars are never more than one stage apart, so only consecutive stages have to share water.
@@ -42,8 +50,13 @@ pub fn common_water(land: Ranch, a: Set<Cell>, b: Set<Cell>) -> Cell? {
   none
 }
 
-// Returns none if the boundaries aren't a safe way from the old paddock to the new one.
-pub fn Plan.checked(take land: Ranch, take boundaries: List<Boundary>) -> Plan? {
+// Returns none if the boundaries aren't a safe way from the old paddock to the new one, or if
+// one has a walk over the limit.
+pub fn Plan.checked(
+  take land: Ranch,
+  take boundaries: List<Boundary>,
+  max_walk: MaxWalk? = none,
+) -> Plan? {
   claim (result is not none) == is_safe(old land, old boundaries)
   claim if result is some(plan) {
     identical(plan.land, old land) and identical(plan.boundaries, old boundaries)
@@ -62,13 +75,30 @@ pub fn Plan.checked(take land: Ranch, take boundaries: List<Boundary>) -> Plan? 
     }
   }
 
-  Plan { land, boundaries }
+  if max_walk is some(limit) {
+    for boundary in boundaries {
+      if farthest(boundary.value, land.water).steps > limit { return none }
+    }
+  }
+
+  Plan { land, boundaries, max_walk }
 }
 
 pub fn Plan.last_stage(self) -> Int { @boundaries.size - 1 }
 
-// Describes a stage in one line, with the water that makes it safe to enter.
+pub fn Plan.longest_walk(self, stage: Int) -> Int {
+  farthest(@boundaries[stage].value, @land.water).steps
+}
+
+// Describes a stage in one line, with its longest walk if there's a limit.
 pub fn Plan.describe(self, stage: Int) -> Text {
+  if @max_walk is none { return @heading(stage) }
+  walk = @longest_walk(stage).with_noun("step", "steps")
+  "{@heading(stage)}; the longest walk to water is {walk}"
+}
+
+// Gives a stage's size, and the water that makes it safe to enter.
+fn Plan.heading(self, stage: Int) -> Text {
   area = @boundaries[stage].value
   size = area.size.with_noun("cell", "cells")
   if stage == 0 { return "Stage 0, the old paddock: {size}" }
