@@ -23,6 +23,12 @@ pub fn steps_to(area: Set<Cell>, goals: Set<Cell>) -> Map<Cell, Int> {
   steps
 }
 
+// Leaves out the cells whose walk to water, inside the area, is over the limit.
+pub fn near_water(area: Set<Cell>, water: Set<Cell>, max_walk: Int) -> Set<Cell> {
+  walks = steps_to(area, water)
+  area.filter(cell => walks.get(cell) is some(steps) and steps <= max_walk)
+}
+
 pub data Farthest { cell: Cell, steps: Int }
 
 // Finds the longest walk to water inside an area that's in one piece and has water. Of the cells

@@ -79,6 +79,49 @@ pub fn steps_from(ground: [Spot], starts: [Spot]) -> Map<Spot, Int> {
 // Each spot's walk to water inside the boundary.
 pub fn walks(map: Str, boundary: [Spot]) -> Map<Spot, Int> { steps_from(boundary, water(map)) }
 
+// The fewest steps between two water points, for each pair that's joined.
+pub type Gaps = Map<(Spot, Spot), Int>
+
+pub fn gaps(map: Str) -> Gaps {
+  var found = Gaps()
+  points = water(map)
+  for from in points {
+    for to, steps in steps_from(walkable(map), [from]) {
+      if points.has(to) { found[(from, to)] = steps }
+    }
+  }
+
+  found
+}
+
+// The fewest steps to each water point from one of the starts, with no stretch over `longest`.
+pub fn hops_from(between: Gaps, starts: [Spot], longest: Int) -> Map<Spot, Int> {
+  var fewest = Map.of(starts, spot => (spot, 0))
+  loop {
+    before = copy fewest
+    for (from, to), steps in between {
+      if steps <= longest and fewest.get(from) is some(so_far) {
+        fewest[to] = min(fewest.get(to) else so_far + steps, so_far + steps)
+      }
+    }
+
+    if fewest == before { return fewest }
+  }
+}
+
+// The fewest steps from the old paddock's water to the new one's, with no stretch over `longest`.
+pub fn route_steps(map: Str, between: Gaps, longest: Int) -> Int? {
+  fewest = hops_from(between, spots(map, "AX"), longest)
+  spots(map, "BX").filter_map(spot => fewest.get(spot)).min()
+}
+
+// The longest stretch of the best route. The paddocks have to be joined.
+pub fn driest_steps(map: Str, between: Gaps) -> Int {
+  var longest = 0
+  while route_steps(map, between, longest) is none { longest += 1 }
+  longest
+}
+
 // Makes a map with scattered rocks and water, and two paddocks that may touch or overlap.
 pub fn random_map(seed: Int) -> Text {
   var rng = random.new(seed), map = ""
