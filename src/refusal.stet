@@ -1,7 +1,9 @@
 // Why a move can't be made.
+import ./distance { Farthest, farthest }
 import ./grid { Cell, can_walk, find_split, is_one_piece, reachable }
-import ./plan { Boundary, is_safe }
+import ./plan { Boundary, MaxWalk, is_safe }
 import ./ranch { Ranch }
+import ./routes { Stretch, driest_stretch, limit_for }
 
 pub table Paddock | title: Str        | grass_symbol: Str | water_symbol: Str {
   origin          | "the old paddock" | "a"               | "A"
@@ -13,6 +15,8 @@ pub type Refusal =
   | dry(Paddock)
   | split(Paddock, from: Cell, to: Cell)
   | no_route(from: Cell, to: Cell)
+  | far_ground(Paddock, Farthest, smallest_limit: Int)
+  | far_apart(Stretch, smallest_limit: Int)
 
 pub Refusal is Shown {
   fn text(self) -> Text {
@@ -24,8 +28,21 @@ pub Refusal is Shown {
           + "There's no way inside it from {from} to {to}."
       :no_route(from, to) =>
         "impassable ground cuts off the new paddock. There's no way from {from} to {to}."
+      :far_ground(paddock, walk, smallest_limit) =>
+        "{paddock.title} has ground too far from water. "
+          + "The walk from {walk.cell} is {walk.steps.with_noun("step", "steps")}. "
+          + advice(smallest_limit)
+      :far_apart(stretch, smallest_limit) =>
+        "the water is too far apart. The best route has {stretch.steps.with_commas()} dry steps, "
+          + "from {stretch.from} to {stretch.to}. "
+          + advice(smallest_limit)
     }
   }
+}
+
+// The number has no commas, so that it can be given to --max-walk.
+fn advice(smallest_limit: Int) -> Text {
+  "The smallest limit that allows the move is {smallest_limit}."
 }
 
 spec fn cells_of(land: Ranch, paddock: Paddock) -> Set<Cell> {
@@ -46,6 +63,7 @@ pub spec fn is_true(land: Ranch, reason: Refusal) -> Bool {
     :no_route(from, to) => land.old_paddock.has(from)
       and land.new_paddock.has(to)
       and not can_walk(land.walkable, from, to)
+    :far_ground(_, _, _) | :far_apart(_, _) => false
   }
 }
 
@@ -100,6 +118,24 @@ fn paddock_fault(land: Ranch, paddock: Paddock, cells: Set<Cell>) -> Refusal? {
   :split(paddock, from, to)
 }
 
+// Returns the first paddock that has a walk over the limit, for a move that `find` allows.
+pub fn find_far_ground(land: Ranch, max_walk: MaxWalk) -> Refusal? {
+  in_old = farthest(land.old_paddock, land.water)
+  in_new = farthest(land.new_paddock, land.water)
+  longest = max(in_old.steps, in_new.steps)
+  if longest <= max_walk { return none }
+
+  smallest_limit = max(longest, limit_for(driest_stretch(land).steps))
+  if in_old.steps > max_walk { return :far_ground(:origin, in_old, smallest_limit) }
+  :far_ground(:destination, in_new, smallest_limit)
+}
+
+// Explains why no route keeps a limit that both paddocks do.
+pub fn explain_dry_route(land: Ranch) -> Refusal {
+  stretch = driest_stretch(land)
+  :far_apart(stretch, limit_for(stretch.steps))
+}
+
 // A true reason rules out every plan, so no better planner would have found one.
 pub proof fn rules_out_every_plan(land: Ranch, reason: Refusal, boundaries: [Boundary]) {
   require is_true(land, reason)
@@ -110,7 +146,7 @@ pub proof fn rules_out_every_plan(land: Ranch, reason: Refusal, boundaries: [Bou
     prove plan.have_common_water(land, boundaries[0].value, boundaries[1].value)
     prove plan.have_common_water(land, boundaries[last - 1].value, boundaries[last].value)
     match reason {
-      :missing(_) | :dry(_) => {}
+      :missing(_) | :dry(_) | :far_ground(_, _, _) | :far_apart(_, _) => {}
       :split(:origin, from, to) => grid.widen(boundaries[0].value, land.old_paddock, from, to)
       :split(:destination, from, to) =>
         grid.widen(boundaries[last].value, land.new_paddock, from, to)

@@ -29,3 +29,26 @@ test "an explanation names the paddock that's at fault, and the symbol that woul
   expect explanation("A.aB").starts_with("the old paddock is in pieces")
   expect explanation("AB.b").starts_with("the new paddock is in pieces")
 }
+
+fn far_ground_in(map: Str, max_walk: MaxWalk) -> Text? {
+  "{try find_far_ground(ranch.parse(map), max_walk)}"
+}
+
+test "a paddock with a walk over the limit is refused, and the old one comes first" {
+  expect far_ground_in("aaABbbb", 1)
+    == "the old paddock has ground too far from water. "
+      + "The walk from row 1, column 1 is 2 steps. The smallest limit that allows the move is 3."
+  expect far_ground_in("aaABbbb", 2)
+    == "the new paddock has ground too far from water. "
+      + "The walk from row 1, column 7 is 3 steps. The smallest limit that allows the move is 3."
+  expect far_ground_in("aaABbbb", 3) is none
+}
+
+test "the smallest limit covers the route too, and is written as the option takes it" {
+  map = "aaA{".".repeat(2400)}B"
+  expect far_ground_in(map, 1) is some(text) and text.ends_with("allows the move is 1200.")
+  expect "{explain_dry_route(ranch.parse(map))}"
+    == "the water is too far apart. "
+      + "The best route has 2,401 dry steps, from row 1, column 3 to row 1, column 2404. "
+      + "The smallest limit that allows the move is 1200."
+}
