@@ -122,6 +122,36 @@ pub fn driest_steps(map: Str, between: Gaps) -> Int {
   longest
 }
 
+pub fn longest_walk(map: Str, boundary: [Spot]) -> Int {
+  walks(map, boundary).values().max() else panic("the boundary has water")
+}
+
+// The smallest limit that allows a move that can be made without one.
+pub fn smallest_limit(map: Str) -> Int {
+  between = gaps(map)
+  var limit = max(longest_walk(map, old_paddock(map)), longest_walk(map, new_paddock(map)))
+  while limit < 1 or route_steps(map, between, 2 * limit + 1) is none { limit += 1 }
+  limit
+}
+
+// The boundaries of the legs along a route from water to water.
+pub fn legs(map: Str, route: [Spot], limit: Int) -> List<List<Spot>> {
+  var found = List<List<Spot>>(), rest = copy route
+  while rest.size > 1 {
+    var end = 5
+    while end + 5 < rest.size and not water(map).has(rest[end]) { end += 1 }
+    if end + 5 >= rest.size { end = rest.size - 1 }
+
+    var ground = with_neighbors(walkable(map), rest[..=end])
+    if found.is_empty() { ground += old_paddock(map) }
+    if end == rest.size - 1 { ground += new_paddock(map) }
+    found.push(walks(map, ground).filter((_, steps) => steps <= limit).keys().sorted())
+    rest = copy rest[end..]
+  }
+
+  found
+}
+
 // Makes a map with scattered rocks and water, and two paddocks that may touch or overlap.
 pub fn random_map(seed: Int) -> Text {
   var rng = random.new(seed), map = ""
@@ -148,6 +178,22 @@ pub fn random_map(seed: Int) -> Text {
     }
 
     map.add("\n")
+  }
+
+  map
+}
+
+// Makes a map with a small paddock at each end, so that a move passes several water points.
+pub fn random_trek(seed: Int) -> Text {
+  var rng = random.new(seed), map = ""
+  columns = rng.between(8, 22)
+  for (left, right) in [("a.", ".b"), ("Aa", ".b"), ("a.", ".B"), ("..", "bb"), ("..", "..")] {
+    map.add(left)
+    for _ in 0..columns {
+      map.add(if rng.chance(0.2) { "#" } else if rng.chance(0.1) { "w" } else { "." })
+    }
+
+    map.add("{right}\n")
   }
 
   map

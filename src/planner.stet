@@ -1,15 +1,19 @@
 // Chooses the boundaries. The herd takes a lane along a shortest route between the paddocks. Where
 // the lane passes water, the herd gathers, and the ground behind it closes as the next leg opens.
+// With a limit on the walk to water, the route goes from water to water, and the lane narrows
+// where its sides would be too far from a drink.
+import ./distance { near_water }
 import ./grid { Cell, is_beside, touches, trails }
-import ./plan { Boundary, Plan, common_water, have_common_water, is_safe, is_sound }
+import ./plan { Boundary, MaxWalk, Plan, common_water, have_common_water, is_safe, is_sound }
 import ./ranch { Ranch }
 import ./refusal { Refusal, can_move }
+import ./routes
 
 // Without this, a lane beside a stream would have a stage for every step.
 const min_steps_per_leg = 5
 
 // Plans the move, or fails with a Refusal.
-pub fn make_plan(land: Ranch) -> Plan {
+pub fn make_plan(land: Ranch, max_walk: MaxWalk? = none) -> Plan {
   claim succeeds == can_move(land)
   claim if succeeds { identical(result.land, land) }
   claim if fails Refusal(reason) { refusal.is_true(land, reason) }
@@ -17,16 +21,26 @@ pub fn make_plan(land: Ranch) -> Plan {
   claim terminates
 
   if refusal.find(land) is some(reason) { fail reason }
-  Plan.checked(land, propose(land)) else panic("a move that isn't refused has a safe plan")
+  if max_walk is some(limit) and refusal.find_far_ground(land, limit) is some(reason) {
+    fail reason
+  }
+
+  Plan.checked(land, propose(land, max_walk), max_walk)
+    else panic("a move that isn't refused has a safe plan")
 }
 
-fn propose(land: Ranch) -> List<Boundary> {
+fn propose(land: Ranch, max_walk: MaxWalk?) -> List<Boundary> {
   proved require can_move(land)
-  claim is_safe(land, result)
+  claim if succeeds { is_safe(land, result) }
 
   var boundaries: List<Boundary> = [Frozen.of(land.old_paddock)]
   if common_water(land, land.old_paddock, land.new_paddock) is none {
-    boundaries.append(legs(land, shortest_route(land)))
+    if max_walk is some(limit) {
+      route = routes.shortest_within(land, limit) else fail refusal.explain_dry_route(land)
+      boundaries.append(legs_within(land, route, limit))
+    } else {
+      boundaries.append(legs(land, shortest_route(land)))
+    }
   }
 
   boundaries.push(Frozen.of(land.new_paddock))
@@ -81,6 +95,30 @@ fn legs(land: Ranch, route: [Cell]) -> List<Boundary> {
   proof grid.join_pieces(approach, land.new_paddock, last_leg)
   finished.push(Frozen.of(last_leg))
   finished
+}
+
+// Splits a route that goes from water to water. Each leg starts on the water where the last ended.
+fn legs_within(land: Ranch, route: [Cell], max_walk: MaxWalk) -> List<Boundary> {
+  var finished = List<Boundary>(), start = 0
+  for index, cell in route {
+    steps_left = route.size - 1 - index
+    is_stop = min(index - start, steps_left) >= min_steps_per_leg and land.water.has(cell)
+    if is_stop or steps_left == 0 {
+      ground = leg_ground(land, route, start, index)
+      finished.push(Frozen.of(near_water(ground, land.water, max_walk)))
+      start = index
+    }
+  }
+
+  finished
+}
+
+// The lane along a part of the route. The first leg takes in the old paddock, and the last the new.
+fn leg_ground(land: Ranch, route: [Cell], start: Int, end: Int) -> Set<Cell> {
+  var ground = if start == 0 { land.old_paddock } else { Set<Cell>() }
+  for index in start..end + 1 { ground.extend(lane_at(land, route[index])) }
+  if end == route.size - 1 { ground.add_all(land.new_paddock) }
+  ground
 }
 
 // A walk over passable ground, from the edge of the old paddock to the edge of the new one.

@@ -1,7 +1,7 @@
 import ./model { Spot }
 
-fn drawings(map: Str) -> List<Text> {
-  move = make_plan(ranch.parse(map))
+fn drawings(map: Str, max_walk: MaxWalk? = none) -> List<Text> {
+  move = make_plan(ranch.parse(map), max_walk)
   move.boundaries.map(boundary => move.land.draw(boundary.value).trim_end().replace("\n", "/"))
 }
 
@@ -79,4 +79,62 @@ test "the random maps include many moves of each kind" {
   }
 
   expect 50 <= planned <= 150
+}
+
+test "with a limit, paddocks that share water still need no stage between them" {
+  expect drawings("aXb", 1) == ["oW.", ".Wo"]
+  expect make_plan(ranch.parse("aaXb"), 1) fails :far_ground(:origin, _, 2)
+}
+
+test "with a limit, a leg ends at the first water that's 5 steps from its start and from the end" {
+  expect drawings("A....w....B", 9) == ["W....w....w", "WooooWo...w", "w...oWooooW", "w....w....W"]
+  expect drawings(each("A...w.....B", "A.....w...B"), 9).size == 3
+  expect drawings("A....ww....B", 9)[1] == "WooooWW....w"
+}
+
+test "the other reasons for a refusal come before the limit's" {
+  expect make_plan(ranch.parse("aaaA#B"), 1) fails :no_route(_, _)
+  expect make_plan(ranch.parse("aaaA.b"), 1) fails :dry(:destination)
+}
+
+fn spots_of(cells: [Cell]) -> List<Spot> { cells.map(cell => (cell.row, cell.column)) }
+
+// Returns how many stages the plan has, or none if the limit refuses the move.
+fn check_limit_against_model(map: Str, limit: MaxWalk, smallest: Int) -> Int? {
+  move = make_plan(ranch.parse(map), limit) catch reason {
+    expect limit < smallest
+    expect "{reason}".ends_with("The smallest limit that allows the move is {smallest}.")
+    return none
+  }
+
+  expect limit >= smallest
+  route = routes.shortest_within(move.land, limit) else panic("the move was planned")
+  stages = move.boundaries.map(boundary => spots_of(boundary.value.keys()).sorted())
+  expect stages
+    == [model.old_paddock(map)] + model.legs(map, spots_of(route), limit) + [model.new_paddock(map)]
+  for number, stage in stages {
+    expect model.range(map, stage, stage[0]).size == stage.size
+    expect move.longest_walk(number) == model.longest_walk(map, stage) <= limit
+    if number > 0 { expect model.share_water(map, stages[number - 1], stage) }
+  }
+
+  stages.size
+}
+
+test "a limit refuses a move only if it's below the smallest, and legs are as the model's" (
+  seed: Int,
+) {
+  map = each(model.random_map(seed), model.random_trek(seed))
+  if not model.can_move(map) { return }
+  smallest = model.smallest_limit(map)
+  for limit in [1, max(smallest - 1, 1), smallest, smallest + 1, Int.max_value()] {
+    _ = check_limit_against_model(map, limit, smallest)
+  }
+}
+
+test "the random treks include moves that a limit refuses, and ones with several legs" {
+  maps = List.filled_by(60, seed => model.random_trek(seed)).filter(map => model.can_move(map))
+  sizes = maps.map(map => check_limit_against_model(map, 3, model.smallest_limit(map)))
+  expect sizes.count(size => size is none) >= 10
+  expect sizes.count(size => size is some(stages) and stages > 3) >= 5
 }
