@@ -2,7 +2,7 @@
 import cli
 import io
 import system
-import ./plan { Plan }
+import ./plan { MaxWalk, Plan }
 import ./planner
 import ./ranch
 import ./report
@@ -10,8 +10,12 @@ import ./simulation { Settings, Simulation }
 
 // Moves a herd from one virtual paddock to another.
 type Command =
-  | plan(map: cli.File)           // draw the stages of the move, or say why it's refused
-  | run(map: cli.File, Settings)  // simulate the move, with lost messages and crashes
+  | plan(map: cli.File, Limit)           // draw the stages of the move, or say why it's refused
+  | run(map: cli.File, Limit, Settings)  // simulate the move, with lost messages and crashes
+
+data Limit {
+  max_walk: MaxWalk?,  // keep every animal within N steps of water
+}
 
 Command is cli.Cli
 
@@ -25,16 +29,16 @@ table Exit    | code: u8 {
 
 type Failure { exit: Exit, message: Text }
 
-fn plan_move(map: cli.File) -> Plan {
-  // A plan or a refusal is about the map that's in the file.
-  claim before planner.make_plan(land) {
-    any io.read_text(path, _) returned text {
+fn plan_move(map: cli.File, limit: Limit) -> Plan {
+  // A plan or a refusal is about the map that's in the file, and the limit that was given.
+  claim before planner.make_plan(land, max_walk) {
+    max_walk == limit.max_walk and any io.read_text(path, _) returned text {
       path == map.path() and ranch.is_drawn_by(land, text.trim_end().lines())
     }
   }
 
   claim if succeeds {
-    any planner.make_plan(_) returned move { identical(move, result) }
+    any planner.make_plan(_, _) returned move { identical(move, result) }
   }
 
   claim if fails Failure(failure) { (failure.exit is :refused) == planner.make_plan failed _ }
@@ -47,13 +51,13 @@ fn plan_move(map: cli.File) -> Plan {
     fail Failure { exit: :bad_input, message: "{map.text()}: {e}" }
   }
 
-  planner.make_plan(land) catch reason {
+  planner.make_plan(land, limit.max_walk) catch reason {
     fail Failure { exit: :refused, message: "the move is refused: {reason}" }
   }
 }
 
-fn print_plan(map: cli.File) -> Exit {
-  move = plan_move(map)
+fn print_plan(map: cli.File, limit: Limit) -> Exit {
+  move = plan_move(map, limit)
   io.with_stdout(
     print => for stage, boundary in move.boundaries {
       if stage > 0 { print("\n") }
@@ -65,11 +69,11 @@ fn print_plan(map: cli.File) -> Exit {
   :done
 }
 
-fn print_run(map: cli.File, settings: Settings) -> Exit {
+fn print_run(map: cli.File, limit: Limit, settings: Settings) -> Exit {
   // The report is about that plan and the whole herd, and the exit code agrees with it.
   claim before report.outcome(cluster, _) {
-    cluster.herd.size == settings.collars and any plan_move(file) returned move {
-      file == map and identical(cluster.station.plan.value, move)
+    cluster.herd.size == settings.collars and any plan_move(file, kept) returned move {
+      file == map and kept == limit and identical(cluster.station.plan.value, move)
     }
   }
 
@@ -77,7 +81,7 @@ fn print_run(map: cli.File, settings: Settings) -> Exit {
     any report.outcome(cluster, _) returned _ { (result is :done) == cluster.is_complete() }
   }
 
-  var run = Simulation.new(plan_move(map), settings), tally = report.Tally.new()
+  var run = Simulation.new(plan_move(map, limit), settings), tally = report.Tally.new()
   io.with_stdout(print => {
     while not run.is_over() {
       for event in run.advance() {
@@ -101,8 +105,8 @@ fn complain(exit: Exit, message: Str) -> u8 {
 fn main() -> u8 {
   command = cli.read<Command>("fence") catch e { return cli.report(e) }
   exit = match command {
-    :plan(map) => print_plan(map)
-    :run(map, settings) => print_run(map, settings)
+    :plan(map, limit) => print_plan(map, limit)
+    :run(map, limit, settings) => print_run(map, limit, settings)
   } catch e {
     return match e {
       Failure(failure) => complain(failure.exit, failure.message)

@@ -12,6 +12,12 @@ fn with_maps(scene: fn()) {
     ("dry", "aB"),
     ("split", "A.aB"),
     ("cliff", "A#B"),
+    ("detour", "A.........B\n.#########.\n.....w.....\n"),
+    ("wide", "aa.............bb\naA......w......Bb\naa.............bb\n"),
+    ("dead_end", "A.........B\n#####.#####\n#####w#####\n"),
+    ("close", "A..w..w..w..B\n"),
+    ("gap", "A....w.........w...B\n"),
+    ("deep", "Aaaaw.........B\naaaa...........\n"),
   ]
   scenarios.run(main, autostart: false, files: files.map(x => (x.0, x.1.bytes)), scene)
 }
@@ -177,5 +183,164 @@ test "a setting that's out of range exits with 2" with scenarios {
       "--repeats nan",
     )
     expect run_command("run lane {option}").exit_code == 2
+  })
+}
+
+test "a tight limit sends the lane around by the water" with scenarios {
+  stdout = """
+    Stage 0, the old paddock: 1 cell; the longest walk to water is 0 steps
+    W.........w
+    .#########.
+    .....w.....
+
+    Stage 1: 10 cells, sharing the water at row 1, column 1 with stage 0; the longest walk to water is 3 steps
+    Wo........w
+    o#########.
+    oooooWo....
+
+    Stage 2: 10 cells, sharing the water at row 3, column 6 with stage 1; the longest walk to water is 3 steps
+    w........oW
+    .#########o
+    ....oWooooo
+
+    Stage 3, the new paddock: 1 cell, sharing the water at row 1, column 11 with stage 2; the longest walk to water is 0 steps
+    w.........W
+    .#########.
+    .....w.....
+
+    """
+  with_maps(() => {
+    expect run_command("plan detour --max-walk 3") == CommandResult { stdout }
+  })
+}
+
+test "a loose limit lets the lane go straight" with scenarios {
+  stdout = """
+    Stage 0, the old paddock: 1 cell; the longest walk to water is 0 steps
+    W.........w
+    .#########.
+    .....w.....
+
+    Stage 1: 13 cells, sharing the water at row 1, column 1 with stage 0; the longest walk to water is 5 steps
+    WoooooooooW
+    o#########o
+    .....w.....
+
+    Stage 2, the new paddock: 1 cell, sharing the water at row 1, column 11 with stage 1; the longest walk to water is 0 steps
+    w.........W
+    .#########.
+    .....w.....
+
+    """
+  with_maps(() => {
+    expect run_command("plan detour --max-walk 5") == CommandResult { stdout }
+  })
+}
+
+test "a limit narrows the lane where its sides are too far from water" with scenarios {
+  stdout = """
+    Stage 0, the old paddock: 6 cells; the longest walk to water is 2 steps
+    oo...............
+    oW......w......w.
+    oo...............
+
+    Stage 1: 24 cells, sharing the water at row 2, column 2 with stage 0; the longest walk to water is 3 steps
+    oooo..ooo........
+    oWooooooWo.....w.
+    oooo..ooo........
+
+    Stage 2: 24 cells, sharing the water at row 2, column 9 with stage 1; the longest walk to water is 3 steps
+    ........ooo..oooo
+    .w.....oWooooooWo
+    ........ooo..oooo
+
+    Stage 3, the new paddock: 6 cells, sharing the water at row 2, column 16 with stage 2; the longest walk to water is 2 steps
+    ...............oo
+    .w......w......Wo
+    ...............oo
+
+    """
+  with_maps(() => {
+    expect run_command("plan wide --max-walk 3") == CommandResult { stdout }
+  })
+}
+
+test "a limit can make the lane double back from a dead end" with scenarios {
+  stdout = """
+    Stage 0, the old paddock: 1 cell; the longest walk to water is 0 steps
+    W.........w
+    #####.#####
+    #####w#####
+
+    Stage 1: 9 cells, sharing the water at row 1, column 1 with stage 0; the longest walk to water is 3 steps
+    Woooooo...w
+    #####o#####
+    #####W#####
+
+    Stage 2: 9 cells, sharing the water at row 3, column 6 with stage 1; the longest walk to water is 3 steps
+    w...ooooooW
+    #####o#####
+    #####W#####
+
+    Stage 3, the new paddock: 1 cell, sharing the water at row 1, column 11 with stage 2; the longest walk to water is 0 steps
+    w.........W
+    #####.#####
+    #####w#####
+
+    """
+  with_maps(() => {
+    expect run_command("plan dead_end --max-walk 3") == CommandResult { stdout }
+  })
+}
+
+test "a limit doesn't end a leg at every water point" with scenarios {
+  stdout = """
+    Stage 0, the old paddock: 1 cell; the longest walk to water is 0 steps
+    W..w..w..w..w
+
+    Stage 1: 8 cells, sharing the water at row 1, column 1 with stage 0; the longest walk to water is 1 step
+    WooWooWo.w..w
+
+    Stage 2: 8 cells, sharing the water at row 1, column 7 with stage 1; the longest walk to water is 1 step
+    w..w.oWooWooW
+
+    Stage 3, the new paddock: 1 cell, sharing the water at row 1, column 13 with stage 2; the longest walk to water is 0 steps
+    w..w..w..w..W
+
+    """
+  with_maps(() => {
+    expect run_command("plan close --max-walk 1") == CommandResult { stdout }
+  })
+}
+
+test "a limit's refusal says where water is lacking, and gives a limit that works" with scenarios {
+  command = each("plan", "run")
+  with_maps(() => {
+    expect run_command("{command} gap --max-walk 2") == refused(
+      "the water is too far apart. "
+        + "The best route has 10 dry steps, from row 1, column 6 to row 1, column 16. "
+        + "The smallest limit that allows the move is 5."
+    )
+    expect run_command("{command} deep --max-walk 2") == refused(
+      "the old paddock has ground too far from water. The walk from row 2, column 4 is 4 steps. "
+        + "The smallest limit that allows the move is 5."
+    )
+    for map in ["gap", "deep"] {
+      expect run_command("{command} {map} --max-walk 4").exit_code == 1
+      expect run_command("{command} {map} --max-walk 5").exit_code == 0
+    }
+  })
+}
+
+test "a limit has to be a whole number, at least 1" with scenarios {
+  command = each("plan", "run")
+  with_maps(() => {
+    expect run_command("{command} lane --max-walk 0")
+      == bad_input("--max-walk: must be at least 1 (see --help)")
+    for value in ["-1", "1.5", "far", ""] {
+      expect run_command("{command} lane --max-walk={value}").exit_code == 2
+    }
+
+    expect run_command("{command} lane --max-walk {Int.max_value()}").exit_code == 0
   })
 }
