@@ -16,6 +16,7 @@ fn with_maps(scene: fn()) {
     ("wide", "aa.............bb\naA......w......Bb\naa.............bb\n"),
     ("dead_end", "A.........B\n#####.#####\n#####w#####\n"),
     ("close", "A..w..w..w..B\n"),
+    ("corner", "Aa........B\na#########.\n.....w.....\n"),
     ("gap", "A....w.........w...B\n"),
     ("deep", "Aaaaw.........B\naaaa...........\n"),
   ]
@@ -342,5 +343,20 @@ test "a limit has to be a whole number, at least 1" with scenarios {
     }
 
     expect run_command("{command} lane --max-walk {Int.max_value()}").exit_code == 0
+  })
+}
+
+test "an unfinished run with a limit gives the longest walk to water" with scenarios {
+  stdout = """
+    The move is unfinished after 1 tick, at stage 0 of 3.
+    The coordinator is waiting for collar 1.
+    Every animal can walk to the water at row 1, column 1.
+    The longest walk to water is 1 step.
+    Messages: 1 sent, 0 repeated, 1 lost. Crashes: 0.
+
+    """
+  options = "--max-walk 3 --collars 1 --silent 1 --ticks 1 --loss 0 --repeats 0 --crashes 0"
+  with_maps(() => {
+    expect run_command("run corner {options}") == CommandResult { exit_code: 3, stdout }
   })
 }

@@ -68,7 +68,7 @@ pub fn outcome(cluster: Cluster, ticks: Int) -> Text {
 
   // Otherwise it names water that the whole herd can reach.
   claim cluster.is_complete() or any water: Cell {
-    result.ends_with("Every animal can walk to the water at {water}.")
+    result.ends_with("Every animal can walk to the water at {water}.{walk_line(cluster)}")
       and every animal in cluster.herd { can_drink_at(land, animal, water) }
   }
 
@@ -82,7 +82,7 @@ pub fn outcome(cluster: Cluster, ticks: Int) -> Text {
   water = water_for_all(cluster)
   text = "The move is unfinished after {time}, at stage {current} of {move.last_stage()}.\n"
     + "{holdup(cluster)}\n"
-    + "Every animal can walk to the water at {water}."
+    + "Every animal can walk to the water at {water}.{walk_line(cluster)}"
 
   // This is the first letter that tells it from a complete move's report.
   prove text.bytes["The move is ".size] == 'u'
@@ -100,6 +100,18 @@ fn water_for_all(cluster: Cluster) -> Cell {
   front = stages.max_by(stage => stage.number) else panic("there's a herd")
   common_water(cluster.station.plan.land, rear.boundary.value, front.boundary.value)
     else panic("any two collars share water")
+}
+
+// A move with a limit has one more line.
+fn walk_line(cluster: Cluster) -> Text {
+  if cluster.station.plan.max_walk is none { return "" }
+  "\nThe longest walk to water is {longest_walk(cluster).with_noun("step", "steps")}."
+}
+
+// This covers the stages that collars are on, which may not be the one that's being offered.
+fn longest_walk(cluster: Cluster) -> Int {
+  stages = Set.of(cluster.herd.map(animal => animal.active().number))
+  stages.map(stage => cluster.station.plan.longest_walk(stage)).max() else panic("there's a herd")
 }
 
 // A crash is seldom what has stalled a move, so the collars are named even during one.

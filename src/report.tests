@@ -33,6 +33,30 @@ test "wherever a run stops, the whole herd can reach the water that's named" {
   expect split_at.keys() == [0, 1, 2, 3]
 }
 
+test "with a limit, the report gives the longest walk of the stages that collars are on" {
+  uneven = "Aa......w....w......bB"
+  var run = Simulation.new(planner.make_plan(ranch.parse(uneven), 4), Settings { seed: each(1..4) })
+  var figures = List<Int>()
+  while not run.is_over() {
+    walks = run.cluster.herd.map(animal => {
+      model.longest_walk(
+        uneven,
+        animal.active().boundary.value.map(cell => (cell.row, cell.column)),
+      )
+    })
+
+    longest = walks.max() else panic("there's a herd")
+    expect outcome(run.cluster, run.tick).lines()[3..]
+      == ["The longest walk to water is {longest.with_noun("step", "steps")}."]
+    figures.push(longest)
+    _ = run.advance()
+  }
+
+  figures.dedup()
+  expect figures == [1, 4, 2, 4, 1]
+  expect outcome(run.cluster, run.tick).lines().size == 1
+}
+
 fn collars_named(report: Str) -> List<Int> {
   report.lines()[1].words().filter_map(word => word.trim_chars(ascii_set(",.")).to_int())
 }

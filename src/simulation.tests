@@ -239,6 +239,32 @@ test "on any map and network, water is shared at every tick and the herd arrives
   expect run.cluster.is_complete() and ranges.all(range => range == model.new_paddock(map))
 }
 
+test "with a limit, each animal is near water at every tick, and the herd arrives" (
+  seed: u16,
+  loss: Level,
+  crashes: Level,
+) {
+  map = model.random_trek(seed)
+  if not model.can_move(map) { return }
+  limit = model.smallest_limit(map)
+  settings = Settings { collars: 3, seed, loss: F64(loss) * 15.0, crashes: F64(crashes) }
+  var run = Simulation.new(planner.make_plan(ranch.parse(map), limit), settings)
+  var walks_by_stage = Map<Int, Map<model.Spot, Int>>()
+  while not run.is_over() {
+    for animal in run.cluster.herd {
+      walks = walks_by_stage.get_or_insert_by(animal.active().number, () => {
+        model.walks(map, animal.active().boundary.value.map(cell => (cell.row, cell.column)))
+      })
+
+      expect walks[(animal.position.row, animal.position.column)] <= limit
+    }
+
+    _ = run.advance()
+  }
+
+  expect run.cluster.is_complete()
+}
+
 // At 100%, with a downtime of 1, the crashes keep a strict rhythm that a timer could fall in with.
 test "the herd arrives however often nodes crash, and whatever the pace of the offers" (
   seed: u16,
