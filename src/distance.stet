@@ -1,39 +1,130 @@
 // How many steps an animal has to take to get somewhere.
-import ./grid { Cell }
+part distance_lemmas
+
+import ./grid { Cell, Walk, can_walk, is_beside, is_on_grid, is_one_piece, is_walk }
+
+// An animal can get from one cell to the other in at most this many steps, inside the area.
+pub spec fn is_within(area: Set<Cell>, from: Cell, to: Cell, steps: Int) -> Bool {
+  any walk: Walk {
+    is_walk(area, walk.cells, from, to) and walk.cells.size - 1 <= steps
+  }
+}
+
+pub spec fn is_near(area: Set<Cell>, goals: Set<Cell>, cell: Cell, steps: Int) -> Bool {
+  any goal: Cell { goals.has(goal) and is_within(area, cell, goal, steps) }
+}
+
+// No cell of the area has a walk to water that's over the limit.
+pub spec fn is_watered(area: Set<Cell>, water: Set<Cell>, max_walk: Int) -> Bool {
+  every cell in area { is_near(area, water, cell, max_walk) }
+}
 
 // Maps each cell that can reach a goal inside the area to the fewest steps that it takes.
 pub fn steps_to(area: Set<Cell>, goals: Set<Cell>) -> Map<Cell, Int> {
+  proved require every cell in area { is_on_grid(cell) }
+  claim every cell, count in result {
+    area.has(cell) and 0 <= count < result.size and is_near(area, goals, cell, count)
+  }
+
+  claim every cell: Cell, count: Int {
+    if is_near(area, goals, cell, count) { result.has(cell) and result[cell] <= count }
+  }
+
+  claim every cell: Cell, goal: Cell {
+    if goals.has(goal) and can_walk(area, cell, goal) { result.has(cell) }
+  }
+
+  claim never panics
+  claim terminates
+
   var steps = Map<Cell, Int>(), explored = 0
 
   // This doesn't loop over the goals, since a stage has little of a large map's water.
   for cell in area {
+    invariant every each, count in steps { area.has(each) and goals.has(each) and count == 0 }
+    invariant every each in area {
+      if goals.has(each) and not _rest.has(each) { steps.has(each) }
+    }
+
     if goals.has(cell) { steps[cell] = 0 }
   }
 
+  prove every cell, count in steps { is_near(area, goals, cell, count) } by {
+    at_goal(area, goals, cell)
+  }
+
   while explored < steps.size {
+    invariant 0 <= explored <= steps.size
+    invariant is_spreading(area, goals, steps)
+    invariant every i in 0..explored { is_spread(area, steps, steps.key_at(i)) }
+    invariant if explored < steps.size {
+      every _, count in steps { count <= steps.value_at(explored) + 1 }
+    }
+
+    decreases area.size - explored
+
+    proof pigeonhole(steps.keys(), cell => cell, area.keys())
     here = steps.key_at(explored)
     one_more = steps.value_at(explored) + 1
-    for next in here.neighbors() {
-      if not steps.has(next) and area.has(next) { steps[next] = one_more }
+    around = here.neighbors()
+    for at, next in around {
+      invariant explored < steps.size and steps.key_at(explored) == here
+      invariant steps.value_at(explored) + 1 == one_more
+      invariant is_spreading(area, goals, steps)
+      invariant every i in 0..explored { is_spread(area, steps, steps.key_at(i)) }
+      invariant every _, count in steps { count <= one_more }
+      invariant every i in 0..at {
+        if area.has(around[i]) { steps.has(around[i]) }
+      }
+
+      if not steps.has(next) and area.has(next) {
+        proof step_back(area, goals, next, here, one_more - 1)
+        steps[next] = one_more
+      }
     }
 
     explored += 1
   }
 
+  proof no_shorter_walks(area, goals, steps)
   steps
 }
 
-// Leaves out the cells whose walk to water, inside the area, is over the limit.
+// Leaves out the cells whose walk to water, inside the area, is over the limit. That makes no other
+// cell's walk longer.
 pub fn near_water(area: Set<Cell>, water: Set<Cell>, max_walk: Int) -> Set<Cell> {
+  proved require every cell in area { is_on_grid(cell) }
+  claim every cell: Cell { result.has(cell) == is_near(area, water, cell, max_walk) }
+  claim every cell in result { area.has(cell) }
+  claim is_watered(result, water, max_walk)
+  claim never panics
+  claim terminates
+
   walks = steps_to(area, water)
-  area.filter(cell => walks.get(cell) is some(steps) and steps <= max_walk)
+  near = area.filter(cell => walks.get(cell) is some(steps) and steps <= max_walk)
+  proof trimming_keeps_walks(area, near, water, max_walk)
+  near
 }
 
 pub data Farthest { cell: Cell, steps: Int }
 
-// Finds the longest walk to water inside an area that's in one piece and has water. Of the cells
-// that tie, it returns the first by row and then column.
+// The cell's walk to water is just that long, and no other in the area is longer.
+pub spec fn is_farthest(area: Set<Cell>, water: Set<Cell>, walk: Farthest) -> Bool {
+  area.has(walk.cell)
+    and is_watered(area, water, walk.steps)
+    and not is_near(area, water, walk.cell, walk.steps - 1)
+}
+
+// Finds the longest walk to water inside an area. Of the cells that tie, it returns the first by
+// row and then column.
 pub fn farthest(area: Set<Cell>, water: Set<Cell>) -> Farthest {
+  proved require every cell in area { is_on_grid(cell) }
+  proved require is_one_piece(area), any cell in area { water.has(cell) }
+  claim is_farthest(area, water, result)
+  claim every limit: Int { is_watered(area, water, limit) == (result.steps <= limit) }
+  claim never panics
+  claim terminates
+
   walks = steps_to(area, water).map((cell, steps) => Farthest { cell, steps })
   walks.min_by(walk => (-walk.steps, walk.cell.row, walk.cell.column))
     else panic("the area has water")

@@ -2,6 +2,7 @@
 // exist, and so at every moment of every run. That no collar goes back a stage is claimed on
 // Cluster itself.
 import ./cluster { Cluster }
+import ./distance { is_near }
 import ./grid { Cell, can_walk }
 import ./nodes { Animal }
 import ./plan { have_common_water, is_sound }
@@ -32,6 +33,17 @@ pub proof fn water_is_shared(cluster: Cluster, a: Int, b: Int) {
 
   // Each animal is inside a boundary that's in one piece, so it can walk to that water.
   prove is_sound(land, boundaries[i].value) and is_sound(land, boundaries[j].value)
+}
+
+// With a limit, an animal is within that many steps of water, inside its collar's active boundary.
+pub proof fn water_is_near(cluster: Cluster, index: Int) {
+  require 0 <= index < cluster.herd.size
+
+  spec animal = cluster.herd[index]
+  spec move = cluster.station.plan
+  claim if move.max_walk is some(limit) {
+    is_near(animal.active().boundary.value, move.land.water, animal.position, limit)
+  }
 }
 
 // An animal is inside its boundary, and that has no impassable ground in it.

@@ -1,6 +1,6 @@
 // A plan is the list of boundaries that a herd goes through. Only a safe one can be made, so the
 // planner that proposes it doesn't have to be trusted.
-import ./distance { farthest }
+import ./distance { farthest, is_watered }
 import ./grid { Cell, find_split, is_one_piece }
 import ./ranch { Ranch }
 
@@ -17,6 +17,7 @@ pub type Plan {
   pub readonly max_walk: MaxWalk?,
 }
   claim is_safe(@land, @boundaries)
+  claim keeps_limit(@land, @boundaries, @max_walk)
 
 // Collars are never more than one stage apart, so only consecutive stages have to share water.
 // Each boundary is in one piece, so an animal can reach that water from anywhere inside it.
@@ -28,6 +29,12 @@ pub spec fn is_safe(land: Ranch, boundaries: [Boundary]) -> Bool {
     and (every i in 1..boundaries.size {
       have_common_water(land, boundaries[i - 1].value, boundaries[i].value)
     })
+}
+
+pub spec fn keeps_limit(land: Ranch, boundaries: [Boundary], max_walk: MaxWalk?) -> Bool {
+  if max_walk is some(limit) {
+    every i in 0..boundaries.size { is_watered(boundaries[i].value, land.water, limit) }
+  }
 }
 
 pub spec fn is_sound(land: Ranch, area: Set<Cell>) -> Bool {
@@ -57,9 +64,12 @@ pub fn Plan.checked(
   take boundaries: List<Boundary>,
   max_walk: MaxWalk? = none,
 ) -> Plan? {
-  claim (result is not none) == is_safe(old land, old boundaries)
+  claim (result is not none)
+    == (is_safe(old land, old boundaries) and keeps_limit(old land, old boundaries, max_walk))
   claim if result is some(plan) {
-    identical(plan.land, old land) and identical(plan.boundaries, old boundaries)
+    identical(plan.land, old land)
+      and identical(plan.boundaries, old boundaries)
+      and plan.max_walk == max_walk
   }
 
   if boundaries.size < 2 { return none }
@@ -76,7 +86,10 @@ pub fn Plan.checked(
   }
 
   if max_walk is some(limit) {
-    for boundary in boundaries {
+    for stage, boundary in boundaries {
+      invariant every i in 0..stage { is_watered(boundaries[i].value, land.water, limit) }
+
+      proof has_water(land, boundaries, stage)
       if farthest(boundary.value, land.water).steps > limit { return none }
     }
   }
@@ -86,7 +99,22 @@ pub fn Plan.checked(
 
 pub fn Plan.last_stage(self) -> Int { @boundaries.size - 1 }
 
+// Every stage shares water with the one before it or the one after.
+pub proof fn has_water(land: Ranch, boundaries: [Boundary], stage: Int) {
+  require is_safe(land, boundaries), 0 <= stage < boundaries.size
+  claim any cell in boundaries[stage].value { land.water.has(cell) }
+
+  later = max(stage, 1)
+  prove have_common_water(land, boundaries[later - 1].value, boundaries[later].value)
+}
+
 pub fn Plan.longest_walk(self, stage: Int) -> Int {
+  require 0 <= stage < @boundaries.size
+  claim every limit: Int {
+    is_watered(@boundaries[stage].value, @land.water, limit) == (result <= limit)
+  }
+
+  proof has_water(@land, @boundaries, stage)
   farthest(@boundaries[stage].value, @land.water).steps
 }
 

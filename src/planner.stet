@@ -2,11 +2,15 @@
 // the lane passes water, the herd gathers, and the ground behind it closes as the next leg opens.
 // With a limit on the walk to water, the route goes from water to water, and the lane narrows
 // where its sides would be too far from a drink.
-import ./distance { near_water }
-import ./grid { Cell, is_beside, touches, trails }
-import ./plan { Boundary, MaxWalk, Plan, common_water, have_common_water, is_safe, is_sound }
+part planner_lemmas
+
+import ./distance { is_near, is_watered, near_water }
+import ./grid { Cell, can_walk, is_beside, is_one_piece, touches, trails }
+import ./plan {
+  Boundary, MaxWalk, Plan, common_water, have_common_water, is_safe, is_sound, keeps_limit,
+}
 import ./ranch { Ranch }
-import ./refusal { Refusal, can_move }
+import ./refusal { Refusal, applies, can_keep, can_move, paddocks_keep }
 import ./routes
 
 // Without this, a lane beside a stream would have a stage for every step.
@@ -14,9 +18,9 @@ const min_steps_per_leg = 5
 
 // Plans the move, or fails with a Refusal.
 pub fn make_plan(land: Ranch, max_walk: MaxWalk? = none) -> Plan {
-  claim succeeds == can_move(land)
-  claim if succeeds { identical(result.land, land) }
-  claim if fails Refusal(reason) { refusal.is_true(land, reason) }
+  claim succeeds == (can_move(land) and if max_walk is some(limit) { can_keep(land, limit) })
+  claim if succeeds { identical(result.land, land) and result.max_walk == max_walk }
+  claim if fails Refusal(reason) { refusal.is_true(land, reason) and applies(reason, max_walk) }
   claim never panics
   claim terminates
 
@@ -29,10 +33,26 @@ pub fn make_plan(land: Ranch, max_walk: MaxWalk? = none) -> Plan {
     else panic("a move that isn't refused has a safe plan")
 }
 
-fn propose(land: Ranch, max_walk: MaxWalk?) -> List<Boundary> {
-  proved require can_move(land)
-  claim if succeeds { is_safe(land, result) }
+// The smallest limit that a refusal gives really works, and none below it does.
+pub proof fn smallest_limit_works(land: Ranch, refused: MaxWalk, limit: MaxWalk) {
+  claim if make_plan(land, refused) fails :far_ground(_, _, smallest) {
+    (make_plan(land, limit) succeeds) == (limit >= smallest)
+  }
 
+  claim if make_plan(land, refused) fails :far_apart(_, smallest) {
+    (make_plan(land, limit) succeeds) == (limit >= smallest)
+  }
+}
+
+fn propose(land: Ranch, max_walk: MaxWalk?) -> List<Boundary> {
+  proved require can_move(land), if max_walk is some(limit) { paddocks_keep(land, limit) }
+  claim succeeds == if max_walk is some(limit) { can_keep(land, limit) } else { true }
+  claim if succeeds { is_safe(land, result) }
+  claim if succeeds { keeps_limit(land, result, max_walk) }
+  claim if fails Refusal(reason) { refusal.is_true(land, reason) and applies(reason, max_walk) }
+
+  proof refusal.water_is_joined(land)
+  proof if max_walk is some(limit) { routes.stay_put(land, 2 * limit + 1) }
   var boundaries: List<Boundary> = [Frozen.of(land.old_paddock)]
   if common_water(land, land.old_paddock, land.new_paddock) is none {
     if max_walk is some(limit) {
@@ -99,13 +119,30 @@ fn legs(land: Ranch, route: [Cell]) -> List<Boundary> {
 
 // Splits a route that goes from water to water. Each leg starts on the water where the last ended.
 fn legs_within(land: Ranch, route: [Cell], max_walk: MaxWalk) -> List<Boundary> {
+  proved require can_move(land), paddocks_keep(land, max_walk)
+  proved require routes.is_route(land, route, 2 * max_walk + 1)
+  claim result.size > 0 and sets_out_safely(land, result) and keeps_limit(land, result, max_walk)
+  claim every cell in land.new_paddock { result[result.size - 1].value.has(cell) }
+
   var finished = List<Boundary>(), start = 0
   for index, cell in route {
+    invariant 0 <= start <= index and start < route.size and land.water.has(route[start])
+    invariant sets_out_safely(land, finished) and keeps_limit(land, finished, max_walk)
+    invariant if finished.size == 0 {
+      start == 0
+    } else {
+      finished[finished.size - 1].value.has(route[start])
+    }
+
+    invariant if index == route.size {
+      finished.size > 0
+        and every each in land.new_paddock { finished[finished.size - 1].value.has(each) }
+    }
+
     steps_left = route.size - 1 - index
     is_stop = min(index - start, steps_left) >= min_steps_per_leg and land.water.has(cell)
     if is_stop or steps_left == 0 {
-      ground = leg_ground(land, route, start, index)
-      finished.push(Frozen.of(near_water(ground, land.water, max_walk)))
+      finished.push(Frozen.of(leg_within(land, route, start, index, max_walk)))
       start = index
     }
   }
@@ -113,10 +150,60 @@ fn legs_within(land: Ranch, route: [Cell], max_walk: MaxWalk) -> List<Boundary> 
   finished
 }
 
+// Leaving out the ground that's too far from water only ever narrows the lane.
+fn leg_within(land: Ranch, route: [Cell], start: Int, end: Int, max_walk: MaxWalk) -> Set<Cell> {
+  proved require can_move(land), paddocks_keep(land, max_walk)
+  proved require routes.is_route(land, route, 2 * max_walk + 1), 0 <= start <= end < route.size
+  proved require land.water.has(route[start]), land.water.has(route[end])
+  claim is_leg(land, route, start, end, result) and is_one_piece(result)
+  claim is_watered(result, land.water, max_walk)
+
+  ground = leg_ground(land, route, start, end)
+  leg = near_water(ground, land.water, max_walk)
+  proof trimming_keeps_leg(land, route, start, end, ground, leg, max_walk)
+  proof leg_is_one_piece(land, route, start, end, leg, 2 * max_walk + 1)
+  leg
+}
+
+// The area has a part of the route and any paddock at its ends, and otherwise only lane beside it.
+spec fn is_leg(land: Ranch, route: [Cell], start: Int, end: Int, area: Set<Cell>) -> Bool {
+  0 <= start <= end < route.size
+    and (every i in start..end + 1 { area.has(route[i]) })
+    and (every cell: Cell {
+      if is_taken_in(land, route, start, end, cell) { area.has(cell) }
+    })
+    and every cell in area {
+      land.walkable.has(cell)
+        and (is_taken_in(land, route, start, end, cell) or is_by_route(route, start, end + 1, cell))
+    }
+}
+
+spec fn is_taken_in(land: Ranch, route: [Cell], start: Int, end: Int, cell: Cell) -> Bool {
+  (start == 0 and land.old_paddock.has(cell))
+    or (end == route.size - 1 and land.new_paddock.has(cell))
+}
+
+spec fn is_by_route(route: [Cell], from: Int, to: Int, cell: Cell) -> Bool {
+  any i in max(from, 0)..min(to, route.size) { route[i] == cell or is_beside(route[i], cell) }
+}
+
 // The lane along a part of the route. The first leg takes in the old paddock, and the last the new.
 fn leg_ground(land: Ranch, route: [Cell], start: Int, end: Int) -> Set<Cell> {
+  proved require 0 <= start <= end < route.size, every cell in route { land.walkable.has(cell) }
+  claim is_leg(land, route, start, end, result)
+
   var ground = if start == 0 { land.old_paddock } else { Set<Cell>() }
-  for index in start..end + 1 { ground.extend(lane_at(land, route[index])) }
+  for index in start..end + 1 {
+    invariant every i in start..index { ground.has(route[i]) }
+    invariant every cell in land.old_paddock { start > 0 or ground.has(cell) }
+    invariant every cell in ground {
+      land.walkable.has(cell)
+        and ((start == 0 and land.old_paddock.has(cell)) or is_by_route(route, start, index, cell))
+    }
+
+    ground.extend(lane_at(land, route[index]))
+  }
+
   if end == route.size - 1 { ground.add_all(land.new_paddock) }
   ground
 }

@@ -1,9 +1,9 @@
 // Why a move can't be made.
-import ./distance { Farthest, farthest }
+import ./distance { Farthest, farthest, is_farthest, is_watered }
 import ./grid { Cell, can_walk, find_split, is_one_piece, reachable }
-import ./plan { Boundary, MaxWalk, is_safe }
+import ./plan { Boundary, MaxWalk, is_safe, keeps_limit }
 import ./ranch { Ranch }
-import ./routes { Stretch, driest_stretch, limit_for }
+import ./routes { Stretch, driest_stretch, has_route, is_driest, is_joined, limit_for }
 
 pub table Paddock | title: Str        | grass_symbol: Str | water_symbol: Str {
   origin          | "the old paddock" | "a"               | "A"
@@ -63,8 +63,34 @@ pub spec fn is_true(land: Ranch, reason: Refusal) -> Bool {
     :no_route(from, to) => land.old_paddock.has(from)
       and land.new_paddock.has(to)
       and not can_walk(land.walkable, from, to)
-    :far_ground(_, _, _) | :far_apart(_, _) => false
+    :far_ground(paddock, walk, smallest) =>
+      is_farthest(cells_of(land, paddock), land.water, walk) and is_smallest_limit(land, smallest)
+    :far_apart(stretch, smallest) => is_driest(land, stretch) and is_smallest_limit(land, smallest)
   }
+}
+
+// What the reason names is over the limit, if it's about one.
+pub spec fn applies(reason: Refusal, max_walk: MaxWalk?) -> Bool {
+  match reason {
+    :missing(_) | :dry(_) | :split(_, _, _) | :no_route(_, _) => true
+    :far_ground(_, walk, smallest) => max_walk is some(limit) and limit < min(walk.steps, smallest)
+    :far_apart(stretch, smallest) =>
+      max_walk is some(limit) and 2 * limit + 1 < stretch.steps and limit < smallest
+  }
+}
+
+spec fn is_smallest_limit(land: Ranch, smallest: Int) -> Bool {
+  can_move(land) and every limit: MaxWalk { can_keep(land, limit) == (limit >= smallest) }
+}
+
+pub spec fn paddocks_keep(land: Ranch, limit: Int) -> Bool {
+  is_watered(land.old_paddock, land.water, limit)
+    and is_watered(land.new_paddock, land.water, limit)
+}
+
+// Neither paddock has a walk over N, and some route has at most 2N+1 steps from water to water.
+pub spec fn can_keep(land: Ranch, limit: Int) -> Bool {
+  paddocks_keep(land, limit) and has_route(land, 2 * limit + 1)
 }
 
 spec fn can_keep_herd(land: Ranch, paddock: Set<Cell>) -> Bool {
@@ -82,7 +108,7 @@ pub spec fn can_move(land: Ranch) -> Bool {
 
 // Returns the first reason why the move can't be made, or none if it can.
 pub fn find(land: Ranch) -> Refusal? {
-  claim if result is some(reason) { is_true(land, reason) }
+  claim if result is some(reason) { is_true(land, reason) and applies(reason, none) }
   claim (result is none) == can_move(land)
   claim never panics
   claim terminates
@@ -109,7 +135,7 @@ pub fn find(land: Ranch) -> Refusal? {
 
 fn paddock_fault(land: Ranch, paddock: Paddock, cells: Set<Cell>) -> Refusal? {
   proved require identical(cells, cells_of(land, paddock))
-  claim if result is some(reason) { is_true(land, reason) }
+  claim if result is some(reason) { is_true(land, reason) and applies(reason, none) }
   claim (result is none) == can_keep_herd(land, cells)
 
   if cells.is_empty() { return :missing(paddock) }
@@ -120,6 +146,13 @@ fn paddock_fault(land: Ranch, paddock: Paddock, cells: Set<Cell>) -> Refusal? {
 
 // Returns the first paddock that has a walk over the limit, for a move that `find` allows.
 pub fn find_far_ground(land: Ranch, max_walk: MaxWalk) -> Refusal? {
+  proved require can_move(land)
+  claim if result is some(reason) { is_true(land, reason) and applies(reason, max_walk) }
+  claim (result is none) == paddocks_keep(land, max_walk)
+  claim never panics
+  claim terminates
+
+  proof water_is_joined(land)
   in_old = farthest(land.old_paddock, land.water)
   in_new = farthest(land.new_paddock, land.water)
   longest = max(in_old.steps, in_new.steps)
@@ -132,21 +165,45 @@ pub fn find_far_ground(land: Ranch, max_walk: MaxWalk) -> Refusal? {
 
 // Explains why no route keeps a limit that both paddocks do.
 pub fn explain_dry_route(land: Ranch) -> Refusal {
+  proved require can_move(land)
+  claim every limit: MaxWalk {
+    if paddocks_keep(land, limit) and not can_keep(land, limit) {
+      is_true(land, result) and applies(result, limit)
+    }
+  }
+
+  claim never panics
+  claim terminates
+
+  proof water_is_joined(land)
   stretch = driest_stretch(land)
   :far_apart(stretch, limit_for(stretch.steps))
 }
 
-// A true reason rules out every plan, so no better planner would have found one.
-pub proof fn rules_out_every_plan(land: Ranch, reason: Refusal, boundaries: [Boundary]) {
-  require is_true(land, reason)
-  claim not is_safe(land, boundaries)
+pub proof fn water_is_joined(land: Ranch) {
+  require can_move(land)
+  claim is_joined(land)
+}
 
-  if is_safe(land, boundaries) {
+// A true reason rules out every plan, so no better planner would have found one.
+pub proof fn rules_out_every_plan(
+  land: Ranch,
+  max_walk: MaxWalk?,
+  reason: Refusal,
+  boundaries: [Boundary],
+) {
+  require is_true(land, reason), applies(reason, max_walk)
+  claim not (is_safe(land, boundaries) and keeps_limit(land, boundaries, max_walk))
+
+  if is_safe(land, boundaries) and keeps_limit(land, boundaries, max_walk) {
     last = boundaries.size - 1
     prove plan.have_common_water(land, boundaries[0].value, boundaries[1].value)
     prove plan.have_common_water(land, boundaries[last - 1].value, boundaries[last].value)
     match reason {
-      :missing(_) | :dry(_) | :far_ground(_, _, _) | :far_apart(_, _) => {}
+      :missing(_) | :dry(_) => {}
+      :far_ground(_, _, _) | :far_apart(_, _) => if max_walk is some(limit) {
+        stages_keep(land, boundaries, limit)
+      }
       :split(:origin, from, to) => grid.widen(boundaries[0].value, land.old_paddock, from, to)
       :split(:destination, from, to) =>
         grid.widen(boundaries[last].value, land.new_paddock, from, to)
@@ -176,6 +233,48 @@ proof fn stages_lead_to(land: Ranch, boundaries: [Boundary], stage: Int, from: C
       // The rest of the way is inside this stage, which is all walkable.
       grid.widen(area, land.walkable, water, to)
       grid.walk_on(land.walkable, from, water, to)
+    }
+  }
+}
+
+// If any stages keep a limit, both paddocks do, and there's a route through the stages' water.
+proof fn stages_keep(land: Ranch, boundaries: [Boundary], limit: MaxWalk) {
+  require is_safe(land, boundaries), keeps_limit(land, boundaries, limit)
+  claim can_keep(land, limit)
+
+  last = boundaries.size - 1
+  distance.same_ground(boundaries[0].value, land.old_paddock, land.water, limit)
+  distance.same_ground(boundaries[last].value, land.new_paddock, land.water, limit)
+  plan.has_water(land, boundaries, last)
+  prove every water in boundaries[last].value {
+    if land.water.has(water) { has_route(land, 2 * limit + 1) }
+  } by {
+    stages_reach(land, boundaries, limit, last, water)
+    routes.arrive(land, water, 2 * limit + 1)
+  }
+}
+
+proof fn stages_reach(land: Ranch, boundaries: [Boundary], limit: MaxWalk, stage: Int, to: Cell) {
+  require is_safe(land, boundaries),
+    keeps_limit(land, boundaries, limit),
+    0 <= stage < boundaries.size
+  require boundaries[stage].value.has(to), land.water.has(to)
+  claim routes.can_reach(land, to, 2 * limit + 1)
+  decreases stage
+
+  area = boundaries[stage].value
+  if stage == 0 {
+    routes.set_out(land, to, 2 * limit + 1)
+  } else {
+    prove plan.have_common_water(land, boundaries[stage - 1].value, area)
+      and plan.is_sound(land, area)
+    prove every water: Cell {
+      if land.water.has(water) and boundaries[stage - 1].value.has(water) and area.has(water) {
+        routes.can_reach(land, to, 2 * limit + 1)
+      }
+    } by {
+      stages_reach(land, boundaries, limit, stage - 1, water)
+      routes.cross(land, area, water, to, limit)
     }
   }
 }

@@ -1,5 +1,6 @@
 // Tells the rancher what happened in a run.
 import ./cluster { Cluster, Node }
+import ./distance { is_watered }
 import ./grid { Cell }
 import ./guarantees { can_drink_at }
 import ./messages { Message }
@@ -110,6 +111,12 @@ fn walk_line(cluster: Cluster) -> Text {
 
 // This covers the stages that collars are on, which may not be the one that's being offered.
 fn longest_walk(cluster: Cluster) -> Int {
+  spec water = cluster.station.plan.land.water
+  claim every animal in cluster.herd { is_watered(animal.active().boundary.value, water, result) }
+  claim any animal in cluster.herd {
+    not is_watered(animal.active().boundary.value, water, result - 1)
+  }
+
   stages = Set.of(cluster.herd.map(animal => animal.active().number))
   stages.map(stage => cluster.station.plan.longest_walk(stage)).max() else panic("there's a herd")
 }

@@ -1,33 +1,129 @@
 // Finds routes from the old paddock's water to the new paddock's, by way of other water.
-import ./distance { near_water, steps_to }
-import ./grid { Cell }
+part route_lemmas, route_search
+
+import ./distance { is_near, is_watered, is_within, near_water, steps_to }
+import ./grid { Cell, Walk, can_walk, is_beside, is_walk }
 import ./plan { MaxWalk }
 import ./ranch { Ranch }
+
+// A walk from water in the old paddock, with no more than `longest` steps from water to water.
+pub spec fn leads_to(land: Ranch, cells: [Cell], to: Cell, longest: Int) -> Bool {
+  cells.size > 0
+    and is_start(land, cells[0])
+    and is_walk(land.walkable, cells, cells[0], to)
+    and every at in 1..cells.size { drank_within(land, cells, at, longest) }
+}
+
+pub spec fn drank_within(land: Ranch, cells: [Cell], at: Int, longest: Int) -> Bool {
+  any before in 0..min(at, cells.size) { land.water.has(cells[before]) and at - before <= longest }
+}
+
+spec fn is_start(land: Ranch, cell: Cell) -> Bool {
+  land.old_paddock.has(cell) and land.water.has(cell)
+}
+
+spec fn is_end(land: Ranch, cell: Cell) -> Bool {
+  land.new_paddock.has(cell) and land.water.has(cell)
+}
+
+// Such a walk is a route if it ends at water in the new paddock.
+pub spec fn is_route(land: Ranch, cells: [Cell], longest: Int) -> Bool {
+  cells.size > 0
+    and is_end(land, cells[cells.size - 1])
+    and leads_to(land, cells, cells[cells.size - 1], longest)
+}
+
+pub spec fn has_route(land: Ranch, longest: Int) -> Bool {
+  any walk: Walk { is_route(land, walk.cells, longest) }
+}
+
+// There's some route, however dry.
+pub spec fn is_joined(land: Ranch) -> Bool {
+  any from: Cell, to: Cell {
+    is_start(land, from) and is_end(land, to) and can_walk(land.walkable, from, to)
+  }
+}
 
 // Returns a route with the fewest steps, of those that have at most 2N+1 from each water point to
 // the next. It's none if there are no such routes.
 pub fn shortest_within(land: Ranch, max_walk: MaxWalk) -> List<Cell>? {
+  proved require is_joined(land)
+  claim (result is not none) == has_route(land, 2 * max_walk + 1)
+  claim if result is some(route) { is_route(land, route, 2 * max_walk + 1) }
+  claim never panics
+  claim terminates
+
   // There's such a route just if the ground that's near water joins the two paddocks' water.
   ground = near_water(land.walkable, land.water, max_walk)
   to_go = steps_to(ground, land.new_paddock.intersection(land.water))
+  proof near_ground_joins(land, ground, max_walk)
   if not land.old_paddock.any(cell => land.water.has(cell) and to_go.has(cell)) { return none }
-  search(land, max_walk, to_go)
+
+  prove has_route(land, 2 * max_walk + 1)
+  route = search(land, max_walk, to_go)
+  proof best_keeps(land, route, max_walk, 2 * max_walk + 1)
+  route
 }
 
 // A part of a route, from one water point to the next.
 pub data Stretch { from: Cell, to: Cell, steps: Int }
 
+spec fn is_stretch_at(land: Ranch, cells: [Cell], start: Int, stretch: Stretch) -> Bool {
+  end = start + stretch.steps
+  0 <= start <= end < cells.size
+    and cells[start] == stretch.from
+    and cells[end] == stretch.to
+    and land.water.has(stretch.from)
+    and land.water.has(stretch.to)
+    and every i in start + 1..end { not land.water.has(cells[i]) }
+}
+
+spec fn is_longest_of(land: Ranch, cells: [Cell], stretch: Stretch) -> Bool {
+  is_route(land, cells, stretch.steps)
+    and any start in 0..cells.size { is_stretch_at(land, cells, start, stretch) }
+}
+
+// It's the longest stretch of some route, and no route does better, unless it's a single step.
+pub spec fn is_driest(land: Ranch, stretch: Stretch) -> Bool {
+  (any walk: Walk { is_longest_of(land, walk.cells, stretch) })
+    and (stretch.steps <= 1 or not has_route(land, stretch.steps - 1))
+}
+
 // Takes a route whose longest stretch is as short as can be, and returns that stretch.
-pub fn driest_stretch(land: Ranch) -> Stretch { longest_stretch(land, search(land, 0, Map())) }
+pub fn driest_stretch(land: Ranch) -> Stretch {
+  proved require is_joined(land)
+  claim is_driest(land, result)
+  claim every limit: MaxWalk {
+    has_route(land, 2 * limit + 1) == (limit_for(result.steps) <= limit)
+  }
+
+  claim never panics
+  claim terminates
+
+  route = search(land, 0, Map())
+  stretch = longest_stretch(land, route)
+  proof best_is_driest(land, Walk { cells: route }, stretch)
+  stretch
+}
 
 // Returns the first, if several tie. On a route that `search` found, that one leaves the water
 // that shorter stretches can reach, so a trough there would help.
 fn longest_stretch(land: Ranch, route: [Cell]) -> Stretch {
+  proved require any longest: Int { is_route(land, route, longest) }
+  claim is_longest_of(land, route, result)
+
   var longest = Stretch { from: route[0], to: route[0], steps: 0 }, start = 0
+  spec var longest_at = 0
   for at, cell in route {
+    invariant 0 <= start <= max(at - 1, 0) and land.water.has(route[start])
+    invariant every i in start + 1..at { not land.water.has(route[i]) }
+    invariant is_stretch_at(land, route, longest_at, longest)
+    invariant every i in 1..start + 1 { drank_within(land, route, i, longest.steps) }
+
     if land.water.has(cell) {
       if at - start > longest.steps {
         longest = Stretch { from: route[start], to: cell, steps: at - start }
+        spec longest_at = start
       }
 
       start = at
@@ -39,86 +135,3 @@ fn longest_stretch(land: Ranch, route: [Cell]) -> Stretch {
 
 // The least limit that allows a stretch, which is the walk from its middle to the nearer end.
 pub fn limit_for(stretch_steps: Int) -> Int { stretch_steps / 2 }
-
-// The end of a route that has set out from the old paddock's water.
-data Visit {
-  cell: Cell,
-  dry_steps: Int,  // The steps since the route last left water.
-  steps: Int,
-  estimate: Int,   // No whole route that begins this way has fewer steps.
-  previous: Int?,  // Where the visit before is, in the list of those that were made.
-}
-
-// Returns a route that keeps the limit, or if none does, one whose longest stretch is as short as
-// can be. The first kind has the fewest steps, if `to_go` never overstates the steps that are left.
-// It's an A* search that visits a cell again only if it gets there with fewer dry steps.
-fn search(land: Ranch, max_walk: Int, to_go: Map<Cell, Int>) -> List<Cell> {
-  var waiting = Heap<Visit>(), made = List<Visit>(), least_thirst = Map<Cell, Int>()
-  for cell in land.old_paddock {
-    if land.water.has(cell) {
-      start = Visit {
-        cell,
-        dry_steps: 0,
-        steps: 0,
-        estimate: estimate(to_go, cell, 0),
-        previous: none,
-      }
-
-      waiting.push(start, (a, b) => is_before(a, b, max_walk))
-    }
-  }
-
-  loop {
-    visit =
-      waiting.pop((a, b) => is_before(a, b, max_walk)) else panic("a move with no route is refused")
-    thirst = if land.water.has(visit.cell) { 0 } else { visit.dry_steps }
-    if is_matched(least_thirst, visit.cell, thirst) { continue }
-    least_thirst[visit.cell] = thirst
-    made.push(visit)
-    if land.water.has(visit.cell) and land.new_paddock.has(visit.cell) { return retrace(made) }
-
-    (dry_steps, steps) = (thirst + 1, visit.steps + 1)
-    for cell in visit.cell.neighbors() {
-      if not is_matched(least_thirst, cell, dry_steps) and land.walkable.has(cell) {
-        next = Visit {
-          cell,
-          dry_steps,
-          steps,
-          estimate: estimate(to_go, cell, steps),
-          previous: made.size - 1,
-        }
-
-        waiting.push(next, (a, b) => is_before(a, b, max_walk))
-      }
-    }
-  }
-}
-
-fn is_matched(least_thirst: Map<Cell, Int>, cell: Cell, thirst: Int) -> Bool {
-  least_thirst.get(cell) is some(least) and least <= thirst
-}
-
-// A cell with no known way on is tried last.
-fn estimate(to_go: Map<Cell, Int>, cell: Cell, steps: Int) -> Int {
-  if to_go.get(cell) is some(left) { steps + left } else { Int.max_value() }
-}
-
-// A visit that breaks the limit waits until every visit with fewer dry steps has been made.
-fn is_before(a: Visit, b: Visit, max_walk: Int) -> Bool {
-  if a.dry_steps != b.dry_steps and limit_for(max(a.dry_steps, b.dry_steps)) > max_walk {
-    return a.dry_steps < b.dry_steps
-  }
-
-  (a.estimate, a.steps, a.dry_steps) < (b.estimate, b.steps, b.dry_steps)
-}
-
-// Returns the route that ends with the last visit.
-fn retrace(made: [Visit]) -> List<Cell> {
-  var visit = made[made.size - 1], backward: List<Cell> = [visit.cell]
-  while visit.previous is some(index) {
-    visit = made[index]
-    backward.push(visit.cell)
-  }
-
-  backward.reversed()
-}

@@ -32,14 +32,14 @@ proof fn walk_shows(area: Set<Cell>, walk: Walk, from: Cell, to: Cell) {
   claim can_walk(area, from, to)
 }
 
-proof fn stand_still(area: Set<Cell>, cell: Cell) {
+pub proof fn stand_still(area: Set<Cell>, cell: Cell) {
   require area.has(cell)
   claim can_walk(area, cell, cell)
 
   walk_shows(area, Walk { cells: [cell] }, cell, cell)
 }
 
-proof fn step_on(area: Set<Cell>, from: Cell, via: Cell, to: Cell) {
+pub proof fn step_on(area: Set<Cell>, from: Cell, via: Cell, to: Cell) {
   require can_walk(area, from, via), is_beside(via, to), area.has(to)
   claim can_walk(area, from, to)
 
@@ -178,7 +178,7 @@ pub proof fn join_pieces(a: Set<Cell>, b: Set<Cell>, both: Set<Cell>) {
   }
 }
 
-proof fn gather_at(area: Set<Cell>, hub: Cell) {
+pub proof fn gather_at(area: Set<Cell>, hub: Cell) {
   require every cell in area { can_walk(area, hub, cell) }
   claim is_one_piece(area)
 
