@@ -59,10 +59,7 @@ proof fn spreads_along(
   claim steps.has(cells[at]) and steps[cells[at]] < cells.size - at
   decreases cells.size - at
 
-  if at + 1 < cells.size {
-    spreads_along(area, steps, cells, from, to, at + 1)
-    prove is_beside(cells[at + 1], cells[at]) and is_spread(area, steps, cells[at + 1])
-  }
+  if at + 1 < cells.size { spreads_along(area, steps, cells, from, to, at + 1) }
 }
 
 // Any part of a walk is a walk.
@@ -154,8 +151,6 @@ pub proof fn stays_near(
     if is_walk(area, walk.cells, cell, goal) and walk.cells.size - 1 <= steps {
       is_within(larger, cell, goal, more)
     }
-  } by {
-    walk_shows(larger, walk, cell, goal, more)
   }
 }
 
@@ -180,9 +175,6 @@ proof fn trimming_keeps_walks(area: Set<Cell>, near: Set<Cell>, water: Set<Cell>
   } by {
     prove every i in 0..walk.cells.size { near.has(walk.cells[i]) } by {
       along(area, walk.cells, from, to, i, walk.cells.size - 1)
-      prove is_within(area, walk.cells[i], to, limit)
     }
-
-    walk_shows(near, walk, from, to, limit)
   }
 }

@@ -100,12 +100,9 @@ pub fn Plan.checked(
 pub fn Plan.last_stage(self) -> Int { @boundaries.size - 1 }
 
 // Every stage shares water with the one before it or the one after.
-pub proof fn has_water(land: Ranch, boundaries: [Boundary], stage: Int) {
+proof fn has_water(land: Ranch, boundaries: [Boundary], stage: Int) {
   require is_safe(land, boundaries), 0 <= stage < boundaries.size
   claim any cell in boundaries[stage].value { land.water.has(cell) }
-
-  later = max(stage, 1)
-  prove have_common_water(land, boundaries[later - 1].value, boundaries[later].value)
 }
 
 pub fn Plan.longest_walk(self, stage: Int) -> Int {

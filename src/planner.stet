@@ -51,7 +51,6 @@ fn propose(land: Ranch, max_walk: MaxWalk?) -> List<Boundary> {
   claim if succeeds { keeps_limit(land, result, max_walk) }
   claim if fails Refusal(reason) { refusal.is_true(land, reason) and applies(reason, max_walk) }
 
-  proof refusal.water_is_joined(land)
   proof if max_walk is some(limit) { routes.stay_put(land, 2 * limit + 1) }
   var boundaries: List<Boundary> = [Frozen.of(land.old_paddock)]
   if common_water(land, land.old_paddock, land.new_paddock) is none {
@@ -126,7 +125,7 @@ fn legs_within(land: Ranch, route: [Cell], max_walk: MaxWalk) -> List<Boundary> 
 
   var finished = List<Boundary>(), start = 0
   for index, cell in route {
-    invariant 0 <= start <= index and start < route.size and land.water.has(route[start])
+    // The finished legs are safe, and the last of them has the water where the next one starts.
     invariant sets_out_safely(land, finished) and keeps_limit(land, finished, max_walk)
     invariant if finished.size == 0 {
       start == 0

@@ -56,6 +56,8 @@ proof fn leg_is_one_piece(
       grid.widen(land.old_paddock, leg, hub, cell)
     } else if end == route.size - 1 and land.new_paddock.has(cell) {
       grid.widen(land.new_paddock, leg, route[end], cell)
+
+      // The way into the new paddock is by the route's end.
       grid.walk_on(leg, hub, route[end], cell)
     } else {
       prove every at in start..end + 1 {

@@ -3,7 +3,7 @@ import ./distance { Farthest, farthest, is_farthest, is_watered }
 import ./grid { Cell, can_walk, find_split, is_one_piece, reachable }
 import ./plan { Boundary, MaxWalk, is_safe, keeps_limit }
 import ./ranch { Ranch }
-import ./routes { Stretch, driest_stretch, has_route, is_driest, is_joined, limit_for }
+import ./routes { Stretch, driest_stretch, has_route, is_driest, limit_for }
 
 pub table Paddock | title: Str        | grass_symbol: Str | water_symbol: Str {
   origin          | "the old paddock" | "a"               | "A"
@@ -152,7 +152,6 @@ pub fn find_far_ground(land: Ranch, max_walk: MaxWalk) -> Refusal? {
   claim never panics
   claim terminates
 
-  proof water_is_joined(land)
   in_old = farthest(land.old_paddock, land.water)
   in_new = farthest(land.new_paddock, land.water)
   longest = max(in_old.steps, in_new.steps)
@@ -175,14 +174,8 @@ pub fn explain_dry_route(land: Ranch) -> Refusal {
   claim never panics
   claim terminates
 
-  proof water_is_joined(land)
   stretch = driest_stretch(land)
   :far_apart(stretch, limit_for(stretch.steps))
-}
-
-pub proof fn water_is_joined(land: Ranch) {
-  require can_move(land)
-  claim is_joined(land)
 }
 
 // A true reason rules out every plan, so no better planner would have found one.
@@ -243,14 +236,14 @@ proof fn stages_keep(land: Ranch, boundaries: [Boundary], limit: MaxWalk) {
   claim can_keep(land, limit)
 
   last = boundaries.size - 1
+
+  // The first and last stages are the paddocks.
   distance.same_ground(boundaries[0].value, land.old_paddock, land.water, limit)
   distance.same_ground(boundaries[last].value, land.new_paddock, land.water, limit)
-  plan.has_water(land, boundaries, last)
   prove every water in boundaries[last].value {
     if land.water.has(water) { has_route(land, 2 * limit + 1) }
   } by {
     stages_reach(land, boundaries, limit, last, water)
-    routes.arrive(land, water, 2 * limit + 1)
   }
 }
 
@@ -266,8 +259,6 @@ proof fn stages_reach(land: Ranch, boundaries: [Boundary], limit: MaxWalk, stage
   if stage == 0 {
     routes.set_out(land, to, 2 * limit + 1)
   } else {
-    prove plan.have_common_water(land, boundaries[stage - 1].value, area)
-      and plan.is_sound(land, area)
     prove every water: Cell {
       if land.water.has(water) and boundaries[stage - 1].value.has(water) and area.has(water) {
         routes.can_reach(land, to, 2 * limit + 1)

@@ -17,11 +17,6 @@ pub proof fn set_out(land: Ranch, cell: Cell, longest: Int) {
   walk_reaches(land, Walk { cells: [cell] }, cell, longest)
 }
 
-pub proof fn arrive(land: Ranch, cell: Cell, longest: Int) {
-  require is_end(land, cell), can_reach(land, cell, longest)
-  claim has_route(land, longest)
-}
-
 // Water that the paddocks share is a route by itself.
 pub proof fn stay_put(land: Ranch, longest: Int) {
   claim if plan.have_common_water(land, land.old_paddock, land.new_paddock) {
@@ -32,7 +27,6 @@ pub proof fn stay_put(land: Ranch, longest: Int) {
     if is_start(land, cell) and is_end(land, cell) { has_route(land, longest) }
   } by {
     set_out(land, cell, longest)
-    arrive(land, cell, longest)
   }
 }
 
@@ -78,14 +72,6 @@ proof fn extend_route(land: Ranch, a: [Cell], b: [Cell], from: Cell, to: Cell, l
 
   both = a + b[1..]
   prove every i in 0..a.size { both[i] == a[i] }
-  prove is_walk(land.walkable, both, both[0], to)
-  prove every at in 1..both.size { drank_within(land, both, at, longest) } by {
-    if at < a.size {
-      prove drank_within(land, a, at, longest)
-    } else {
-      prove land.water.has(both[a.size - 1])
-    }
-  }
 }
 
 // A route can cross any area whose walks are at most N, with stretches of at most 2N+1. That's
@@ -104,7 +90,6 @@ pub proof fn cross(land: Ranch, area: Set<Cell>, from: Cell, to: Cell, limit: In
     if is_walk(area, walk.cells, from, to) { can_reach(land, to, 2 * limit + 1) }
   } by {
     last = walk.cells.size - 1
-    prove is_walk(land.walkable, walk.cells, from, to)
     distance.along(land.walkable, walk.cells, from, to, last, last)
     cross_to(land, walk.cells, limit, last, to)
   }
@@ -123,7 +108,6 @@ proof fn cross_to(land: Ranch, cells: [Cell], limit: Int, at: Int, water: Cell) 
   } else {
     behind = cells[at - 1]
     distance.step_first(land.walkable, behind, cells[at], water, limit)
-    prove is_near(land.walkable, land.water, behind, limit)
     prove every stop: Cell {
       if land.water.has(stop) and is_within(land.walkable, behind, stop, limit) {
         can_reach(land, water, 2 * limit + 1)
@@ -132,6 +116,8 @@ proof fn cross_to(land: Ranch, cells: [Cell], limit: Int, at: Int, water: Cell) 
       cross_to(land, cells, limit, at - 1, stop)
       distance.turn_around(land.walkable, behind, stop, limit)
       distance.add_walks(land.walkable, stop, behind, water, limit, limit + 1)
+
+      // So the water that's near the cell behind is no more than a stretch from this water.
       hop(land, stop, water, 2 * limit + 1)
     }
   }
@@ -156,6 +142,7 @@ pub proof fn route_is_near_water(
     prove drank_within(land, cells, at + limit + 1, 2 * limit + 1)
   }
 
+  // The 2N+1 cells around this one can't all be dry.
   prove any stop in start..end + 1 {
     land.water.has(cells[stop]) and at - limit <= stop <= at + limit
   }
@@ -203,7 +190,6 @@ proof fn near_ground_joins(land: Ranch, ground: Set<Cell>, limit: Int) {
   } by {
     set_out(land, from, 2 * limit + 1)
     cross(land, ground, from, to, limit)
-    arrive(land, to, 2 * limit + 1)
   }
 
   prove every walk: Walk {
@@ -215,8 +201,6 @@ proof fn near_ground_joins(land: Ranch, ground: Set<Cell>, limit: Int) {
     prove every at in 0..walk.cells.size { ground.has(walk.cells[at]) } by {
       route_is_near_water(land, walk.cells, 0, last, land.walkable, limit, at)
     }
-
-    prove is_walk(ground, walk.cells, walk.cells[0], walk.cells[last])
   }
 }
 
@@ -229,7 +213,6 @@ proof fn best_keeps(land: Ranch, route: [Cell], max_walk: Int, allowed: Int) {
     if is_best(land, route, max_walk, longest) { is_route(land, route, allowed) }
   } by {
     loosen(land, allowed, longest - 1)
-    loosen_route(land, route, longest, allowed)
   }
 }
 
@@ -310,38 +293,7 @@ proof fn trail_leads_to(land: Ranch, made: [Visit], at: Int, longest: Int) {
 
   decreases at
 
-  prove follows(land, made, at, made[at])
-  if made[at].previous is some(index) {
-    trail_leads_to(land, made, index, longest)
-    before = route_to(made, index)
-    prove cells == before + [made[at].cell]
-    step_route(
-      land,
-      before,
-      made[index].cell,
-      made[at].cell,
-      before.size - made[at].dry_steps,
-      longest,
-    )
-  }
-}
-
-proof fn step_route(land: Ranch, cells: [Cell], from: Cell, to: Cell, drank_at: Int, longest: Int) {
-  require leads_to(land, cells, from, longest), is_beside(from, to), land.walkable.has(to)
-  require 0 <= drank_at < cells.size,
-    land.water.has(cells[drank_at]),
-    cells.size - drank_at <= longest
-  claim leads_to(land, cells + [to], to, longest)
-
-  longer = cells + [to]
-  prove every i in 0..cells.size { longer[i] == cells[i] }
-  prove every at in 1..longer.size { drank_within(land, longer, at, longest) } by {
-    if at < cells.size {
-      prove drank_within(land, cells, at, longest)
-    } else {
-      prove land.water.has(longer[drank_at])
-    }
-  }
+  if made[at].previous is some(index) { trail_leads_to(land, made, index, longest) }
 }
 
 spec fn is_waiting(waiting: [Visit], cell: Cell, dry_steps: Int) -> Bool {
@@ -391,10 +343,6 @@ proof fn skip_keeps_fringe(
   require is_fringe(land, known, before), every each in before { each == visit or after.has(each) }
   require known.has(visit.cell), known[visit.cell] <= visit.dry_steps
   claim is_fringe(land, known, after)
-
-  prove every cell, thirst in known { is_branched(land, known, after, cell, thirst) } by {
-    prove is_branched(land, known, before, cell, thirst)
-  }
 }
 
 proof fn visit_keeps_fringe(
@@ -461,7 +409,6 @@ proof fn stays_known(
     thirst = known[cells[at - 1]]
     prove drank_within(land, cells, at, longest) and thirst < longest
     prove is_branched(land, known, waiting, cells[at - 1], thirst)
-    prove is_covered(known, waiting, cells[at], thirst + 1)
   }
 }
 
@@ -484,7 +431,6 @@ proof fn fringe_is_not_empty(land: Ranch, known: Map<Cell, Int>, waiting: [Visit
       waiting.size > 0
     }
   } by {
-    prove is_route(land, walk.cells, walk.cells.size)
     if waiting.size == 0 {
       route_meets_fringe(land, known, waiting, walk.cells, walk.cells.size)
     }

@@ -28,7 +28,6 @@ fn search(land: Ranch, max_walk: Int, to_go: Map<Cell, Int>) -> List<Cell> {
   var waiting = starts(land, max_walk, to_go), made = List<Visit>(), least_thirst = Map<Cell, Int>()
   spec var longest = 0
   loop {
-    invariant waiting.max_walk == max_walk and is_trail(land, made)
     invariant every visit in waiting.heap.items() { follows(land, made, made.size, visit) }
     invariant is_fringe(land, least_thirst, waiting.heap.items())
     invariant 0 <= longest <= made.size and every i in 0..made.size { made[i].dry_steps <= longest }
@@ -63,7 +62,6 @@ fn search(land: Ranch, max_walk: Int, to_go: Map<Cell, Int>) -> List<Cell> {
     if land.water.has(visit.cell) and land.new_paddock.has(visit.cell) {
       route = retrace(made)
       proof trail_leads_to(land, made, made.size - 1, longest)
-      prove is_best(land, route, max_walk, longest)
       return route
     }
 
@@ -83,8 +81,6 @@ fn starts(land: Ranch, max_walk: Int, to_go: Map<Cell, Int>) -> Queue {
 
   var waiting = Queue { max_walk }
   for cell in land.old_paddock {
-    invariant waiting.max_walk == max_walk
-    invariant every visit in waiting.heap.items() { follows(land, [], 0, visit) }
     invariant every each: Cell {
       if is_start(land, each) and not _rest.has(each) { is_waiting(waiting.heap.items(), each, 0) }
     }
@@ -119,13 +115,9 @@ fn Queue.branch_out(
   claim terminates
 
   previous = made.size - 1
-  prove follows(land, made, previous, last)
   (dry_steps, steps) = (thirst_at(land, made[previous]) + 1, made[previous].steps + 1)
   around = made[previous].cell.neighbors()
   for at, cell in around {
-    invariant @max_walk == old @max_walk
-    invariant every visit in @heap.items() { follows(land, made, made.size, visit) }
-    invariant every visit in (old @heap).items() { @heap.items().has(visit) }
     invariant every i in 0..at {
       if land.walkable.has(around[i]) {
         is_covered(least_thirst, @heap.items(), around[i], dry_steps)
@@ -165,7 +157,6 @@ fn retrace(made: [Visit]) -> List<Cell> {
 
   var backward = List<Cell>(), index = made.size - 1
   loop {
-    invariant 0 <= index < made.size
     invariant route_to(made, made.size - 1) == route_to(made, index) + backward.reversed()
     decreases index
 
