@@ -46,8 +46,8 @@ None.
 - A drawing leaves out rows and columns that are more than 30 cells from the boundary.
 
 With `--max-walk N`:
-- N is a whole number, at least 1. A cell's walk is the fewest steps from it to a water point, all
-  inside the same boundary.
+- N is a whole number, at least 1, that fits in 64 bits like the other options' numbers. A cell's
+  walk is the fewest steps from it to a water point, all inside the same boundary.
 - The route runs from a water point in the old paddock to one in the new, with at most 2N+1 steps
   from each water point that it stands on to the next. It has the fewest steps of any such route,
   even if it doubles back.
@@ -61,6 +61,6 @@ With `--max-walk N`:
   over N. The refusal names its farthest cell, the first by row and then column.
 - Failing that, it's refused if no route keeps the limit. The refusal takes a route whose longest
   stretch between water points is as short as can be, and names that stretch in the direction of
-  travel.
+  travel. If several of its stretches tie, it names the first, which no shorter detour avoids.
 - Both refusals give the smallest limit that allows the move, which covers both paddocks and the
   route. It's written without commas, so that it can be given to `--max-walk` as it is.

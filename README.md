@@ -8,6 +8,7 @@ simulated network that loses, delays and repeats messages, while any node may cr
 `stet build` writes the program to tmp/main.
 
     tmp/main plan maps/ridge.txt                 # draw the stages, or say why the move is refused
+    tmp/main plan maps/ridge.txt --max-walk 9    # keep every animal within 9 steps of water
     tmp/main run maps/ridge.txt                  # simulate the move
     tmp/main run maps/ridge.txt --collars 50 --loss 50 --crashes 3 --seed 7
     tmp/main run maps/ridge.txt --silent 2@25    # collar 2 falls silent at tick 25, and stalls it
@@ -38,9 +39,18 @@ A map has a line for each row, and a symbol for each cell:
     w....w...oWooooW    3
     w....w....w....W    4: the new paddock
 
+`--max-walk N`, for `plan` or `run`, limits the walk from any cell to water inside the same
+boundary. The lane then goes from water to water, even if it has to double back, and each stage's
+heading gives its longest walk. If the limit can't be kept, the refusal says where water is lacking,
+and gives the smallest limit that works. NOTES.md has the exact rules. A map of 1,500 by 1,500 with
+a trough every 50 cells takes from 3 to 10 seconds. One with a long stream in open ground, and a
+route that has to double back many times, can take half a minute and 1.6 GB.
+
 ## How it works
 - **The plan** ([planner.stet](src/planner.stet), checked by [plan.stet](src/plan.stet)). Each
-  boundary is in one piece, and shares a water point with the next.
+  boundary is in one piece, and shares a water point with the next. With a limit,
+  [routes.stet](src/routes.stet) finds the route, and [distance.stet](src/distance.stet) measures
+  the walks.
 - **The coordinator** ([coordinator.stet](src/coordinator.stet)) offers a stage again and again
   until every collar has acknowledged it, and only then offers the next. So no two collars are more
   than a stage apart. It saves each acknowledgment and each new stage, and resumes from those after
@@ -60,17 +70,25 @@ from the file's lines, as Stet's library splits them, with the blank space at th
 
 **The plan** ([planner.stet](src/planner.stet) and [refusal.stet](src/refusal.stet)).
 - A move gets a plan exactly when each paddock is in one piece and has water, and there's a way
-  between them. Planning always ends, and never panics, unless memory runs out.
+  between them. With a limit of N, there are two more conditions: neither paddock has a walk over N,
+  and some route has at most 2N+1 steps from water to water. Planning always ends, and never panics,
+  unless memory runs out.
 - A plan goes from the old paddock to the new one. Each boundary is in one piece, has no impassable
-  ground, and shares water with the next. That's also checked on every call.
+  ground, shares water with the next, and has no walk over the limit. That's also checked on every
+  call.
 - The reason for a refusal is true of the map, and rules out every plan of that kind. Plans with a
   boundary in pieces aren't considered, so a move to a new paddock that's in pieces is refused even
   if the herd could safely be led into one of them.
+- When a limit refuses a move, the cell that's named has its paddock's longest walk. Or the stretch
+  that's named is the longest of a route, and no route has a shorter longest stretch. The smallest
+  limit that's given gets a plan, as does every larger one, and no smaller one does.
 
 **The move.** These hold for any plan and herd, after any order of losses, delays, repeats, crashes,
 restarts and animals' steps ([guarantees.stet](src/guarantees.stet) and
 [cluster.stet](src/cluster.stet)):
 - Any two animals can walk to the same water point, each inside its own collar's active boundary.
+- With a limit, every animal is within that many steps of water, inside its own collar's active
+  boundary.
 - Every animal is inside its boundary, and no boundary includes impassable ground.
 - An animal only ever steps to a cell beside it.
 - No collar goes back to an earlier stage.
@@ -83,19 +101,25 @@ while its collar is down.
 
 **A run** ([main.stet](src/main.stet), [simulation.stet](src/simulation.stet) and
 [report.stet](src/report.stet)).
-- The move that's planned, and reported on, is the one in the map's file, with as many collars as
-  were asked for. No tick changes the plan or the herd's size, or takes a collar back a stage.
+- The move that's planned, and reported on, is the one in the map's file, with the limit and as many
+  collars as were asked for. No tick changes the plan or the herd's size, or takes a collar back a
+  stage.
 - No message to or from a collar is delivered while it's silent, even one that was already in
   flight.
 - The closing report says "The move is complete" only if every collar is on the new paddock.
   Otherwise every animal can walk to the water that it names. The stage and the collars that it
   names, how a cell's row and column are written, and printing it are only tested.
+- The longest walk that's worked out for a stage, or for the stages that collars are on, is exact.
+  Writing it in a heading or a report is only tested.
 
 ## What's only tested
 - The herd arrives in the end, however often nodes crash, if no collar stays silent and some
   messages get through. A rough run may need more `--ticks`. A run doesn't panic on the way.
 - The lane follows a shortest route, which is compared with a plain model, and its legs end where
   NOTES.md says.
+- With a limit, the route has the fewest steps that the limit allows, and the legs' ends and
+  boundaries are as NOTES.md says. Both are compared with a plain model.
+- Which reason a refusal gives if there are several, and which of the farthest cells it names.
 - The simulated faults happen, a message that's sent during a silence is lost, and an animal takes
   at most one step in a tick.
 - The lines for each tick tell what really happened.
