@@ -8,7 +8,7 @@ simulated network that loses, delays and repeats messages, while any node may cr
 `stet build` writes the program to tmp/main.
 
     tmp/main plan maps/ridge.txt                 # draw the stages, or say why the move is refused
-    tmp/main plan maps/ridge.txt --max-walk 9    # keep every animal within 9 steps of water
+    tmp/main plan maps/ridge.txt --max-walk 11   # keep every animal within 11 steps of water
     tmp/main run maps/ridge.txt                  # simulate the move
     tmp/main run maps/ridge.txt --collars 50 --loss 50 --crashes 3 --seed 7
     tmp/main run maps/ridge.txt --silent 2@25    # collar 2 falls silent at tick 25, and stalls it
