@@ -105,6 +105,8 @@ fn water_for_all(cluster: Cluster) -> Cell {
 
 // A move with a limit has one more line.
 fn walk_line(cluster: Cluster) -> Text {
+  claim (result == "") == (cluster.station.plan.max_walk is none)
+
   if cluster.station.plan.max_walk is none { return "" }
   "\nThe longest walk to water is {longest_walk(cluster).with_noun("step", "steps")}."
 }
