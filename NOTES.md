@@ -1,7 +1,15 @@
 # Notes
 
 ## Open questions about the spec
-None.
+Taken to the letter, the ticket for `--margin` would break rules 1 and 8 in three cases. The rules
+win, and the move is still planned. Is each of these what you want?
+- **A margin of 0 isn't always the bare route.** Without a limit, a leg may end beside a trough and
+  not on it, and the two bare legs would share no water. So both take in that one trough.
+- **Ground that's cut off is left out.** A margin of 2 or more can reach over a wall, to cells that
+  can't be walked to inside the boundary. An animal that adopted the stage there would be cut off
+  from the herd's water, so they're left out, even if they have a trough of their own.
+- **`--max-walk` still narrows the lane,** however wide the margin. Ground that this cuts off from
+  the route is left out too.
 
 ## Rules that must always hold
 1. Any two animals can walk to the same water point, each without leaving its own collar's boundary.
@@ -17,6 +25,10 @@ None.
    collar's boundary, whatever is lost or crashes.
 9. A limit refuses a move only if no stages, each in one piece, could keep it, and the smallest
    limit that I'm told really works.
+10. Without `--margin`, or with `--margin 1`, every plan and run is just as it was before there was
+    such an option.
+11. The margin never changes the number of stages.
+12. A wider margin never takes ground out of a stage.
 
 ## Other rules that a user would notice
 - Animals step north, south, east or west. A water point is a cell that they can stand on, so mark a
@@ -30,9 +42,17 @@ None.
 - A move is refused if either paddock is missing, has no water or is in pieces, or if there's no
   route between them. Only the first reason is given.
 - Paddocks that share a water point need no stage between them.
-- Without a limit, the lane follows a shortest route, with a cell to spare on each side, and doesn't
-  detour for water. It starts a new leg at water that it passes, unless that would leave a leg of
-  under 5 steps.
+- Without a limit, the route is the cells between the paddocks on a shortest way, and doesn't detour
+  for water. A new leg starts where it's on or beside water, unless that would leave a leg of under
+  5 steps. Paddocks that touch have no route between them, so a margin adds nothing.
+- A leg's boundary is its stretch of route, both ends included, and the passable cells within the
+  margin of that, in rows apart plus columns apart. The first also takes in the old paddock, and the
+  last the new, which get no margin of their own. Cells that can't be walked to from the route,
+  inside that boundary, are left out.
+- The margin changes neither the route nor where its legs end, whatever water the lane takes in.
+- At a margin of 0, two legs that meet on dry ground both take in one water point beside that cell.
+  It's the next cell of the route if that's water, or else the one before, or else the first to the
+  north, south, west or east.
 - A move begins with a roll call at stage 0, so a collar that's silent from the start opens nothing.
 - The coordinator repeats its offer every `--delay` ticks. If it's down when one is due, it sends it
   as soon as it restarts.
@@ -53,8 +73,8 @@ With `--max-walk N`:
   even if it doubles back.
 - A leg ends at the first water point on the route that's at least 5 steps from the leg's start and
   from the route's end, and the next leg starts there.
-- A leg's boundary is its stretch of route and the passable cells beside that. The first also takes
-  in the old paddock, and the last the new. Then the cells whose walk is over N are left out.
+- The route's cells inside a paddock get the margin too. The cells whose walk is over N are left out
+  of a leg's boundary, and then any that this cuts off from the route.
 - Each stage's heading ends with its longest walk. An unfinished run gives the longest among the
   stages that collars are on now.
 - After the other reasons, a move is refused if the old paddock, or else the new one, has a walk
