@@ -1,5 +1,8 @@
 // These tests run the real main on a simulated machine.
+import codec
+import sha256
 import server/scenarios { CommandResult, run_command }
+import ./model
 
 fn with_maps(scene: fn()) {
   files = [
@@ -359,4 +362,28 @@ test "an unfinished run with a limit gives the longest walk to water" with scena
   with_maps(() => {
     expect run_command("run corner {options}") == CommandResult { exit_code: 3, stdout }
   })
+}
+
+// A digest of what `plan` and `run` print for many maps, with a limit and without.
+fn digest_of_moves(options: Str) -> Text {
+  var printed = ""
+  with_maps(
+    () => for seed in 0..20 {
+      for map in [model.random_map(seed), model.random_trek(seed)] {
+        scenarios.write_file("map", map)
+        for command in ["plan map", "plan map --max-walk 4", "run map", "run map --max-walk 4"] {
+          result = run_command("{command} {options}")
+          printed.add("{result.exit_code}\n{result.stdout}{result.stderr}")
+        }
+      }
+    }
+  )
+
+  codec.hex(sha256.sha256(printed))[..16]
+}
+
+// The order of a boundary's cells decides which water a heading names and which way an animal is
+// cued. The model doesn't see that order, so this compares with a recording.
+test "the usual lane's plans and runs are as they were recorded" with scenarios {
+  expect digest_of_moves("") == "717b18c4d5bad07c"
 }
