@@ -54,16 +54,30 @@ fn propose(land: Ranch, max_walk: MaxWalk?) -> List<Boundary> {
   proof if max_walk is some(limit) { routes.stay_put(land, 2 * limit + 1) }
   var boundaries: List<Boundary> = [Frozen.of(land.old_paddock)]
   if common_water(land, land.old_paddock, land.new_paddock) is none {
-    if max_walk is some(limit) {
-      route = routes.shortest_within(land, limit) else fail refusal.explain_dry_route(land)
-      boundaries.append(legs_within(land, route, limit))
-    } else {
-      boundaries.append(legs(land, shortest_route(land)))
-    }
+    boundaries.append(legs(land, choose_route(land, max_walk), max_walk))
   }
 
   boundaries.push(Frozen.of(land.new_paddock))
   boundaries
+}
+
+fn choose_route(land: Ranch, max_walk: MaxWalk?) -> List<Cell> {
+  proved require can_move(land), if max_walk is some(limit) { paddocks_keep(land, limit) }
+  claim succeeds == if max_walk is some(limit) { can_keep(land, limit) } else { true }
+  claim if succeeds { can_follow(land, result, max_walk) }
+  claim if fails Refusal(reason) { refusal.is_true(land, reason) and applies(reason, max_walk) }
+
+  limit = max_walk else return shortest_route(land)
+  routes.shortest_within(land, limit) else fail refusal.explain_dry_route(land)
+}
+
+// The move can be made by this route, and it keeps any limit.
+spec fn can_follow(land: Ranch, route: [Cell], max_walk: MaxWalk?) -> Bool {
+  can_move(land)
+    and is_route(land, route)
+    and if max_walk is some(limit) {
+      paddocks_keep(land, limit) and routes.is_route(land, route, 2 * limit + 1)
+    }
 }
 
 // The first stage takes in the old paddock, and each one is sound and shares water with the next.
@@ -79,88 +93,63 @@ spec fn sets_out_safely(land: Ranch, stages: [Boundary]) -> Bool {
 
 // The first leg includes the old paddock, and the last one the new paddock. Each of the others
 // shares a stop, and its water, with the leg on either side.
-fn legs(land: Ranch, route: [Cell]) -> List<Boundary> {
-  proved require can_move(land), is_route(land, route)
-  claim result.size > 0 and sets_out_safely(land, result)
-  claim every cell in land.new_paddock { result[result.size - 1].value.has(cell) }
-
-  var finished = List<Boundary>(), leg = land.old_paddock, steps = 0
-  for index, cell in route {
-    invariant sets_out_safely(land, finished) and is_sound(land, leg)
-    invariant if finished.size == 0 {
-      every each in land.old_paddock { leg.has(each) }
-    } else {
-      have_common_water(land, finished[finished.size - 1].value, leg)
-    }
-
-    invariant if index == 0 { finished.size == 0 } else { leg.has(route[index - 1]) }
-
-    lane = lane_at(land, cell)
-    spec behind = leg
-    prove touches(behind, cell)
-    leg.extend(lane)
-    proof grid.add_star(behind, cell, leg)
-    steps += 1
-    steps_left = route.size - index
-    if min(steps, steps_left) >= min_steps_per_leg and lane.any(each => land.water.has(each)) {
-      finished.push(Frozen.of(replace(edit leg, Set.of(lane))))
-      proof grid.star_is_one_piece(leg, cell)
-      steps = 0
-    }
-  }
-
-  spec approach = leg
-  last_leg = leg.union(land.new_paddock)
-  proof grid.join_pieces(approach, land.new_paddock, last_leg)
-  finished.push(Frozen.of(last_leg))
-  finished
-}
-
-// Splits a route that goes from water to water. Each leg starts on the water where the last ended.
-fn legs_within(land: Ranch, route: [Cell], max_walk: MaxWalk) -> List<Boundary> {
-  proved require can_move(land), paddocks_keep(land, max_walk)
-  proved require routes.is_route(land, route, 2 * max_walk + 1)
+fn legs(land: Ranch, route: [Cell], max_walk: MaxWalk?) -> List<Boundary> {
+  proved require can_follow(land, route, max_walk)
   claim result.size > 0 and sets_out_safely(land, result) and keeps_limit(land, result, max_walk)
   claim every cell in land.new_paddock { result[result.size - 1].value.has(cell) }
 
-  var finished = List<Boundary>(), start = 0
+  if route.is_empty() {
+    both = land.old_paddock.union(land.new_paddock)
+    proof grid.join_pieces(land.old_paddock, land.new_paddock, both)
+    return [Frozen.of(both)]
+  }
+
+  ends = leg_ends(land, route, max_walk)
+  var finished = List<Boundary>()
+  for index in 1..ends.size {
+    finished.push(Frozen.of(leg_boundary(land, route, ends[index - 1], ends[index], max_walk)))
+  }
+
+  finished
+}
+
+// Returns the route's first position, those where one leg ends and the next starts, and its last.
+fn leg_ends(land: Ranch, route: [Cell], max_walk: MaxWalk?) -> List<Int> {
+  // Without a limit the route lies between the paddocks, so the herd steps onto it and off it.
+  gate_steps = if max_walk is none { 1 } else { 0 }
+  var ends: List<Int> = [0], start = -gate_steps
   for index, cell in route {
-    // The finished legs are safe, and the last of them has the water where the next one starts.
-    invariant sets_out_safely(land, finished) and keeps_limit(land, finished, max_walk)
-    invariant if finished.size == 0 {
-      start == 0
-    } else {
-      finished[finished.size - 1].value.has(route[start])
-    }
-
-    invariant if index == route.size {
-      finished.size > 0
-        and every each in land.new_paddock { finished[finished.size - 1].value.has(each) }
-    }
-
-    steps_left = route.size - 1 - index
-    is_stop = min(index - start, steps_left) >= min_steps_per_leg and land.water.has(cell)
-    if is_stop or steps_left == 0 {
-      finished.push(Frozen.of(leg_within(land, route, start, index, max_walk)))
+    steps_left = route.size - 1 - index + gate_steps
+    if min(index - start, steps_left) >= min_steps_per_leg and can_stop(land, cell, max_walk) {
+      ends.push(index)
       start = index
     }
   }
 
-  finished
+  ends.push(route.size - 1)
+  ends
+}
+
+// The herd can stop at water, or beside it if there's no limit.
+fn can_stop(land: Ranch, cell: Cell, max_walk: MaxWalk?) -> Bool {
+  land.water.has(cell) or (max_walk is none and cell.neighbors().any(side => land.water.has(side)))
 }
 
 // Leaving out the ground that's too far from water only ever narrows the lane.
-fn leg_within(land: Ranch, route: [Cell], start: Int, end: Int, max_walk: MaxWalk) -> Set<Cell> {
-  proved require can_move(land), paddocks_keep(land, max_walk)
-  proved require routes.is_route(land, route, 2 * max_walk + 1), 0 <= start <= end < route.size
-  proved require land.water.has(route[start]), land.water.has(route[end])
+fn leg_boundary(land: Ranch, route: [Cell], start: Int, end: Int, max_walk: MaxWalk?) -> Set<Cell> {
+  proved require can_follow(land, route, max_walk), 0 <= start <= end < route.size
+  proved require max_walk is none or (land.water.has(route[start]) and land.water.has(route[end]))
   claim is_leg(land, route, start, end, result) and is_one_piece(result)
-  claim is_watered(result, land.water, max_walk)
+  claim if max_walk is some(limit) { is_watered(result, land.water, limit) }
 
-  ground = leg_ground(land, route, start, end)
-  leg = near_water(ground, land.water, max_walk)
-  proof trimming_keeps_leg(land, route, start, end, ground, leg, max_walk)
-  proof leg_is_one_piece(land, route, start, end, leg, 2 * max_walk + 1)
+  var leg = leg_ground(land, route, start, end)
+  if max_walk is some(limit) {
+    spec ground = leg
+    leg = near_water(leg, land.water, limit)
+    proof trimming_keeps_leg(land, route, start, end, ground, leg, limit)
+  }
+
+  proof leg_is_one_piece(land, route, start, end, leg)
   leg
 }
 

@@ -1,4 +1,4 @@
-// Lemmas about the legs of a move that has a limit on the walk to water.
+// Lemmas about the legs of a move.
 part of planner
 
 // The route and the paddocks keep the limit by themselves, so none of their cells is left out.
@@ -34,16 +34,9 @@ proof fn trimming_keeps_leg(
 }
 
 // An animal can follow the route from the leg's start, and then step aside or into a paddock.
-proof fn leg_is_one_piece(
-  land: Ranch,
-  route: [Cell],
-  start: Int,
-  end: Int,
-  leg: Set<Cell>,
-  longest: Int,
-) {
+proof fn leg_is_one_piece(land: Ranch, route: [Cell], start: Int, end: Int, leg: Set<Cell>) {
   require is_leg(land, route, start, end, leg), can_move(land)
-  require routes.is_route(land, route, longest)
+  require is_route(land, route)
   claim is_one_piece(leg)
 
   hub = route[start]
@@ -53,9 +46,9 @@ proof fn leg_is_one_piece(
 
   prove every cell in leg { can_walk(leg, hub, cell) } by {
     if start == 0 and land.old_paddock.has(cell) {
-      grid.widen(land.old_paddock, leg, hub, cell)
+      grid.walk_into(land.old_paddock, leg, hub, cell)
     } else if end == route.size - 1 and land.new_paddock.has(cell) {
-      grid.widen(land.new_paddock, leg, route[end], cell)
+      grid.walk_into(land.new_paddock, leg, route[end], cell)
 
       // The way into the new paddock is by the route's end.
       grid.walk_on(leg, hub, route[end], cell)

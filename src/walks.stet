@@ -112,41 +112,8 @@ pub proof fn widen(area: Set<Cell>, larger: Set<Cell>, from: Cell, to: Cell) {
   claim can_walk(larger, from, to)
 }
 
-// An area is in one piece if it's a cell and some of its neighbors.
-pub proof fn star_is_one_piece(star: Set<Cell>, hub: Cell) {
-  require star.has(hub), every cell in star { cell == hub or is_beside(hub, cell) }
-  claim is_one_piece(star)
-
-  stand_still(star, hub)
-  prove every cell in star { can_walk(star, hub, cell) } by {
-    if cell != hub { step_on(star, hub, hub, cell) }
-  }
-
-  // Any two cells are joined by way of the hub.
-  gather_at(star, hub)
-}
-
-// An area stays in one piece if it gains a cell that it touches, and some of that cell's neighbors.
-pub proof fn add_star(area: Set<Cell>, hub: Cell, larger: Set<Cell>) {
-  require is_one_piece(area), touches(area, hub), larger.has(hub)
-  require every cell in area { larger.has(cell) }
-  require every cell in larger { area.has(cell) or cell == hub or is_beside(hub, cell) }
-  claim is_one_piece(larger)
-
-  stand_still(larger, hub)
-  prove every cell in larger { can_walk(larger, hub, cell) } by {
-    if area.has(cell) {
-      walk_into(area, larger, hub, cell)
-    } else if cell != hub {
-      step_on(larger, hub, hub, cell)
-    }
-  }
-
-  gather_at(larger, hub)
-}
-
 // An animal that's next to an area in one piece can walk to any cell of it.
-proof fn walk_into(piece: Set<Cell>, larger: Set<Cell>, from: Cell, to: Cell) {
+pub proof fn walk_into(piece: Set<Cell>, larger: Set<Cell>, from: Cell, to: Cell) {
   require is_one_piece(piece), touches(piece, from), piece.has(to)
   require larger.has(from), every cell in piece { larger.has(cell) }
   claim can_walk(larger, from, to)
