@@ -22,8 +22,10 @@ pub fn water(map: Str) -> List<Spot> { spots(map, "wABX") }
 pub fn old_paddock(map: Str) -> List<Spot> { spots(map, "aAxX") }
 pub fn new_paddock(map: Str) -> List<Spot> { spots(map, "bBxX") }
 
+fn apart(a: Spot, b: Spot) -> Int { (a.0 - b.0).abs() + (a.1 - b.1).abs() }
+
 fn with_neighbors(ground: [Spot], reached: [Spot]) -> List<Spot> {
-  ground.filter(spot => reached.any(near => (near.0 - spot.0).abs() + (near.1 - spot.1).abs() <= 1))
+  ground.filter(spot => reached.any(near => apart(near, spot) <= 1))
 }
 
 // Returns where an animal at `start` can walk, without leaving the boundary.
@@ -132,6 +134,10 @@ pub fn smallest_limit(map: Str) -> Int {
   var limit = max(longest_walk(map, old_paddock(map)), longest_walk(map, new_paddock(map)))
   while limit < 1 or route_steps(map, between, 2 * limit + 1) is none { limit += 1 }
   limit
+}
+
+pub fn lane(map: Str, stretch: [Spot], margin: Int) -> List<Spot> {
+  walkable(map).filter(spot => stretch.any(near => apart(near, spot) <= margin))
 }
 
 // The boundaries of the legs along a route from water to water.

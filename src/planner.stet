@@ -6,6 +6,7 @@ part planner_lemmas
 
 import ./distance { is_near, is_watered, near_water }
 import ./grid { Cell, can_walk, is_beside, is_one_piece, touches, trails }
+import ./lane
 import ./plan {
   Boundary, MaxWalk, Plan, common_water, have_common_water, is_safe, is_sound, keeps_limit,
 }
@@ -177,21 +178,11 @@ spec fn is_by_route(route: [Cell], from: Int, to: Int, cell: Cell) -> Bool {
 
 // The lane along a part of the route. The first leg takes in the old paddock, and the last the new.
 fn leg_ground(land: Ranch, route: [Cell], start: Int, end: Int) -> Set<Cell> {
-  proved require 0 <= start <= end < route.size, every cell in route { land.walkable.has(cell) }
+  proved require 0 <= start <= end < route.size, is_route(land, route)
   claim is_leg(land, route, start, end, result)
 
   var ground = if start == 0 { land.old_paddock } else { Set<Cell>() }
-  for index in start..end + 1 {
-    invariant every i in start..index { ground.has(route[i]) }
-    invariant every cell in land.old_paddock { start > 0 or ground.has(cell) }
-    invariant every cell in ground {
-      land.walkable.has(cell)
-        and ((start == 0 and land.old_paddock.has(cell)) or is_by_route(route, start, index, cell))
-    }
-
-    ground.extend(lane_at(land, route[index]))
-  }
-
+  ground.add_all(lane.along(land, route[start..end + 1], lane.default_margin))
   if end == route.size - 1 { ground.add_all(land.new_paddock) }
   ground
 }
@@ -233,14 +224,4 @@ fn shortest_route(land: Ranch) -> List<Cell> {
   }
 
   route
-}
-
-// The lane has a cell to spare on each side of the route, where the ground allows.
-fn lane_at(land: Ranch, cell: Cell) -> List<Cell> {
-  proved require land.walkable.has(cell)
-  claim every each: Cell {
-    result.has(each) == (land.walkable.has(each) and (each == cell or is_beside(cell, each)))
-  }
-
-  [cell] + cell.neighbors().filter(side => land.walkable.has(side))
 }

@@ -1,0 +1,51 @@
+// The ground on either side of a route.
+import ./grid { Cell, is_beside }
+import ./ranch { Ranch }
+
+// How many cells the lane has to spare on each side of the route.
+pub type Margin = Int where 0 <= it <= 50, "must be from 0 to 50"
+
+pub const default_margin = 1
+
+// Rows apart plus columns apart, whatever lies between.
+pub spec fn apart(a: Cell, b: Cell) -> Int { (a.row - b.row).abs() + (a.column - b.column).abs() }
+
+pub spec fn is_in_margin(stretch: [Cell], margin: Int, cell: Cell) -> Bool {
+  any i in 0..stretch.size { apart(stretch[i], cell) <= margin }
+}
+
+// Returns the passable cells within the margin of any cell of a stretch of route.
+pub fn along(land: Ranch, stretch: [Cell], margin: Margin) -> Set<Cell> {
+  proved require stretch.size > 0, every cell in stretch { land.walkable.has(cell) }
+  proved require every i in 1..stretch.size { is_beside(stretch[i - 1], stretch[i]) }
+  claim every cell: Cell {
+    result.has(cell) == (land.walkable.has(cell) and is_in_margin(stretch, margin, cell))
+  }
+
+  var ground = Set<Cell>()
+  for radius in 0..margin { add_ring(edit ground, land, stretch[0], radius) }
+
+  // A step only adds its outermost ring, since the rest is within the margin of the cell before.
+  for center in stretch { add_ring(edit ground, land, center, margin) }
+  ground
+}
+
+// Adds the passable cells that are exactly this far from the center. At a radius of 1 they have to
+// go in as north, south, west and east, since headings and cues depend on a boundary's order.
+fn add_ring(edit ground: Set<Cell>, land: Ranch, center: Cell, radius: Margin) {
+  proved require land.walkable.has(center)
+  claim every cell: Cell {
+    ground.has(cell)
+      == ((old ground).has(cell) or (land.walkable.has(cell) and apart(center, cell) == radius))
+  }
+
+  for columns in 0..radius + 1 {
+    rows = radius - columns
+    for column in [center.column - columns, center.column + columns] {
+      for row in [center.row - rows, center.row + rows] {
+        cell = Cell { row, column }
+        if land.walkable.has(cell) { ground.add(cell) }
+      }
+    }
+  }
+}

@@ -1,0 +1,23 @@
+import random
+import ./model
+import ./ranch
+
+test "a margin counts rows apart plus columns apart, even across impassable ground" {
+  land = ranch.parse(".....\n..#..\n.....\n.....")
+  expect land.draw(along(land, [Cell { row: 3, column: 3 }], 2)) == "..o..\n.o#o.\nooooo\n.ooo.\n"
+}
+
+test "a lane is as the model's, however its route turns and doubles back" (seed: Int) {
+  map = model.random_trek(seed)
+  land = ranch.parse(map)
+  var rng = random.new(seed), stretch: List<Cell> = [Cell { row: 3, column: 2 }]
+  for _ in 0..rng.below(60) {
+    next = stretch[stretch.size - 1].neighbors()[rng.below(4)]
+    if land.walkable.has(next) { stretch.push(next) }
+  }
+
+  for margin in [0, 1, 2, 3, 7, 50] {
+    expect along(land, stretch, margin).map(cell => (cell.row, cell.column)).sorted()
+      == model.lane(map, stretch.map(cell => (cell.row, cell.column)), margin)
+  }
+}
