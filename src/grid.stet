@@ -108,6 +108,15 @@ pub spec fn is_one_piece(area: Set<Cell>) -> Bool {
   }
 }
 
+// Leaves out the cells that can't be walked to from `hub`, and keeps the others in their order.
+pub fn piece_with(take area: Set<Cell>, hub: Cell) -> Set<Cell> {
+  proved require area.has(hub), every cell in area { is_on_grid(cell) }
+  claim every cell: Cell { result.has(cell) == can_walk(old area, hub, cell) }
+
+  reached = reachable(area, hub)
+  if reached.size == area.size { area } else { area.filter(cell => reached.has(cell)) }
+}
+
 // Returns two cells of the area with no walk between them, or none if it's in one piece.
 pub fn find_split(area: Set<Cell>) -> (Cell, Cell)? {
   proved require every cell in area { is_on_grid(cell) }

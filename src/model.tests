@@ -141,21 +141,49 @@ pub fn lane(map: Str, stretch: [Spot], margin: Int) -> List<Spot> {
 }
 
 // The boundaries of the legs along a route from water to water.
-pub fn legs(map: Str, route: [Spot], limit: Int) -> List<List<Spot>> {
+pub fn legs(map: Str, route: [Spot], limit: Int, margin: Int) -> List<List<Spot>> {
   var found = List<List<Spot>>(), rest = copy route
   while rest.size > 1 {
     var end = 5
     while end + 5 < rest.size and not water(map).has(rest[end]) { end += 1 }
     if end + 5 >= rest.size { end = rest.size - 1 }
 
-    var ground = with_neighbors(walkable(map), rest[..=end])
+    var ground = lane(map, rest[..=end], margin)
     if found.is_empty() { ground += old_paddock(map) }
     if end == rest.size - 1 { ground += new_paddock(map) }
-    found.push(walks(map, ground).filter((_, steps) => steps <= limit).keys().sorted())
+    near = walks(map, ground).filter((_, steps) => steps <= limit).keys()
+    found.push(range(map, near, rest[0]))
     rest = copy rest[end..]
   }
 
   found
+}
+
+// The boundaries of the legs along the cells between the paddocks, when there's no limit.
+pub fn legs_between(map: Str, route: [Spot], margin: Int) -> List<List<Spot>> {
+  var found = List<List<Spot>>(), ground = old_paddock(map), steps = 0
+  for index, spot in route {
+    ground += lane(map, [spot], margin)
+    steps += 1
+    if steps < 5 or route.size - index < 5 { continue }
+
+    (row, column) = spot
+    choices = [
+      spot,
+      route[index + 1],
+      route[index - 1],
+      (row - 1, column),
+      (row + 1, column),
+      (row, column - 1),
+      (row, column + 1),
+    ]
+    trough = choices.first_where(choice => water(map).has(choice)) else continue
+    found.push(range(map, ground + [trough], spot))
+    ground = lane(map, [spot], margin) + [trough]
+    steps = 0
+  }
+
+  found + [range(map, ground + new_paddock(map), new_paddock(map)[0])]
 }
 
 // Makes a map with scattered rocks and water, and two paddocks that may touch or overlap.

@@ -6,7 +6,7 @@ part planner_lemmas
 
 import ./distance { is_near, is_watered, near_water }
 import ./grid { Cell, can_walk, is_beside, is_one_piece, touches, trails }
-import ./lane
+import ./lane { Margin, default_margin }
 import ./plan {
   Boundary, MaxWalk, Plan, common_water, have_common_water, is_safe, is_sound, keeps_limit,
 }
@@ -18,7 +18,7 @@ import ./routes
 const min_steps_per_leg = 5
 
 // Plans the move, or fails with a Refusal.
-pub fn make_plan(land: Ranch, max_walk: MaxWalk? = none) -> Plan {
+pub fn make_plan(land: Ranch, max_walk: MaxWalk? = none, margin: Margin = default_margin) -> Plan {
   claim succeeds == (can_move(land) and if max_walk is some(limit) { can_keep(land, limit) })
   claim if succeeds { identical(result.land, land) and result.max_walk == max_walk }
   claim if fails Refusal(reason) { refusal.is_true(land, reason) and applies(reason, max_walk) }
@@ -30,7 +30,7 @@ pub fn make_plan(land: Ranch, max_walk: MaxWalk? = none) -> Plan {
     fail reason
   }
 
-  Plan.checked(land, propose(land, max_walk), max_walk)
+  Plan.checked(land, propose(land, max_walk, margin), max_walk)
     else panic("a move that isn't refused has a safe plan")
 }
 
@@ -45,7 +45,7 @@ pub proof fn smallest_limit_works(land: Ranch, refused: MaxWalk, limit: MaxWalk)
   }
 }
 
-fn propose(land: Ranch, max_walk: MaxWalk?) -> List<Boundary> {
+fn propose(land: Ranch, max_walk: MaxWalk?, margin: Margin) -> List<Boundary> {
   proved require can_move(land), if max_walk is some(limit) { paddocks_keep(land, limit) }
   claim succeeds == if max_walk is some(limit) { can_keep(land, limit) } else { true }
   claim if succeeds { is_safe(land, result) }
@@ -55,7 +55,7 @@ fn propose(land: Ranch, max_walk: MaxWalk?) -> List<Boundary> {
   proof if max_walk is some(limit) { routes.stay_put(land, 2 * limit + 1) }
   var boundaries: List<Boundary> = [Frozen.of(land.old_paddock)]
   if common_water(land, land.old_paddock, land.new_paddock) is none {
-    boundaries.append(legs(land, choose_route(land, max_walk), max_walk))
+    boundaries.append(legs(land, choose_route(land, max_walk), max_walk, margin))
   }
 
   boundaries.push(Frozen.of(land.new_paddock))
@@ -94,7 +94,7 @@ spec fn sets_out_safely(land: Ranch, stages: [Boundary]) -> Bool {
 
 // The first leg includes the old paddock, and the last one the new paddock. Each of the others
 // shares a stop, and its water, with the leg on either side.
-fn legs(land: Ranch, route: [Cell], max_walk: MaxWalk?) -> List<Boundary> {
+fn legs(land: Ranch, route: [Cell], max_walk: MaxWalk?, margin: Margin) -> List<Boundary> {
   proved require can_follow(land, route, max_walk)
   claim result.size > 0 and sets_out_safely(land, result) and keeps_limit(land, result, max_walk)
   claim every cell in land.new_paddock { result[result.size - 1].value.has(cell) }
@@ -108,7 +108,8 @@ fn legs(land: Ranch, route: [Cell], max_walk: MaxWalk?) -> List<Boundary> {
   ends = leg_ends(land, route, max_walk)
   var finished = List<Boundary>()
   for index in 1..ends.size {
-    finished.push(Frozen.of(leg_boundary(land, route, ends[index - 1], ends[index], max_walk)))
+    leg = leg_boundary(land, route, ends[index - 1], ends[index], max_walk, margin)
+    finished.push(Frozen.of(leg))
   }
 
   finished
@@ -136,22 +137,28 @@ fn can_stop(land: Ranch, cell: Cell, max_walk: MaxWalk?) -> Bool {
   land.water.has(cell) or (max_walk is none and cell.neighbors().any(side => land.water.has(side)))
 }
 
-// Leaving out the ground that's too far from water only ever narrows the lane.
-fn leg_boundary(land: Ranch, route: [Cell], start: Int, end: Int, max_walk: MaxWalk?) -> Set<Cell> {
+// Leaves out the ground that's too far from water, and then any that's cut off from the route.
+fn leg_boundary(
+  land: Ranch,
+  route: [Cell],
+  start: Int,
+  end: Int,
+  max_walk: MaxWalk?,
+  margin: Margin,
+) -> Set<Cell> {
   proved require can_follow(land, route, max_walk), 0 <= start <= end < route.size
   proved require max_walk is none or (land.water.has(route[start]) and land.water.has(route[end]))
   claim is_leg(land, route, start, end, result) and is_one_piece(result)
   claim if max_walk is some(limit) { is_watered(result, land.water, limit) }
 
-  var leg = leg_ground(land, route, start, end)
+  var leg = leg_ground(land, route, start, end, margin)
   if max_walk is some(limit) {
     spec ground = leg
     leg = near_water(leg, land.water, limit)
     proof trimming_keeps_leg(land, route, start, end, ground, leg, limit)
   }
 
-  proof leg_is_one_piece(land, route, start, end, leg)
-  leg
+  grid.piece_with(leg, route[start])
 }
 
 // The area has a part of the route and any paddock at its ends, and otherwise only lane beside it.
@@ -177,14 +184,28 @@ spec fn is_by_route(route: [Cell], from: Int, to: Int, cell: Cell) -> Bool {
 }
 
 // The lane along a part of the route. The first leg takes in the old paddock, and the last the new.
-fn leg_ground(land: Ranch, route: [Cell], start: Int, end: Int) -> Set<Cell> {
+fn leg_ground(land: Ranch, route: [Cell], start: Int, end: Int, margin: Margin) -> Set<Cell> {
   proved require 0 <= start <= end < route.size, is_route(land, route)
   claim is_leg(land, route, start, end, result)
 
   var ground = if start == 0 { land.old_paddock } else { Set<Cell>() }
-  ground.add_all(lane.along(land, route[start..end + 1], lane.default_margin))
-  if end == route.size - 1 { ground.add_all(land.new_paddock) }
+  ground.add_all(lane.along(land, route[start..end + 1], margin))
+  if start > 0 { ground.add(water_at_stop(land, route, start)) }
+  if end == route.size - 1 {
+    ground.add_all(land.new_paddock)
+  } else {
+    ground.add(water_at_stop(land, route, end))
+  }
+
   ground
+}
+
+// The two legs that meet at a stop both take in this water point, which a margin of 0 could miss.
+// Water on the route comes first, since it opens no other ground.
+fn water_at_stop(land: Ranch, route: [Cell], stop: Int) -> Cell {
+  on_route: List<Cell> = [route[stop], route[stop + 1], route[stop - 1]]
+  (on_route + route[stop].neighbors()).first_where(cell => land.water.has(cell))
+    else panic("a stop is on or beside water")
 }
 
 // A walk over passable ground, from the edge of the old paddock to the edge of the new one.

@@ -1,7 +1,7 @@
 import ./model { Spot }
 
-fn drawings(map: Str, max_walk: MaxWalk? = none) -> List<Text> {
-  move = make_plan(ranch.parse(map), max_walk)
+fn drawings(map: Str, max_walk: MaxWalk? = none, margin: Margin = 1) -> List<Text> {
+  move = make_plan(ranch.parse(map), max_walk, margin)
   move.boundaries.map(boundary => move.land.draw(boundary.value).trim_end().replace("\n", "/"))
 }
 
@@ -111,7 +111,9 @@ fn check_limit_against_model(map: Str, limit: MaxWalk, smallest: Int) -> Int? {
   route = routes.shortest_within(move.land, limit) else panic("the move was planned")
   stages = move.boundaries.map(boundary => spots_of(boundary.value.keys()).sorted())
   expect stages
-    == [model.old_paddock(map)] + model.legs(map, spots_of(route), limit) + [model.new_paddock(map)]
+    == [model.old_paddock(map)]
+      + model.legs(map, spots_of(route), limit, 1)
+      + [model.new_paddock(map)]
   for number, stage in stages {
     expect model.range(map, stage, stage[0]).size == stage.size
     expect move.longest_walk(number) == model.longest_walk(map, stage) <= limit
@@ -137,4 +139,76 @@ test "the random treks include moves that a limit refuses, and ones with several
   sizes = maps.map(map => check_limit_against_model(map, 3, model.smallest_limit(map)))
   expect sizes.count(size => size is none) >= 10
   expect sizes.count(size => size is some(stages) and stages > 3) >= 5
+}
+
+test "at a margin of 0, a leg that ends just short of water takes it in" {
+  expect drawings("A.....w.....B", margin: 0)[1..3] == ["WoooooW.....w", "w....oWoooooW"]
+}
+
+test "at a margin of 0, a leg that starts just past water takes it in" {
+  expect drawings("A...w......B", margin: 0)[1..3] == ["WoooWo.....w", "w...WooooooW"]
+}
+
+test "at a margin of 0, legs that meet beside water take in one trough, on the route if they can" {
+  expect drawings(".....w.....\nA.........B\n.....w.....", margin: 0)[1..3]
+    == [".....W...../Wooooo....w/.....w.....", ".....W...../w....oooooW/.....w....."]
+  expect drawings(".....w.....\nA.....w...B", margin: 0)[1] == ".....w...../WoooooW...w"
+}
+
+test "ground that a margin reaches over a wall is left out, even if it has water" {
+  expect drawings("A...B\n#####\n..w..", each(none, 9), 2)[1] == "WoooW/#####/..w.."
+}
+
+test "ground behind a wall is taken in once the margin covers a way around" {
+  map = "A...B\n####.\n....."
+  expect drawings(map, margin: 2)[1] == "WoooW/####o/....."
+  expect drawings(map, margin: 3)[1] == "WoooW/####o/ooooo"
+}
+
+test "a limit narrows a wide lane, and a trough that this cuts off is left out" {
+  expect drawings("A.B\n...\n...\n...\n.w.", 1, 50)[1] == "WoW/o.o/.../.../.w."
+  expect drawings("A.B\n...\n...\n...\n.w.", 2, 50)[1] == "WoW/ooo/ooo/ooo/oWo"
+}
+
+test "a margin adds nothing if the paddocks touch or share water" {
+  expect drawings("AB\n..", margin: each(0, 50)) == ["Ww/..", "WW/..", "wW/.."]
+  expect drawings("aXb\n...", each(none, 1), 50) == ["oW./...", ".Wo/..."]
+}
+
+fn stages_of(map: Str, max_walk: MaxWalk?, margin: Margin) -> List<List<Spot>> {
+  move = make_plan(ranch.parse(map), max_walk, margin)
+  move.boundaries.map(boundary => spots_of(boundary.value.keys()).sorted())
+}
+
+test "legs are as the model's at any margin" (seed: Int) {
+  map = model.random_trek(seed)
+  if not model.can_move(map) { return }
+  smallest = model.smallest_limit(map)
+  limits: List<MaxWalk?> = [none, smallest, smallest + 3]
+  for max_walk in limits {
+    route = spots_of(choose_route(ranch.parse(map), max_walk))
+    for margin in [0, 1, 2, 3, 50] {
+      expected = if max_walk is some(limit) {
+        model.legs(map, route, limit, margin)
+      } else {
+        model.legs_between(map, route, margin)
+      }
+
+      expect stages_of(map, max_walk, margin)
+        == [model.old_paddock(map)] + expected + [model.new_paddock(map)]
+    }
+  }
+}
+
+test "a wider margin has as many stages, and takes no ground out of any" (seed: Int) {
+  map = each(model.random_map(seed), model.random_trek(seed))
+  if not model.can_move(map) { return }
+  max_walk: MaxWalk? = each(none, model.smallest_limit(map))
+  var narrower = stages_of(map, max_walk, 0)
+  for margin in [1, 2, 3, 4, 9, 50] {
+    wider = stages_of(map, max_walk, margin)
+    expect wider.size == narrower.size
+    for number, stage in narrower { expect stage.all(spot => wider[number].has(spot)) }
+    narrower = wider
+  }
 }
