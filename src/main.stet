@@ -2,6 +2,7 @@
 import cli
 import io
 import system
+import ./lane { Margin, default_margin }
 import ./plan { MaxWalk, Plan }
 import ./planner
 import ./ranch
@@ -10,11 +11,12 @@ import ./simulation { Settings, Simulation }
 
 // Moves a herd from one virtual paddock to another.
 type Command =
-  | plan(map: cli.File, Limit)           // draw the stages of the move, or say why it's refused
-  | run(map: cli.File, Limit, Settings)  // simulate the move, with lost messages and crashes
+  | plan(map: cli.File, Layout)           // draw the stages of the move, or say why it's refused
+  | run(map: cli.File, Layout, Settings)  // simulate the move, with lost messages and crashes
 
-data Limit {
-  max_walk: MaxWalk?,  // keep every animal within N steps of water
+data Layout {
+  max_walk: MaxWalk?,               // keep every animal within N steps of water
+  margin: Margin = default_margin,  // cells to spare on each side of the route
 }
 
 Command is cli.Cli
@@ -29,16 +31,19 @@ table Exit    | code: u8 {
 
 type Failure { exit: Exit, message: Text }
 
-fn plan_move(map: cli.File, limit: Limit) -> Plan {
-  // A plan or a refusal is about the map that's in the file, and the limit that was given.
-  claim before planner.make_plan(land, max_walk) {
-    max_walk == limit.max_walk and any io.read_text(path, _) returned text {
-      path == map.path() and ranch.is_drawn_by(land, text.trim_end().lines())
-    }
+fn plan_move(map: cli.File, layout: Layout) -> Plan {
+  // A plan or a refusal is about the map that's in the file, and the limit and margin that were
+  // given.
+  claim before planner.make_plan(land, max_walk, margin) {
+    max_walk == layout.max_walk
+      and margin == layout.margin
+      and any io.read_text(path, _) returned text {
+        path == map.path() and ranch.is_drawn_by(land, text.trim_end().lines())
+      }
   }
 
   claim if succeeds {
-    any planner.make_plan(_, _) returned move { identical(move, result) }
+    any planner.make_plan(_, _, _) returned move { identical(move, result) }
   }
 
   claim if fails Failure(failure) { (failure.exit is :refused) == planner.make_plan failed _ }
@@ -51,13 +56,13 @@ fn plan_move(map: cli.File, limit: Limit) -> Plan {
     fail Failure { exit: :bad_input, message: "{map.text()}: {e}" }
   }
 
-  planner.make_plan(land, limit.max_walk) catch reason {
+  planner.make_plan(land, layout.max_walk, layout.margin) catch reason {
     fail Failure { exit: :refused, message: "the move is refused: {reason}" }
   }
 }
 
-fn print_plan(map: cli.File, limit: Limit) -> Exit {
-  move = plan_move(map, limit)
+fn print_plan(map: cli.File, layout: Layout) -> Exit {
+  move = plan_move(map, layout)
   io.with_stdout(
     print => for stage, boundary in move.boundaries {
       if stage > 0 { print("\n") }
@@ -69,11 +74,11 @@ fn print_plan(map: cli.File, limit: Limit) -> Exit {
   :done
 }
 
-fn print_run(map: cli.File, limit: Limit, settings: Settings) -> Exit {
+fn print_run(map: cli.File, layout: Layout, settings: Settings) -> Exit {
   // The report is about that plan and the whole herd, and the exit code agrees with it.
   claim before report.outcome(cluster, _) {
     cluster.herd.size == settings.collars and any plan_move(file, kept) returned move {
-      file == map and kept == limit and identical(cluster.station.plan.value, move)
+      file == map and kept == layout and identical(cluster.station.plan.value, move)
     }
   }
 
@@ -81,7 +86,7 @@ fn print_run(map: cli.File, limit: Limit, settings: Settings) -> Exit {
     any report.outcome(cluster, _) returned _ { (result is :done) == cluster.is_complete() }
   }
 
-  var run = Simulation.new(plan_move(map, limit), settings), tally = report.Tally.new()
+  var run = Simulation.new(plan_move(map, layout), settings), tally = report.Tally.new()
   io.with_stdout(print => {
     while not run.is_over() {
       for event in run.advance() {
@@ -105,8 +110,8 @@ fn complain(exit: Exit, message: Str) -> u8 {
 fn main() -> u8 {
   command = cli.read<Command>("fence") catch e { return cli.report(e) }
   exit = match command {
-    :plan(map, limit) => print_plan(map, limit)
-    :run(map, limit, settings) => print_run(map, limit, settings)
+    :plan(map, layout) => print_plan(map, layout)
+    :run(map, layout, settings) => print_run(map, layout, settings)
   } catch e {
     return match e {
       Failure(failure) => complain(failure.exit, failure.message)

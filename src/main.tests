@@ -22,6 +22,15 @@ fn with_maps(scene: fn()) {
     ("corner", "Aa........B\na#########.\n.....w.....\n"),
     ("gap", "A....w.........w...B\n"),
     ("deep", "Aaaaw.........B\naaaa...........\n"),
+    (
+      "field",
+      ".............\n.............\n.............\nA.....w.....B\n.............\n.............\n.............\n",
+    ),
+    ("hay", "aa..............\naA....w........B\naa..............\n"),
+    ("rock", ".........\n.........\n.........\n....#....\nA.......B\n"),
+    ("trough", "......w......\n.............\nA...........B\n.............\n"),
+    ("yard", ".....\n.A.B.\n.....\n"),
+    ("strip", ".............\nA.....w.....B\n.............\n"),
   ]
   scenarios.run(main, autostart: false, files: files.map(x => (x.0, x.1.bytes)), scene)
 }
@@ -385,5 +394,239 @@ fn digest_of_moves(options: Str) -> Text {
 // The order of a boundary's cells decides which water a heading names and which way an animal is
 // cued. The model doesn't see that order, so this compares with a recording.
 test "the usual lane's plans and runs are as they were recorded" with scenarios {
-  expect digest_of_moves("") == "717b18c4d5bad07c"
+  expect digest_of_moves(each("", "--margin 1")) == "717b18c4d5bad07c"
+}
+
+test "a margin widens each leg" with scenarios {
+  stdout = """
+    Stage 0, the old paddock: 1 cell
+    .............
+    .............
+    .............
+    W.....w.....w
+    .............
+    .............
+    .............
+
+    Stage 1: 32 cells, sharing the water at row 4, column 1 with stage 0
+    .............
+    .ooooo.......
+    ooooooo......
+    WoooooWo....w
+    ooooooo......
+    .ooooo.......
+    .............
+
+    Stage 2: 42 cells, sharing the water at row 4, column 7 with stage 1
+    .............
+    .....ooooooo.
+    ....ooooooooo
+    w..oooWoooooW
+    ....ooooooooo
+    .....ooooooo.
+    .............
+
+    Stage 3, the new paddock: 1 cell, sharing the water at row 4, column 13 with stage 2
+    .............
+    .............
+    .............
+    w.....w.....W
+    .............
+    .............
+    .............
+
+    """
+  with_maps(() => {
+    expect run_command("plan field --margin 2") == CommandResult { stdout }
+  })
+}
+
+test "a margin of 0 gives the bare route" with scenarios {
+  stdout = """
+    Stage 0, the old paddock: 6 cells
+    oo..............
+    oW....w........w
+    oo..............
+
+    Stage 1: 11 cells, sharing the water at row 2, column 2 with stage 0
+    oo..............
+    oWooooW........w
+    oo..............
+
+    Stage 2: 10 cells, sharing the water at row 2, column 7 with stage 1
+    ................
+    .w....WooooooooW
+    ................
+
+    Stage 3, the new paddock: 1 cell, sharing the water at row 2, column 16 with stage 2
+    ................
+    .w....w........W
+    ................
+
+    """
+  with_maps(() => {
+    expect run_command("plan hay --margin 0") == CommandResult { stdout }
+  })
+}
+
+test "a margin takes in ground behind a rock, and gives the paddocks none" with scenarios {
+  stdout = """
+    Stage 0, the old paddock: 1 cell
+    .........
+    .........
+    .........
+    ....#....
+    W.......w
+
+    Stage 1: 33 cells, sharing the water at row 5, column 1 with stage 0
+    .........
+    .ooooooo.
+    ooooooooo
+    oooo#oooo
+    WoooooooW
+
+    Stage 2, the new paddock: 1 cell, sharing the water at row 5, column 9 with stage 1
+    .........
+    .........
+    .........
+    ....#....
+    w.......W
+
+    """
+  with_maps(() => {
+    expect run_command("plan rock --margin 3") == CommandResult { stdout }
+  })
+}
+
+test "a trough that a wider lane takes in doesn't start a leg" with scenarios {
+  stdout = """
+    Stage 0, the old paddock: 1 cell
+    ......w......
+    .............
+    W...........w
+    .............
+
+    Stage 1: 50 cells, sharing the water at row 3, column 1 with stage 0
+    .oooooWooooo.
+    ooooooooooooo
+    WoooooooooooW
+    ooooooooooooo
+
+    Stage 2, the new paddock: 1 cell, sharing the water at row 3, column 13 with stage 1
+    ......w......
+    .............
+    w...........W
+    .............
+
+    """
+  with_maps(() => {
+    expect run_command("plan trough --margin 2") == CommandResult { stdout }
+  })
+}
+
+test "a margin goes with a limit" with scenarios {
+  stdout = """
+    Stage 0, the old paddock: 1 cell; the longest walk to water is 0 steps
+    .............
+    .............
+    .............
+    W.....w.....w
+    .............
+    .............
+    .............
+
+    Stage 1: 39 cells, sharing the water at row 4, column 1 with stage 0; the longest walk to water is 5 steps
+    .............
+    ooooooo......
+    oooooooo.....
+    WoooooWoo...w
+    oooooooo.....
+    ooooooo......
+    .............
+
+    Stage 2: 39 cells, sharing the water at row 4, column 7 with stage 1; the longest walk to water is 5 steps
+    .............
+    ......ooooooo
+    .....oooooooo
+    w...ooWoooooW
+    .....oooooooo
+    ......ooooooo
+    .............
+
+    Stage 3, the new paddock: 1 cell, sharing the water at row 4, column 13 with stage 2; the longest walk to water is 0 steps
+    .............
+    .............
+    .............
+    w.....w.....W
+    .............
+    .............
+    .............
+
+    """
+  with_maps(() => {
+    expect run_command("plan field --margin 2 --max-walk 9") == CommandResult { stdout }
+  })
+}
+
+test "the widest margin stops at the map's edge" with scenarios {
+  stdout = """
+    Stage 0, the old paddock: 1 cell
+    .....
+    .W.w.
+    .....
+
+    Stage 1: 15 cells, sharing the water at row 2, column 2 with stage 0
+    ooooo
+    oWoWo
+    ooooo
+
+    Stage 2, the new paddock: 1 cell, sharing the water at row 2, column 4 with stage 1
+    .....
+    .w.W.
+    .....
+
+    """
+  with_maps(() => {
+    expect run_command("plan yard --margin 50") == CommandResult { stdout }
+  })
+}
+
+test "run takes a margin too" with scenarios {
+  stdout = """
+    The move is unfinished after 1 tick, at stage 0 of 3.
+    The coordinator is waiting for collar 1.
+    Every animal can walk to the water at row 2, column 1.
+    Messages: 1 sent, 0 repeated, 1 lost. Crashes: 0.
+
+    """
+  with_maps(() => {
+    expect run_command(
+      "run strip --margin 3 --collars 1 --silent 1 --ticks 1 --loss 0 --repeats 0 --crashes 0"
+    ) == CommandResult { exit_code: 3, stdout }
+  })
+}
+
+test "a margin has to be a whole number from 0 to 50, and is in the help" with scenarios {
+  command = each("plan", "run")
+  with_maps(() => {
+    for value in ["-1", "51"] {
+      expect run_command("{command} lane --margin {value}")
+        == bad_input("--margin: must be from 0 to 50 (see --help)")
+    }
+
+    for value in ["1.5", "wide", "", "99999999999999999999"] {
+      result = run_command("{command} lane --margin={value}")
+      expect result.exit_code == 2 and result.stderr.contains("--margin")
+    }
+
+    expect run_command("{command} --help").stdout.contains("--margin N")
+  })
+}
+
+test "a run's animals use the ground that its margin opens" with scenarios {
+  with_maps(() => {
+    // No paddock has ground in row 2, which is two rows from the route.
+    expect not run_command("run field --collars 50").stdout.contains("at row 2,")
+    expect run_command("run field --collars 50 --margin 2").stdout.contains("at row 2,")
+  })
 }

@@ -4,8 +4,8 @@ import ./ranch
 
 const lane = "Aa.....w.....bB\naa..#.....#..bb"
 
-fn start(map: Str, settings: Settings) -> Simulation {
-  Simulation.new(planner.make_plan(ranch.parse(map)), settings)
+fn start(map: Str, settings: Settings, margin: Int = 1) -> Simulation {
+  Simulation.new(planner.make_plan(ranch.parse(map), none, margin), settings)
 }
 
 fn Simulation.finish(edit self) -> List<Event> {
@@ -208,14 +208,18 @@ test "on any map and network, water is shared at every tick and the herd arrives
 ) {
   map = model.random_map(seed)
   if not model.can_move(map) { return }
-  var run = start(map, Settings {
-    collars: 3,
-    seed,
-    loss: F64(loss) * 15.0,
-    repeats: F64(repeats) * 33.0,
-    delay: 1 + delay,
-    crashes: F64(crashes),
-  })
+  var run = start(
+    map,
+    Settings {
+      collars: 3,
+      seed,
+      loss: F64(loss) * 15.0,
+      repeats: F64(repeats) * 33.0,
+      delay: 1 + delay,
+      crashes: F64(crashes),
+    },
+    each(0, 1, 3),
+  )
 
   // A range only changes with the stage, so long as the animal stays inside it.
   var stages = [-1; 3], ranges = List.filled(3, List<model.Spot>())
@@ -248,7 +252,7 @@ test "with a limit, each animal is near water at every tick, and the herd arrive
   if not model.can_move(map) { return }
   limit = model.smallest_limit(map)
   settings = Settings { collars: 3, seed, loss: F64(loss) * 15.0, crashes: F64(crashes) }
-  var run = Simulation.new(planner.make_plan(ranch.parse(map), limit), settings)
+  var run = Simulation.new(planner.make_plan(ranch.parse(map), limit, each(0, 1, 3)), settings)
   var walks_by_stage = Map<Int, Map<model.Spot, Int>>()
   while not run.is_over() {
     for animal in run.cluster.herd {
