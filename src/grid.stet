@@ -109,12 +109,12 @@ pub spec fn is_one_piece(area: Set<Cell>) -> Bool {
 }
 
 // Leaves out the cells that can't be walked to from `hub`, and keeps the others in their order.
-pub fn piece_with(take area: Set<Cell>, hub: Cell) -> Set<Cell> {
+pub fn piece_with(area: Set<Cell>, hub: Cell) -> Set<Cell> {
   proved require area.has(hub), every cell in area { is_on_grid(cell) }
-  claim every cell: Cell { result.has(cell) == can_walk(old area, hub, cell) }
+  claim every cell: Cell { result.has(cell) == can_walk(area, hub, cell) }
 
   reached = reachable(area, hub)
-  if reached.size == area.size { area } else { area.filter(cell => reached.has(cell)) }
+  area.filter(cell => reached.has(cell))
 }
 
 // Returns two cells of the area with no walk between them, or none if it's in one piece.

@@ -158,6 +158,8 @@ fn leg_boundary(
     proof trimming_keeps_leg(land, route, start, end, ground, leg, limit)
   }
 
+  // Ground that's beside the route can't be cut off, so a narrow lane is spared the search.
+  if margin <= 1 { return leg }
   grid.piece_with(leg, route[start])
 }
 
