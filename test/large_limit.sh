@@ -1,5 +1,5 @@
 #!/bin/sh
-# Plans and refuses moves with a limit on the walk to water, on maps of 1,500 by 1,500.
+# Tries limits on the walk to water, and margins, on maps of 1,500 by 1,500.
 set -eu
 
 # Prints a map with paddocks in opposite corners, and more water wherever the condition holds.
@@ -30,6 +30,13 @@ expect_refusal troughs 24 25
 grep -q 'The move is complete' out
 "$PROGRAM" plan troughs --max-walk 1000000 > out
 grep -q 'the new paddock: 441 cells.*the longest walk to water is 20 steps' out
+
+# The widest lane has as many stages as the narrowest, and a herd can follow it within a limit.
+"$PROGRAM" plan troughs --margin 0 > narrow
+"$PROGRAM" plan troughs --margin 50 > wide
+[ "$(grep -c '^Stage' narrow)" = "$(grep -c '^Stage' wide)" ]
+"$PROGRAM" run troughs --margin 50 --max-walk 25 --ticks 100000 > out
+grep -q 'The move is complete' out
 
 # Each water point of a slanting stream is a little nearer to the ground beside it than the last. A
 # search that went over that ground again for each one would take minutes.
