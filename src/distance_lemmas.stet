@@ -178,3 +178,24 @@ proof fn trimming_keeps_walks(area: Set<Cell>, near: Set<Cell>, water: Set<Cell>
     }
   }
 }
+
+// An animal's walk to water is all in its own piece of the area, so it doesn't need the others.
+pub proof fn piece_is_watered(
+  area: Set<Cell>,
+  piece: Set<Cell>,
+  hub: Cell,
+  water: Set<Cell>,
+  limit: Int,
+) {
+  require every cell: Cell { piece.has(cell) == can_walk(area, hub, cell) }
+  require is_watered(area, water, limit), every cell in piece { area.has(cell) }
+  claim is_watered(piece, water, limit)
+
+  prove every walk: Walk, from: Cell, to: Cell {
+    if piece.has(from) and is_walk(area, walk.cells, from, to) and walk.cells.size - 1 <= limit {
+      is_within(piece, from, to, limit)
+    }
+  } by {
+    grid.stays_in_piece(area, piece, hub, walk.cells, from, to)
+  }
+}

@@ -112,9 +112,21 @@ pub spec fn is_one_piece(area: Set<Cell>) -> Bool {
 pub fn piece_with(area: Set<Cell>, hub: Cell) -> Set<Cell> {
   proved require area.has(hub), every cell in area { is_on_grid(cell) }
   claim every cell: Cell { result.has(cell) == can_walk(area, hub, cell) }
+  claim is_one_piece(result) and every cell in result { area.has(cell) }
 
   reached = reachable(area, hub)
-  area.filter(cell => reached.has(cell))
+  piece = area.filter(cell => reached.has(cell))
+  prove every cell in piece { can_walk(piece, hub, cell) } by {
+    prove every walk: Walk {
+      if is_walk(area, walk.cells, hub, cell) { is_walk(piece, walk.cells, hub, cell) }
+    } by {
+      stand_still(area, hub)
+      stays_in_piece(area, piece, hub, walk.cells, hub, cell)
+    }
+  }
+
+  proof gather_at(piece, hub)
+  piece
 }
 
 // Returns two cells of the area with no walk between them, or none if it's in one piece.

@@ -23,10 +23,25 @@ pub fn along(land: Ranch, stretch: [Cell], margin: Margin) -> Set<Cell> {
   }
 
   var ground = Set<Cell>()
-  for radius in 0..margin { add_ring(edit ground, land, stretch[0], radius) }
+  for radius in 0..margin {
+    invariant every cell: Cell {
+      ground.has(cell) == (land.walkable.has(cell) and apart(stretch[0], cell) < radius)
+    }
+
+    add_ring(edit ground, land, stretch[0], radius)
+  }
 
   // A step only adds its outermost ring, since the rest is within the margin of the cell before.
-  for center in stretch { add_ring(edit ground, land, center, margin) }
+  for index, center in stretch {
+    invariant every cell: Cell {
+      is_covered = apart(stretch[0], cell) < margin
+        or any i in 0..index { apart(stretch[i], cell) <= margin }
+      ground.has(cell) == (land.walkable.has(cell) and is_covered)
+    }
+
+    add_ring(edit ground, land, center, margin)
+  }
+
   ground
 }
 
@@ -40,6 +55,11 @@ fn add_ring(edit ground: Set<Cell>, land: Ranch, center: Cell, radius: Margin) {
   }
 
   for columns in 0..radius + 1 {
+    invariant every cell: Cell {
+      is_added = apart(center, cell) == radius and (cell.column - center.column).abs() < columns
+      ground.has(cell) == ((old ground).has(cell) or (land.walkable.has(cell) and is_added))
+    }
+
     rows = radius - columns
     for column in [center.column - columns, center.column + columns] {
       for row in [center.row - rows, center.row + rows] {

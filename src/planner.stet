@@ -35,13 +35,13 @@ pub fn make_plan(land: Ranch, max_walk: MaxWalk? = none, margin: Margin = defaul
 }
 
 // The smallest limit that a refusal gives really works, and none below it does.
-pub proof fn smallest_limit_works(land: Ranch, refused: MaxWalk, limit: MaxWalk) {
-  claim if make_plan(land, refused) fails :far_ground(_, _, smallest) {
-    (make_plan(land, limit) succeeds) == (limit >= smallest)
+pub proof fn smallest_limit_works(land: Ranch, refused: MaxWalk, limit: MaxWalk, margin: Margin) {
+  claim if make_plan(land, refused, margin) fails :far_ground(_, _, smallest) {
+    (make_plan(land, limit, margin) succeeds) == (limit >= smallest)
   }
 
-  claim if make_plan(land, refused) fails :far_apart(_, smallest) {
-    (make_plan(land, limit) succeeds) == (limit >= smallest)
+  claim if make_plan(land, refused, margin) fails :far_apart(_, smallest) {
+    (make_plan(land, limit, margin) succeeds) == (limit >= smallest)
   }
 }
 
@@ -108,6 +108,17 @@ fn legs(land: Ranch, route: [Cell], max_walk: MaxWalk?, margin: Margin) -> List<
   ends = leg_ends(land, route, max_walk)
   var finished = List<Boundary>()
   for index in 1..ends.size {
+    // The finished legs are safe, and the last of them has the water where the next one starts.
+    invariant finished.size == index - 1
+    invariant sets_out_safely(land, finished) and keeps_limit(land, finished, max_walk)
+    invariant if 1 < index < ends.size {
+      finished[index - 2].value.has(water_at_stop(land, route, ends[index - 1]))
+    }
+
+    invariant if index == ends.size {
+      every cell in land.new_paddock { finished[index - 2].value.has(cell) }
+    }
+
     leg = leg_boundary(land, route, ends[index - 1], ends[index], max_walk, margin)
     finished.push(Frozen.of(leg))
   }
@@ -117,10 +128,23 @@ fn legs(land: Ranch, route: [Cell], max_walk: MaxWalk?, margin: Margin) -> List<
 
 // Returns the route's first position, those where one leg ends and the next starts, and its last.
 fn leg_ends(land: Ranch, route: [Cell], max_walk: MaxWalk?) -> List<Int> {
+  proved require route.size > 0, every cell in route { land.walkable.has(cell) }
+  claim result.size >= 2 and result[0] == 0 and result[result.size - 1] == route.size - 1
+  claim every i in 1..result.size { 0 <= result[i - 1] <= result[i] < route.size }
+  claim every i in 1..result.size - 1 { is_stop(land, route, result[i], max_walk) }
+
   // Without a limit the route lies between the paddocks, so the herd steps onto it and off it.
   gate_steps = if max_walk is none { 1 } else { 0 }
   var ends: List<Int> = [0], start = -gate_steps
   for index, cell in route {
+    invariant ends.size > 0
+      and ends[0] == 0
+      and 0 <= ends[ends.size - 1] <= index
+      and -1 <= start <= index
+    invariant every i in 1..ends.size {
+      0 <= ends[i - 1] <= ends[i] and is_stop(land, route, ends[i], max_walk)
+    }
+
     steps_left = route.size - 1 - index + gate_steps
     if min(index - start, steps_left) >= min_steps_per_leg and can_stop(land, cell, max_walk) {
       ends.push(index)
@@ -137,6 +161,26 @@ fn can_stop(land: Ranch, cell: Cell, max_walk: MaxWalk?) -> Bool {
   land.water.has(cell) or (max_walk is none and cell.neighbors().any(side => land.water.has(side)))
 }
 
+// A position partway along the route that's on water, or beside it if there's no limit.
+spec fn is_stop(land: Ranch, route: [Cell], at: Int, max_walk: MaxWalk?) -> Bool {
+  0 < at < route.size - 1
+    and touches(land.water, route[at])
+    and (max_walk is none or land.water.has(route[at]))
+}
+
+// A leg goes from the route's start or a stop, to a stop or the route's end.
+spec fn is_between_stops(
+  land: Ranch,
+  route: [Cell],
+  start: Int,
+  end: Int,
+  max_walk: MaxWalk?,
+) -> Bool {
+  0 <= start <= end < route.size
+    and (start == 0 or is_stop(land, route, start, max_walk))
+    and (end == route.size - 1 or is_stop(land, route, end, max_walk))
+}
+
 // Leaves out the ground that's too far from water, and then any that's cut off from the route.
 fn leg_boundary(
   land: Ranch,
@@ -146,9 +190,11 @@ fn leg_boundary(
   max_walk: MaxWalk?,
   margin: Margin,
 ) -> Set<Cell> {
-  proved require can_follow(land, route, max_walk), 0 <= start <= end < route.size
-  proved require max_walk is none or (land.water.has(route[start]) and land.water.has(route[end]))
+  proved require can_follow(land, route, max_walk)
+  proved require is_between_stops(land, route, start, end, max_walk)
   claim is_leg(land, route, start, end, result) and is_one_piece(result)
+  claim if start > 0 { result.has(water_at_stop(land, route, start)) }
+  claim if end < route.size - 1 { result.has(water_at_stop(land, route, end)) }
   claim if max_walk is some(limit) { is_watered(result, land.water, limit) }
 
   var leg = leg_ground(land, route, start, end, margin)
@@ -158,22 +204,30 @@ fn leg_boundary(
     proof trimming_keeps_leg(land, route, start, end, ground, leg, limit)
   }
 
+  proof route_joins_leg(land, route, start, end, leg)
+
   // Ground that's beside the route can't be cut off, so a narrow lane is spared the search.
-  if margin <= 1 { return leg }
-  grid.piece_with(leg, route[start])
+  if margin <= 1 {
+    proof grid.gather_at(leg, route[start])
+    return leg
+  }
+
+  piece = grid.piece_with(leg, route[start])
+  proof if max_walk is some(limit) {
+    distance.piece_is_watered(leg, piece, route[start], land.water, limit)
+  }
+
+  piece
 }
 
-// The area has a part of the route and any paddock at its ends, and otherwise only lane beside it.
+// The area has a part of the route and any paddock at its ends, and no impassable ground.
 spec fn is_leg(land: Ranch, route: [Cell], start: Int, end: Int, area: Set<Cell>) -> Bool {
   0 <= start <= end < route.size
     and (every i in start..end + 1 { area.has(route[i]) })
     and (every cell: Cell {
       if is_taken_in(land, route, start, end, cell) { area.has(cell) }
     })
-    and every cell in area {
-      land.walkable.has(cell)
-        and (is_taken_in(land, route, start, end, cell) or is_by_route(route, start, end + 1, cell))
-    }
+    and every cell in area { land.walkable.has(cell) }
 }
 
 spec fn is_taken_in(land: Ranch, route: [Cell], start: Int, end: Int, cell: Cell) -> Bool {
@@ -181,14 +235,17 @@ spec fn is_taken_in(land: Ranch, route: [Cell], start: Int, end: Int, cell: Cell
     or (end == route.size - 1 and land.new_paddock.has(cell))
 }
 
-spec fn is_by_route(route: [Cell], from: Int, to: Int, cell: Cell) -> Bool {
-  any i in max(from, 0)..min(to, route.size) { route[i] == cell or is_beside(route[i], cell) }
-}
-
 // The lane along a part of the route. The first leg takes in the old paddock, and the last the new.
 fn leg_ground(land: Ranch, route: [Cell], start: Int, end: Int, margin: Margin) -> Set<Cell> {
-  proved require 0 <= start <= end < route.size, is_route(land, route)
+  proved require is_route(land, route), is_between_stops(land, route, start, end, none)
   claim is_leg(land, route, start, end, result)
+  claim every cell: Cell {
+    result.has(cell)
+      == (is_taken_in(land, route, start, end, cell)
+        or (land.walkable.has(cell) and lane.is_in_margin(route[start..end + 1], margin, cell))
+        or (start > 0 and cell == water_at_stop(land, route, start))
+        or (end < route.size - 1 and cell == water_at_stop(land, route, end)))
+  }
 
   var ground = if start == 0 { land.old_paddock } else { Set<Cell>() }
   ground.add_all(lane.along(land, route[start..end + 1], margin))
@@ -205,6 +262,14 @@ fn leg_ground(land: Ranch, route: [Cell], start: Int, end: Int, margin: Margin) 
 // The two legs that meet at a stop both take in this water point, which a margin of 0 could miss.
 // Water on the route comes first, since it opens no other ground.
 fn water_at_stop(land: Ranch, route: [Cell], stop: Int) -> Cell {
+  proved require is_route(land, route), is_stop(land, route, stop, none)
+  claim land.water.has(result)
+  claim if land.water.has(route[stop]) {
+    result == route[stop]
+  } else {
+    is_beside(route[stop], result)
+  }
+
   on_route: List<Cell> = [route[stop], route[stop + 1], route[stop - 1]]
   (on_route + route[stop].neighbors()).first_where(cell => land.water.has(cell))
     else panic("a stop is on or beside water")

@@ -33,18 +33,30 @@ proof fn trimming_keeps_leg(
   }
 }
 
+// The cell is in a paddock that the leg takes in, or on its part of the route, or beside that.
+spec fn is_attached(land: Ranch, route: [Cell], start: Int, end: Int, cell: Cell) -> Bool {
+  is_taken_in(land, route, start, end, cell) or any i in max(start, 0)..min(end + 1, route.size) {
+    route[i] == cell or is_beside(route[i], cell)
+  }
+}
+
 // An animal can follow the route from the leg's start, and then step aside or into a paddock.
-proof fn leg_is_one_piece(land: Ranch, route: [Cell], start: Int, end: Int, leg: Set<Cell>) {
+proof fn route_joins_leg(land: Ranch, route: [Cell], start: Int, end: Int, leg: Set<Cell>) {
   require is_leg(land, route, start, end, leg), can_move(land)
   require is_route(land, route)
-  claim is_one_piece(leg)
+  claim every at in start..end + 1 { can_walk(leg, route[start], route[at]) }
+  claim every cell in leg {
+    if is_attached(land, route, start, end, cell) { can_walk(leg, route[start], cell) }
+  }
 
   hub = route[start]
   prove every at in start..end + 1 { can_walk(leg, hub, route[at]) } by {
     routes.part_is_a_walk(land, route, leg, start, at, at - start)
   }
 
-  prove every cell in leg { can_walk(leg, hub, cell) } by {
+  prove every cell in leg {
+    if is_attached(land, route, start, end, cell) { can_walk(leg, hub, cell) }
+  } by {
     if start == 0 and land.old_paddock.has(cell) {
       grid.walk_into(land.old_paddock, leg, hub, cell)
     } else if end == route.size - 1 and land.new_paddock.has(cell) {
@@ -60,6 +72,4 @@ proof fn leg_is_one_piece(land: Ranch, route: [Cell], start: Int, end: Int, leg:
       }
     }
   }
-
-  grid.gather_at(leg, hub)
 }

@@ -10,6 +10,7 @@ pub type Ranch {
   pub readonly new_paddock: Set<Cell> = Set(),
 }
   claim every cell in @walkable { is_on_grid(cell) }
+  claim every cell in @water { @walkable.has(cell) }
   claim every cell in @old_paddock { @walkable.has(cell) }
   claim every cell in @new_paddock { @walkable.has(cell) }
 

@@ -112,6 +112,30 @@ pub proof fn widen(area: Set<Cell>, larger: Set<Cell>, from: Cell, to: Cell) {
   claim can_walk(larger, from, to)
 }
 
+// A walk that starts in one piece of an area never leaves that piece.
+pub proof fn stays_in_piece(
+  area: Set<Cell>,
+  piece: Set<Cell>,
+  hub: Cell,
+  cells: [Cell],
+  from: Cell,
+  to: Cell,
+) {
+  require every cell: Cell { piece.has(cell) == can_walk(area, hub, cell) }
+  require piece.has(from), is_walk(area, cells, from, to)
+  claim is_walk(piece, cells, from, to)
+
+  prove every cell: Cell, next: Cell {
+    if piece.has(cell) and area.has(next) and is_beside(cell, next) { piece.has(next) }
+  } by {
+    step_on(area, hub, cell, next)
+  }
+
+  prove every at in 0..cells.size { piece.has(cells[at]) } by {
+    stays_inside(area, piece, cells, from, to, at)
+  }
+}
+
 // An animal that's next to an area in one piece can walk to any cell of it.
 pub proof fn walk_into(piece: Set<Cell>, larger: Set<Cell>, from: Cell, to: Cell) {
   require is_one_piece(piece), touches(piece, from), piece.has(to)
