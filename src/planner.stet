@@ -22,6 +22,10 @@ pub fn make_plan(land: Ranch, max_walk: MaxWalk? = none, margin: Margin = defaul
   claim succeeds == (can_move(land) and if max_walk is some(limit) { can_keep(land, limit) })
   claim if succeeds { identical(result.land, land) and result.max_walk == max_walk }
   claim if fails Refusal(reason) { refusal.is_true(land, reason) and applies(reason, max_walk) }
+  claim if succeeds {
+    identical(result.boundaries, propose(land, max_walk, margin))
+  }
+
   claim never panics
   claim terminates
 
@@ -42,6 +46,26 @@ pub proof fn smallest_limit_works(land: Ranch, refused: MaxWalk, limit: MaxWalk,
 
   claim if make_plan(land, refused, margin) fails :far_apart(_, smallest) {
     (make_plan(land, limit, margin) succeeds) == (limit >= smallest)
+  }
+}
+
+// A wider margin refuses the same moves, has as many stages, and takes no ground out of any.
+pub proof fn margin_only_widens(land: Ranch, max_walk: MaxWalk?, narrow: Margin, wide: Margin) {
+  require narrow <= wide
+  claim (make_plan(land, max_walk, narrow) succeeds) == (make_plan(land, max_walk, wide) succeeds)
+  claim if make_plan(land, max_walk, narrow) returns narrower
+      and make_plan(land, max_walk, wide) returns wider {
+    covers(wider.boundaries, narrower.boundaries)
+  }
+
+  if can_move(land) and (if max_walk is some(limit) { can_keep(land, limit) }) {
+    proposal_widens(land, max_walk, narrow, wide)
+  }
+}
+
+spec fn covers(wider: [Boundary], stages: [Boundary]) -> Bool {
+  wider.size == stages.size and every i in 0..stages.size {
+    every cell in stages[i].value { wider[i].value.has(cell) }
   }
 }
 
@@ -98,6 +122,12 @@ fn legs(land: Ranch, route: [Cell], max_walk: MaxWalk?, margin: Margin) -> List<
   proved require can_follow(land, route, max_walk)
   claim result.size > 0 and sets_out_safely(land, result) and keeps_limit(land, result, max_walk)
   claim every cell in land.new_paddock { result[result.size - 1].value.has(cell) }
+  claim if route.size > 0 {
+    are_legs(land, route, leg_ends(land, route, max_walk), max_walk, margin, result)
+  } else {
+    result.size == 1
+      and every cell in result[0].value { land.old_paddock.has(cell) or land.new_paddock.has(cell) }
+  }
 
   if route.is_empty() {
     both = land.old_paddock.union(land.new_paddock)
@@ -110,6 +140,10 @@ fn legs(land: Ranch, route: [Cell], max_walk: MaxWalk?, margin: Margin) -> List<
   for index in 1..ends.size {
     // The finished legs are safe, and the last of them has the water where the next one starts.
     invariant finished.size == index - 1
+    invariant every i in 0..finished.size {
+      is_boundary(land, route, ends[i], ends[i + 1], max_walk, margin, finished[i].value)
+    }
+
     invariant sets_out_safely(land, finished) and keeps_limit(land, finished, max_walk)
     invariant if 1 < index < ends.size {
       finished[index - 2].value.has(water_at_stop(land, route, ends[index - 1]))
@@ -124,6 +158,19 @@ fn legs(land: Ranch, route: [Cell], max_walk: MaxWalk?, margin: Margin) -> List<
   }
 
   finished
+}
+
+spec fn are_legs(
+  land: Ranch,
+  route: [Cell],
+  ends: [Int],
+  max_walk: MaxWalk?,
+  margin: Int,
+  stages: [Boundary],
+) -> Bool {
+  stages.size == ends.size - 1 and every i in 0..stages.size {
+    is_boundary(land, route, ends[i], ends[i + 1], max_walk, margin, stages[i].value)
+  }
 }
 
 // Returns the route's first position, those where one leg ends and the next starts, and its last.
@@ -192,18 +239,20 @@ fn leg_boundary(
 ) -> Set<Cell> {
   proved require can_follow(land, route, max_walk)
   proved require is_between_stops(land, route, start, end, max_walk)
+  claim is_boundary(land, route, start, end, max_walk, margin, result)
   claim is_leg(land, route, start, end, result) and is_one_piece(result)
   claim if start > 0 { result.has(water_at_stop(land, route, start)) }
   claim if end < route.size - 1 { result.has(water_at_stop(land, route, end)) }
   claim if max_walk is some(limit) { is_watered(result, land.water, limit) }
 
   var leg = leg_ground(land, route, start, end, margin)
+  spec ground = leg
   if max_walk is some(limit) {
-    spec ground = leg
     leg = near_water(leg, land.water, limit)
     proof trimming_keeps_leg(land, route, start, end, ground, leg, limit)
   }
 
+  prove is_trimmed(land, ground, max_walk, leg)
   proof route_joins_leg(land, route, start, end, leg)
 
   // Ground that's beside the route can't be cut off, so a narrow lane is spared the search.
@@ -218,6 +267,51 @@ fn leg_boundary(
   }
 
   piece
+}
+
+// The area is the leg's ground, less what's over any limit, and then less what's cut off.
+spec fn is_boundary(
+  land: Ranch,
+  route: [Cell],
+  start: Int,
+  end: Int,
+  max_walk: MaxWalk?,
+  margin: Int,
+  area: Set<Cell>,
+) -> Bool {
+  any ground: Set<Cell>, kept: Set<Cell> {
+    is_ground(land, route, start, end, margin, ground)
+      and is_trimmed(land, ground, max_walk, kept)
+      and every cell: Cell { area.has(cell) == can_walk(kept, route[start], cell) }
+  }
+}
+
+spec fn is_ground(
+  land: Ranch,
+  route: [Cell],
+  start: Int,
+  end: Int,
+  margin: Int,
+  ground: Set<Cell>,
+) -> Bool {
+  is_route(land, route) and is_between_stops(land, route, start, end, none) and every cell: Cell {
+    ground.has(cell)
+      == (is_taken_in(land, route, start, end, cell)
+        or (land.walkable.has(cell) and lane.is_in_margin(route[start..end + 1], margin, cell))
+        or (start > 0 and cell == water_at_stop(land, route, start))
+        or (end < route.size - 1 and cell == water_at_stop(land, route, end)))
+  }
+}
+
+spec fn is_trimmed(land: Ranch, ground: Set<Cell>, max_walk: MaxWalk?, kept: Set<Cell>) -> Bool {
+  every cell: Cell {
+    kept.has(cell)
+      == if max_walk is some(limit) {
+        is_near(ground, land.water, cell, limit)
+      } else {
+        ground.has(cell)
+      }
+  }
 }
 
 // The area has a part of the route and any paddock at its ends, and no impassable ground.
@@ -239,13 +333,7 @@ spec fn is_taken_in(land: Ranch, route: [Cell], start: Int, end: Int, cell: Cell
 fn leg_ground(land: Ranch, route: [Cell], start: Int, end: Int, margin: Margin) -> Set<Cell> {
   proved require is_route(land, route), is_between_stops(land, route, start, end, none)
   claim is_leg(land, route, start, end, result)
-  claim every cell: Cell {
-    result.has(cell)
-      == (is_taken_in(land, route, start, end, cell)
-        or (land.walkable.has(cell) and lane.is_in_margin(route[start..end + 1], margin, cell))
-        or (start > 0 and cell == water_at_stop(land, route, start))
-        or (end < route.size - 1 and cell == water_at_stop(land, route, end)))
-  }
+  claim is_ground(land, route, start, end, margin, result)
 
   var ground = if start == 0 { land.old_paddock } else { Set<Cell>() }
   ground.add_all(lane.along(land, route[start..end + 1], margin))

@@ -73,3 +73,73 @@ proof fn route_joins_leg(land: Ranch, route: [Cell], start: Int, end: Int, leg: 
     }
   }
 }
+
+// The route and the legs' ends are the same at both margins, so the legs compare one by one.
+proof fn proposal_widens(land: Ranch, max_walk: MaxWalk?, narrow: Margin, wide: Margin) {
+  require can_move(land), if max_walk is some(limit) { can_keep(land, limit) }
+  require narrow <= wide
+  claim if propose(land, max_walk, narrow) returns narrower
+      and propose(land, max_walk, wide) returns wider {
+    covers(wider, narrower)
+  }
+
+  if choose_route(land, max_walk) returns route
+      and legs(land, route, max_walk, narrow) returns narrower
+      and legs(land, route, max_walk, wide) returns wider {
+    if route.size > 0 and leg_ends(land, route, max_walk) returns ends {
+      prove every i in 0..narrower.size {
+        every cell in narrower[i].value { wider[i].value.has(cell) }
+      } by {
+        leg_widens(
+          land,
+          route,
+          ends[i],
+          ends[i + 1],
+          max_walk,
+          narrow,
+          wide,
+          narrower[i].value,
+          wider[i].value,
+        )
+      }
+    }
+
+    prove covers(wider, narrower)
+  }
+}
+
+// More ground makes no walk to water longer, and cuts no cell off from the route.
+proof fn leg_widens(
+  land: Ranch,
+  route: [Cell],
+  start: Int,
+  end: Int,
+  max_walk: MaxWalk?,
+  narrow: Margin,
+  wide: Margin,
+  leg: Set<Cell>,
+  wider: Set<Cell>,
+) {
+  require is_boundary(land, route, start, end, max_walk, narrow, leg), narrow <= wide
+  require is_boundary(land, route, start, end, max_walk, wide, wider)
+  claim every cell in leg { wider.has(cell) }
+
+  prove every ground: Set<Cell>, kept: Set<Cell>, more_ground: Set<Cell>, more_kept: Set<Cell>, cell: Cell {
+    if is_ground(land, route, start, end, narrow, ground)
+        and is_trimmed(land, ground, max_walk, kept)
+        and is_ground(land, route, start, end, wide, more_ground)
+        and is_trimmed(land, more_ground, max_walk, more_kept)
+        and can_walk(kept, route[start], cell) {
+      can_walk(more_kept, route[start], cell)
+    }
+  } by {
+    prove every each in ground { more_ground.has(each) }
+    prove every each in kept { more_kept.has(each) } by {
+      if max_walk is some(limit) {
+        distance.stays_near(ground, more_ground, land.water, each, limit, limit)
+      }
+    }
+
+    grid.widen(kept, more_kept, route[start], cell)
+  }
+}
