@@ -130,10 +130,6 @@ pub proof fn stays_in_piece(
   } by {
     step_on(area, hub, cell, next)
   }
-
-  prove every at in 0..cells.size { piece.has(cells[at]) } by {
-    stays_inside(area, piece, cells, from, to, at)
-  }
 }
 
 // An animal that's next to an area in one piece can walk to any cell of it.
