@@ -9,6 +9,7 @@ simulated network that loses, delays and repeats messages, while any node may cr
 
     tmp/main plan maps/ridge.txt                 # draw the stages, or say why the move is refused
     tmp/main plan maps/ridge.txt --max-walk 11   # keep every animal within 11 steps of water
+    tmp/main plan maps/ridge.txt --margin 3      # spare 3 cells on each side of the route
     tmp/main run maps/ridge.txt                  # simulate the move
     tmp/main run maps/ridge.txt --collars 50 --loss 50 --crashes 3 --seed 7
     tmp/main run maps/ridge.txt --silent 2@25    # collar 2 falls silent at tick 25, and stalls it
@@ -46,11 +47,22 @@ and gives the smallest limit that works. NOTES.md has the exact rules. A map of 
 a trough every 50 cells takes from 3 to 10 seconds. One with a long stream in open ground, and a
 route that has to double back many times, can take half a minute and 1.6 GB.
 
+`--margin N`, for `plan` or `run`, sets how many cells the lane has to spare on each side of the
+route, from 0 to 50. It's 1 by default, and changes neither the route nor where its legs end. The
+herd's water comes first, in three ways:
+- At a margin of 0, two legs that meet beside a trough both take it in.
+- Ground that a wall cuts off from the rest of the leg is left out.
+- `--max-walk` still narrows the lane.
+
+That map with a trough every 50 cells takes about as long at a margin of 50. But if walls make the
+route wind through all of it, for a million steps, that margin takes from 25 to 45 seconds.
+
 ## How it works
 - **The plan** ([planner.stet](src/planner.stet), checked by [plan.stet](src/plan.stet)). Each
   boundary is in one piece, and shares a water point with the next. With a limit,
   [routes.stet](src/routes.stet) finds the route, and [distance.stet](src/distance.stet) measures
-  the walks.
+  the walks. [lane.stet](src/lane.stet) finds the ground within the margin, and
+  [leg_boundary.stet](src/leg_boundary.stet) makes a boundary of it.
 - **The coordinator** ([coordinator.stet](src/coordinator.stet)) offers a stage again and again
   until every collar has acknowledged it, and only then offers the next. So no two collars are more
   than a stage apart. It saves each acknowledgment and each new stage, and resumes from those after
@@ -68,7 +80,7 @@ one length and use only the symbols above. Each cell then means just what the ta
 nothing off the map is walkable. Otherwise the mistake that's found is really there. This starts
 from the file's lines, as Stet's library splits them, with the blank space at the end dropped.
 
-**The plan** ([planner.stet](src/planner.stet) and [refusal.stet](src/refusal.stet)).
+**The plan** ([planner.stet](src/planner.stet) and [refusal.stet](src/refusal.stet)), at any margin.
 - A move gets a plan exactly when each paddock is in one piece and has water, and there's a way
   between them. With a limit of N, there are two more conditions: neither paddock has a walk over N,
   and some route has at most 2N+1 steps from water to water. Planning always ends, and never panics,
@@ -76,6 +88,12 @@ from the file's lines, as Stet's library splits them, with the blank space at th
 - A plan goes from the old paddock to the new one. Each boundary is in one piece, has no impassable
   ground, shares water with the next, and has no walk over the limit. That's also checked on every
   call.
+- A wider margin refuses the same moves, has the same number of stages, and takes no ground out of
+  any of them.
+- Given its stretch of route, a leg's boundary is exactly the passable cells within the margin, any
+  paddock that it takes in, and a water point on or beside each cell where it meets another leg,
+  less what's over the limit and then what's cut off. Choosing the stretch and that water point is
+  only tested.
 - The reason for a refusal is true of the map, and rules out every plan of that kind. Plans with a
   boundary in pieces aren't considered, so a move to a new paddock that's in pieces is refused even
   if the herd could safely be led into one of them.
@@ -101,9 +119,9 @@ while its collar is down.
 
 **A run** ([main.stet](src/main.stet), [simulation.stet](src/simulation.stet) and
 [report.stet](src/report.stet)).
-- The move that's planned, and reported on, is the one in the map's file, with the limit and as many
-  collars as were asked for. No tick changes the plan or the herd's size, or takes a collar back a
-  stage.
+- The move that's planned, and reported on, is the one in the map's file, with the limit, the margin
+  and as many collars as were asked for. No tick changes the plan or the herd's size, or takes a
+  collar back a stage.
 - No message to or from a collar is delivered while it's silent, even one that was already in
   flight.
 - The closing report says "The move is complete" only if every collar is on the new paddock.
@@ -119,6 +137,8 @@ while its collar is down.
   NOTES.md says.
 - With a limit, the route has the fewest steps that the limit allows, and the legs' ends and
   boundaries are as NOTES.md says. Both are compared with a plain model.
+- Without `--margin`, or with `--margin 1`, plans and runs are as they were before there was such an
+  option. They're compared with a recording.
 - Which reason a refusal gives if there are several, and which of the farthest cells it names.
 - The simulated faults happen, a message that's sent during a silence is lost, and an animal takes
   at most one step in a tick.

@@ -16,7 +16,7 @@ type Command =
 
 data Layout {
   max_walk: MaxWalk?,               // keep every animal within N steps of water
-  margin: Margin = default_margin,  // cells to spare on each side of the route
+  margin: Margin = default_margin,  // spare 0 to 50 cells on each side of the route
 }
 
 Command is cli.Cli
