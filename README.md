@@ -77,29 +77,35 @@ route wind through all of it, for a million steps, that margin takes from 25 to 
 ## What's proved
 **The map** ([ranch.stet](src/ranch.stet)). A map is accepted if it isn't empty, and its rows are of
 one length and use only the symbols above. Each cell then means just what the table says, and
-nothing off the map is walkable. Otherwise the mistake that's found is really there. This starts
-from the file's lines, as Stet's library splits them, with the blank space at the end dropped.
+nothing off the map is walkable. If a map is rejected, the mistake that's found is really there.
+This starts from the file's lines, as Stet's library splits them, with the blank space at the end
+dropped.
 
 **The plan** ([planner.stet](src/planner.stet) and [refusal.stet](src/refusal.stet)), at any margin.
+A *limit* is the N of `--max-walk N`, and a cell's *walk* is its fewest steps to water inside the
+same boundary. A *leg* is a stage between the two paddocks, which covers one part of the route.
 - A move gets a plan exactly when each paddock is in one piece and has water, and there's a way
   between them. With a limit of N, there are two more conditions: neither paddock has a walk over N,
-  and some route has at most 2N+1 steps from water to water. Planning always ends, and never panics,
-  unless memory runs out.
+  and some route has at most 2N+1 steps from each water point to the next. Planning always ends, and
+  never panics, unless memory runs out. How long it takes isn't proved.
 - A plan goes from the old paddock to the new one. Each boundary is in one piece, has no impassable
-  ground, shares water with the next, and has no walk over the limit. That's also checked on every
-  call.
+  ground, shares water with the next, and has no walk over the limit. Each plan is also checked for
+  this before it's used.
 - A wider margin refuses the same moves, has the same number of stages, and takes no ground out of
   any of them.
-- Given its stretch of route, a leg's boundary is exactly the passable cells within the margin, any
-  paddock that it takes in, and a water point on or beside each cell where it meets another leg,
-  less what's over the limit and then what's cut off. Choosing the stretch and that water point is
-  only tested.
-- The reason for a refusal is true of the map, and rules out every plan of that kind. Plans with a
-  boundary in pieces aren't considered, so a move to a new paddock that's in pieces is refused even
-  if the herd could safely be led into one of them.
-- When a limit refuses a move, the cell that's named has its paddock's longest walk. Or the stretch
-  that's named is the longest of a route, and no route has a shorter longest stretch. The smallest
-  limit that's given gets a plan, as does every larger one, and no smaller one does.
+- A leg takes in just the passable cells within the margin of its part of the route, and a water
+  point where it meets another leg. The first also takes in the old paddock, and the last the new.
+  Cells whose walk is over the limit are then left out, and after them any that are cut off from the
+  route. That's proved of the code that builds the legs. Giving it the right route and the margin
+  that you asked for, choosing where legs meet and at which water, and putting them into the plan
+  unchanged are only tested.
+- The reason for a refusal is true of the map, and no safe plan could make that move within the
+  limit. Only plans with each boundary in one piece count, so a move to a new paddock that's in
+  pieces is refused even if the herd could safely be led into one of them.
+- When a limit refuses a move, it names either the cell with a paddock's longest walk, or the
+  longest dry stretch of a route. In the second case, every route has a dry stretch at least that
+  long. The smallest limit that's given gets a plan, as does every larger one, and no smaller one
+  does.
 
 **The move.** These hold for any plan and herd, after any order of losses, delays, repeats, crashes,
 restarts and animals' steps ([guarantees.stet](src/guarantees.stet) and
@@ -119,9 +125,9 @@ while its collar is down.
 
 **A run** ([main.stet](src/main.stet), [simulation.stet](src/simulation.stet) and
 [report.stet](src/report.stet)).
-- The move that's planned, and reported on, is the one in the map's file, with the limit, the margin
-  and as many collars as were asked for. No tick changes the plan or the herd's size, or takes a
-  collar back a stage.
+- The move that's planned, and reported on, is the one in the map's file, with the limit and as many
+  collars as were asked for. No tick changes the plan or the herd's size, or takes a collar back a
+  stage.
 - No message to or from a collar is delivered while it's silent, even one that was already in
   flight.
 - The closing report says "The move is complete" only if every collar is on the new paddock.
@@ -137,6 +143,8 @@ while its collar is down.
   NOTES.md says.
 - With a limit, the route has the fewest steps that the limit allows, and the legs' ends and
   boundaries are as NOTES.md says. Both are compared with a plain model.
+- The lane has the margin that was asked for. Plans are compared with a plain model's at margins of
+  0, 1, 2, 3 and 50.
 - Without `--margin`, or with `--margin 1`, plans and runs are as they were before there was such an
   option. They're compared with a recording.
 - Which reason a refusal gives if there are several, and which of the farthest cells it names.
