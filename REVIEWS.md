@@ -59,3 +59,57 @@ One sentence of README.md said too much: that the move is planned with the margi
 for. The claims take that margin as far as `propose`, and say what `legs` does with the margin that
 it's given, but none says that those two are the same. A `propose` that always passed 1 would leave
 them all true. The code does pass it on, and tests check that.
+
+## 2027-01-06, a second review, of 6c3db9f
+No new bug, but a plainer map that seems to show the one above, which is still open. I saw no wrong
+plan, refusal or report, and no panic.
+
+### More on the bug above: one lake is enough
+**Input.** A round lake, drawn as NOTES.md advises: impassable, with water points on its bank. There
+is no stream, ridge or trough.
+
+    awk 'BEGIN { for (r = 0; r < 1500; r++) { for (c = 0; c < 1500; c++) {
+      d = sqrt((r - 450) ^ 2 + (c - 450) ^ 2); s = d < 400 ? "#" : d < 401.5 ? "w" : "."
+      printf "%s", (r + c == 0 ? "A" : r + c == 2998 ? "B" : s) } print "" } }' > lake.txt
+    tmp/main plan lake.txt --max-walk 50          # refused: the smallest limit is 765
+    tmp/main plan lake.txt --max-walk 765 > out
+
+**The right answer** is a plan in seconds, as at `--max-walk 841`, which takes 2.8 s and 0.31 GB.
+The route has 3,202 steps, against 2,998 for the shortest way between those corners.
+
+**What it did.** It gave a plan after 53 s, with a peak of 3.7 GB, where README.md's worst case is
+half a minute and 1.6 GB. Adding a little to the limit isn't enough: 775 takes 40 s and 2.8 GB. Of
+ten lakes of different sizes and places, six took 20 s or more at the limit that was recommended.
+
+For a quicker case, the stream map above with its size and positions divided by 3 takes 4.2 s at
+`--max-walk 166`, against 0.3 s at 332.
+
+### For the owner to decide
+I count neither as a bug.
+- **An interrupted run can leave its log empty.** `run maps/ridge.txt --silent 2@25 --ticks
+  100000000 > log`, stopped by SIGINT or SIGTERM after 2 s, leaves nothing in the file, though stage
+  1 had long been open. On a terminal, the lines appear at once.
+- **An option that's given twice draws no warning,** as in `--margin 2 --margin 3`.
+
+### What I tried
+- 4,000 random maps of 25 to 90 cells a side, with walls and streams, and with paddocks that were
+  apart, overlapping, one inside the other or one around the other. On those maps:
+  - Plans, refusals and traced runs were the same, byte for byte, as those of builds from before
+    `--margin` (bf4e112) and before `--max-walk` (ed3f8f9), with the options that each had.
+  - In all 2,008 refusals for water that's too far apart, no shorter detour avoided the stretch that
+    was named. A trough in its middle either allowed the move or changed the refusal.
+  - The smallest limit matched my model's, even with the map turned and the paddocks swapped.
+  - About 15,600 plans with a limit, at margins from 0 to 50, were safe, and had the right headings
+    and cropped drawings. At a margin of 0, their lanes held a route with the fewest steps.
+- The rates of losses, repeats and crashes, and the average downtime, match the options in three
+  long traces. Offers are repeated on just the ticks that NOTES.md gives, in 300 runs with crashes.
+- For 500 seeds, `--trace` doesn't change a run, and fewer `--ticks` give the start of the same run.
+- A stall of 30 million ticks stays under 2 MB, and a collar that's back after 5 million lets the
+  move finish. So does a run with 99% loss, or with every node crashing on every other tick.
+  Silencing 5,000 collars of 10,000 takes 26 s.
+- Maps of 1,500 by 1,500 with uneven or random troughs, rocks, long fences, winding rivers, nothing
+  but water, or paddocks of a million cells, and maps of one row or column of a million cells. At
+  tight and loose limits, none took over 12 s or 0.7 GB.
+- Misspelled silences, `nan` and `inf` as percents, a folder as a map, and names that aren't UTF-8.
+
+As the issue asked, I didn't go over what README.md calls proved.
