@@ -630,3 +630,38 @@ test "a run's animals use the ground that its margin opens" with scenarios {
     expect run_command("run field --collars 50 --margin 2").stdout.contains("at row 2,")
   })
 }
+
+fn given_twice(option: Str) -> CommandResult { bad_input("{option} was given twice (see --help)") }
+
+test "an option's second value doesn't replace its first" with scenarios {
+  with_maps(() => {
+    expect run_command("plan lane --max-walk 3 --max-walk 30") == given_twice("--max-walk")
+    expect run_command("plan lane --margin 2 --margin 3") == given_twice("--margin")
+    expect run_command("run lane --seed 1 --collars 2 --seed 1") == given_twice("--seed")
+  })
+}
+
+test "no option that takes a number can be given twice, however it's written" with scenarios {
+  command = each("plan", "run")
+  with_maps(() => {
+    for line in run_command("{command} --help").stdout.lines() {
+      [option, "N", ..] = line.words().list() else continue
+      expect run_command("{command} {option}=1 lane {option} 1") == given_twice(option)
+    }
+  })
+}
+
+test "--silent can be repeated, and so can a flag" with scenarios {
+  stdout = """
+    The move is unfinished after 1 tick, at stage 0 of 2.
+    The coordinator is waiting for collars 1, 2.
+    Every animal can walk to the water at row 1, column 1.
+    Messages: 2 sent, 0 repeated, 2 lost. Crashes: 0.
+
+    """
+  options = "--collars 2 --silent 1 --silent 2 --ticks 1 --loss 0 --repeats 0 --crashes 0"
+  with_maps(() => {
+    expect run_command("run lane {options}") == CommandResult { exit_code: 3, stdout }
+    expect run_command("run lane --trace --trace") == run_command("run lane --trace")
+  })
+}
