@@ -16,6 +16,8 @@ simulated network that loses, delays and repeats messages, while any node may cr
     tmp/main run maps/ridge.txt --trace          # show every message, crash and restart
     tmp/main run --help                          # list the options
 
+An option that takes a value may be given only once, except for `--silent`.
+
 It exits with 0 when it's done, 1 if the move is refused, 2 for a bad map or option, 3 if the move
 is unfinished when the ticks run out, and 4 if output was lost, or 141 if that was to a closed pipe.
 Only memory limits the size of a map or a herd, and it exits with 102 if that runs out, unless the

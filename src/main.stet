@@ -108,7 +108,7 @@ fn complain(exit: Exit, message: Str) -> u8 {
 }
 
 fn main() -> u8 {
-  command = cli.read<Command>("fence") catch e { return cli.report(e) }
+  command = cli.read<Command>("fence", reject_repeats: true) catch e { return cli.report(e) }
   exit = match command {
     :plan(map, layout) => print_plan(map, layout)
     :run(map, layout, settings) => print_run(map, layout, settings)
