@@ -86,6 +86,13 @@ fn print_run(map: cli.File, layout: Layout, settings: Settings) -> Exit {
     any report.outcome(cluster, _) returned _ { (result is :done) == cluster.is_complete() }
   }
 
+  // A run may be stopped at any time, so no tick starts while output is waiting in a buffer.
+  claim before Simulation.advance(_) {
+    after Stdout.write(_) returned _ { Stdout.flush returned :done }
+  }
+
+  claim never uses Console except [Stdout.write]
+
   var run = Simulation.new(plan_move(map, layout), settings), tally = report.Tally.new()
   io.with_stdout(print => {
     while not run.is_over() {
