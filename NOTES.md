@@ -30,6 +30,7 @@ win, and the move is still planned. Is each of these what you want?
 11. The margin never changes the number of stages.
 12. A wider margin never takes ground out of a stage.
 13. No value that I give an option is silently replaced by another.
+14. A run that I stop during a stall has already written every line from before the stall.
 
 ## Other rules that a user would notice
 - Animals step north, south, east or west. A water point is a cell that they can stand on, so mark a

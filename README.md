@@ -16,7 +16,8 @@ simulated network that loses, delays and repeats messages, while any node may cr
     tmp/main run maps/ridge.txt --trace          # show every message, crash and restart
     tmp/main run --help                          # list the options
 
-An option that takes a value may be given only once, except for `--silent`.
+An option that takes a value may be given only once, except for `--silent`. A run writes each tick's
+lines as it goes, even to a file or a pipe. If you stop it, there's no closing report.
 
 It exits with 0 when it's done, 1 if the move is refused, 2 for a bad map or option, 3 if the move
 is unfinished when the ticks run out, and 4 if output was lost, or 141 if that was to a closed pipe.
@@ -132,6 +133,8 @@ while its collar is down.
   stage.
 - No message to or from a collar is delivered while it's silent, even one that was already in
   flight.
+- Whatever a run has printed is written out of its buffer before the next tick starts. That each
+  tick's lines are printed in that tick is only tested.
 - The closing report says "The move is complete" only if every collar is on the new paddock.
   Otherwise every animal can walk to the water that it names. The stage and the collars that it
   names, how a cell's row and column are written, and printing it are only tested.

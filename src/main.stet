@@ -94,21 +94,24 @@ fn print_run(map: cli.File, layout: Layout, settings: Settings) -> Exit {
   claim never uses Console except [Stdout.write]
 
   var run = Simulation.new(plan_move(map, layout), settings), tally = report.Tally.new()
-  io.with_stdout(print => {
-    while not run.is_over() {
-      for event in run.advance() {
-        tally.count(event)
-        if settings.trace or report.is_milestone(event) {
-          print("tick {run.tick}: {report.describe(event)}\n")
-        }
+  while not run.is_over() {
+    var lines = ""
+    for event in run.advance() {
+      tally.count(event)
+      if settings.trace or report.is_milestone(event) {
+        lines.add("tick {run.tick}: {report.describe(event)}\n")
       }
     }
 
-    print("{report.outcome(run.cluster, run.tick)}\n{tally}\n")
-  })
+    if not lines.is_empty() { print_now(lines) }
+  }
 
+  print_now("{report.outcome(run.cluster, run.tick)}\n{tally}\n")
   if run.cluster.is_complete() { :done } else { :unfinished }
 }
+
+// Unlike io.write_stdout, this exits with 141 if the output is a closed pipe.
+fn print_now(text: Str) { io.with_stdout(print => print(text)) }
 
 fn complain(exit: Exit, message: Str) -> u8 {
   io.report(exit.code, "fence: {system.unquoted_line(message)}")

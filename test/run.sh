@@ -47,5 +47,9 @@ if [ -c /dev/full ]; then
   done
 fi
 
+# This trace is too long for a pipe to hold, so the run finds that its reader has gone.
+{ "$PROGRAM" run lane --silent 2 --ticks 100000 --trace || echo "$?" > code; } | head -n 1 > out
+expect_text code 141
+
 expect_exit 0 "$PROGRAM" --help
 expect_text out usage
