@@ -37,7 +37,7 @@ pub fn steps_to(area: Set<Cell>, goals: Set<Cell>) -> Map<Cell, Int> {
   claim never panics
   claim terminates
 
-  var steps = Map<Cell, Int>(), explored = 0
+  var steps = Map<Cell, Int>()
 
   // This doesn't loop over the goals, since a stage has little of a large map's water.
   for cell in area {
@@ -49,13 +49,68 @@ pub fn steps_to(area: Set<Cell>, goals: Set<Cell>) -> Map<Cell, Int> {
     if goals.has(cell) { steps[cell] = 0 }
   }
 
+  spread(area, goals, edit steps, none)
+  proof no_shorter_walks(area, goals, steps)
+  steps
+}
+
+// Returns a walk with the fewest steps, both ends included. It only looks at the ground that's
+// about as near as the other end, so a short walk is cheap however large the area is.
+pub fn shortest_walk(area: Set<Cell>, from: Cell, to: Cell) -> List<Cell> {
+  proved require can_walk(area, from, to), every cell in area { is_on_grid(cell) }
+  claim is_walk(area, result, from, to)
+  claim every count: Int {
+    if is_within(area, from, to, count) { result.size - 1 <= count }
+  }
+
+  claim never panics
+  claim terminates
+
+  var steps = Map<Cell, Int>()
+  steps[to] = 0
+  spread(area, Set.of([to]), edit steps, from)
+  prove every other: Walk {
+    if is_walk(area, other.cells, from, to) { steps.has(from) and steps[from] < other.cells.size }
+  } by {
+    spreads_along(area, steps, from, other.cells, from, to, 0)
+  }
+
+  var walk: List<Cell> = [from], here = from
+  while here != to {
+    invariant is_walk(area, walk, from, here)
+    invariant steps.has(here) and walk.size - 1 + steps[here] == steps[from]
+    decreases steps[here]
+
+    one_fewer = steps[here] - 1
+    here = here.neighbors().first_where(next => steps.get(next) == one_fewer)
+      else panic("each count has spread from a neighbor")
+    walk.push(here)
+  }
+
+  walk
+}
+
+// Counts the steps outward from the goals, which are all that `steps` has at first. It covers all
+// the ground that it can, or stops when it gets to `until`.
+fn spread(area: Set<Cell>, goals: Set<Cell>, edit steps: Map<Cell, Int>, until: Cell?) {
+  proved require every cell in area {
+    is_on_grid(cell) and (steps.has(cell) or not goals.has(cell))
+  }
+
+  proved require every cell, count in steps { area.has(cell) and goals.has(cell) and count == 0 }
+  claim is_spreading(area, goals, steps) and has_spread(area, steps, until)
+  claim leads_down(goals, steps)
+  claim never panics
+  claim terminates
+
   prove every cell, count in steps { is_near(area, goals, cell, count) } by {
     at_goal(area, goals, cell)
   }
 
-  while explored < steps.size {
+  var explored = 0
+  while explored < steps.size and steps.key_at(explored) != until {
     invariant 0 <= explored <= steps.size
-    invariant is_spreading(area, goals, steps)
+    invariant is_spreading(area, goals, steps) and leads_down(goals, steps)
     invariant every i in 0..explored { is_spread(area, steps, steps.key_at(i)) }
     invariant if explored < steps.size {
       every _, count in steps { count <= steps.value_at(explored) + 1 }
@@ -70,7 +125,7 @@ pub fn steps_to(area: Set<Cell>, goals: Set<Cell>) -> Map<Cell, Int> {
     for at, next in around {
       invariant explored < steps.size and steps.key_at(explored) == here
       invariant steps.value_at(explored) + 1 == one_more
-      invariant is_spreading(area, goals, steps)
+      invariant is_spreading(area, goals, steps) and leads_down(goals, steps)
       invariant every i in 0..explored { is_spread(area, steps, steps.key_at(i)) }
       invariant every _, count in steps { count <= one_more }
       invariant every i in 0..at {
@@ -85,9 +140,6 @@ pub fn steps_to(area: Set<Cell>, goals: Set<Cell>) -> Map<Cell, Int> {
 
     explored += 1
   }
-
-  proof no_shorter_walks(area, goals, steps)
-  steps
 }
 
 // Leaves out the cells whose walk to water, inside the area, is over the limit. That makes no other

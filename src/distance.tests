@@ -24,3 +24,14 @@ test "each cell's walk is the fewest steps to water" (seed: Int) {
   found = steps_to(land.walkable, land.water).map((cell, steps) => ((cell.row, cell.column), steps))
   expect Map.of_pairs(found) == model.walks(map, model.walkable(map))
 }
+
+fn walk_between_paddocks(map: Str) -> List<(Int, Int)> {
+  land = ranch.parse(map)
+  walk = shortest_walk(land.walkable, land.old_paddock.key_at(0), land.new_paddock.key_at(0))
+  walk.map(cell => (cell.row, cell.column))
+}
+
+test "the shortest walk goes around a rock by the nearer side, and includes both ends" {
+  expect walk_between_paddocks("...\nA#B\n.#.\n...") == [(2, 1), (1, 1), (1, 2), (1, 3), (2, 3)]
+  expect walk_between_paddocks("X.") == [(1, 1)]
+}

@@ -1,4 +1,4 @@
-// Lemmas about the lengths of walks, and the terms that `steps_to` uses in its invariants.
+// Lemmas about the lengths of walks, and the terms that `spread` uses in its invariants.
 part of distance
 
 // Each count is of a real walk, the goals have 0, and nearer cells come first.
@@ -22,13 +22,31 @@ spec fn is_spread(area: Set<Cell>, steps: Map<Cell, Int>, cell: Cell) -> Bool {
   }
 }
 
+// The counts have spread from every cell, or from every one that's nearer than `until`.
+spec fn has_spread(area: Set<Cell>, steps: Map<Cell, Int>, until: Cell?) -> Bool {
+  every cell, count in steps {
+    is_spread(area, steps, cell) or is_reached(steps, until, count)
+  }
+}
+
+spec fn is_reached(steps: Map<Cell, Int>, target: Cell?, count: Int) -> Bool {
+  target is some(cell) and steps.has(cell) and steps[cell] <= count
+}
+
+// Each cell is a goal, or has a neighbor that's a step nearer.
+spec fn leads_down(goals: Set<Cell>, steps: Map<Cell, Int>) -> Bool {
+  every cell, count in steps {
+    goals.has(cell) or any next: Cell { is_beside(cell, next) and steps.get(next) == count - 1 }
+  }
+}
+
 // Once the counts have spread from every cell, they've gone back along any walk to a goal.
 proof fn no_shorter_walks(area: Set<Cell>, goals: Set<Cell>, steps: Map<Cell, Int>) {
   require every cell in area {
     if goals.has(cell) { steps.get(cell) == 0 }
   }
 
-  require every cell, _ in steps { is_spread(area, steps, cell) }
+  require has_spread(area, steps, none)
   claim every cell: Cell, count: Int {
     if is_near(area, goals, cell, count) { steps.has(cell) and steps[cell] <= count }
   }
@@ -42,24 +60,28 @@ proof fn no_shorter_walks(area: Set<Cell>, goals: Set<Cell>, steps: Map<Cell, In
       steps.has(from) and steps[from] < walk.cells.size
     }
   } by {
-    spreads_along(area, steps, walk.cells, from, to, 0)
+    spreads_along(area, steps, none, walk.cells, from, to, 0)
   }
 }
 
 proof fn spreads_along(
   area: Set<Cell>,
   steps: Map<Cell, Int>,
+  until: Cell?,
   cells: [Cell],
   from: Cell,
   to: Cell,
   at: Int,
 ) {
   require is_walk(area, cells, from, to), steps.get(to) == 0, 0 <= at < cells.size
-  require every cell, _ in steps { is_spread(area, steps, cell) }
-  claim steps.has(cells[at]) and steps[cells[at]] < cells.size - at
+  require has_spread(area, steps, until)
+
+  spec left = cells.size - 1 - at
+  claim is_reached(steps, cells[at], left) or is_reached(steps, until, left)
+
   decreases cells.size - at
 
-  if at + 1 < cells.size { spreads_along(area, steps, cells, from, to, at + 1) }
+  if at + 1 < cells.size { spreads_along(area, steps, until, cells, from, to, at + 1) }
 }
 
 // Any part of a walk is a walk.
