@@ -31,6 +31,9 @@ fn with_maps(scene: fn()) {
     ("trough", "......w......\n.............\nA...........B\n.............\n"),
     ("yard", ".....\n.A.B.\n.....\n"),
     ("strip", ".............\nA.....w.....B\n.............\n"),
+    ("brook", "A.www.w.......\n.w#####.......\n.w#####.......\n..#####.......\n.......w.....B\n"),
+    ("fork", "Aw.w.........B\n###.#########.\n###......w....\n"),
+    ("spur", "Aww.......B\n######.####\n######w####\n"),
   ]
   scenarios.run(main, autostart: false, files: files.map(x => (x.0, x.1.bytes)), scene)
 }
@@ -306,6 +309,128 @@ test "a limit can make the lane double back from a dead end" with scenarios {
   })
 }
 
+test "a route takes the wetter of two ways that are as short" with scenarios {
+  stdout = """
+    Stage 0, the old paddock: 1 cell; the longest walk to water is 0 steps
+    W.www.w.......
+    .w#####.......
+    .w#####.......
+    ..#####.......
+    .......w.....w
+
+    Stage 1: 7 cells, sharing the water at row 1, column 1 with stage 0; the longest walk to water is 1 step
+    WoWWWoW.......
+    .w#####.......
+    .w#####.......
+    ..#####.......
+    .......w.....w
+
+    Stage 2: 6 cells, sharing the water at row 1, column 7 with stage 1; the longest walk to water is 2 steps
+    w.www.Wo......
+    .w#####o......
+    .w#####o......
+    ..#####o......
+    .......W.....w
+
+    Stage 3: 7 cells, sharing the water at row 5, column 8 with stage 2; the longest walk to water is 3 steps
+    w.www.w.......
+    .w#####.......
+    .w#####.......
+    ..#####.......
+    .......WoooooW
+
+    Stage 4, the new paddock: 1 cell, sharing the water at row 5, column 14 with stage 3; the longest walk to water is 0 steps
+    w.www.w.......
+    .w#####.......
+    .w#####.......
+    ..#####.......
+    .......w.....W
+
+    """
+  with_maps(() => {
+    expect run_command("plan brook --max-walk 3 --margin 0") == CommandResult { stdout }
+  })
+}
+
+test "a route leaves a run of water for a trough that's out of its way" with scenarios {
+  stdout = """
+    Stage 0, the old paddock: 1 cell; the longest walk to water is 0 steps
+    Ww.w.........w
+    ###.#########.
+    ###......w....
+
+    Stage 1: 14 cells, sharing the water at row 1, column 1 with stage 0; the longest walk to water is 4 steps
+    WWoWo........w
+    ###o#########.
+    ###ooooooWo...
+
+    Stage 2: 9 cells, sharing the water at row 3, column 10 with stage 1; the longest walk to water is 3 steps
+    ww.w........oW
+    ###.#########o
+    ###.....oWoooo
+
+    Stage 3, the new paddock: 1 cell, sharing the water at row 1, column 14 with stage 2; the longest walk to water is 0 steps
+    ww.w.........W
+    ###.#########.
+    ###......w....
+
+    """
+  with_maps(() => {
+    expect run_command("plan fork --max-walk 4") == CommandResult { stdout }
+  })
+}
+
+test "a route passes that trough by, once the limit allows it" with scenarios {
+  stdout = """
+    Stage 0, the old paddock: 1 cell; the longest walk to water is 0 steps
+    Ww.w.........w
+    ###.#########.
+    ###......w....
+
+    Stage 1: 16 cells, sharing the water at row 1, column 1 with stage 0; the longest walk to water is 5 steps
+    WWoWoooooooooW
+    ###o#########o
+    ###......w....
+
+    Stage 2, the new paddock: 1 cell, sharing the water at row 1, column 14 with stage 1; the longest walk to water is 0 steps
+    ww.w.........W
+    ###.#########.
+    ###......w....
+
+    """
+  with_maps(() => {
+    expect run_command("plan fork --max-walk 5") == CommandResult { stdout }
+  })
+}
+
+test "a route goes back over ground that it crossed with more thirst" with scenarios {
+  stdout = """
+    Stage 0, the old paddock: 1 cell; the longest walk to water is 0 steps
+    Www.......w
+    ######.####
+    ######w####
+
+    Stage 1: 10 cells, sharing the water at row 1, column 1 with stage 0; the longest walk to water is 3 steps
+    WWWooooo..w
+    ######o####
+    ######W####
+
+    Stage 2: 8 cells, sharing the water at row 3, column 7 with stage 1; the longest walk to water is 3 steps
+    www..oooooW
+    ######o####
+    ######W####
+
+    Stage 3, the new paddock: 1 cell, sharing the water at row 1, column 11 with stage 2; the longest walk to water is 0 steps
+    www.......W
+    ######.####
+    ######w####
+
+    """
+  with_maps(() => {
+    expect run_command("plan spur --max-walk 3") == CommandResult { stdout }
+  })
+}
+
 test "a limit doesn't end a leg at every water point" with scenarios {
   stdout = """
     Stage 0, the old paddock: 1 cell; the longest walk to water is 0 steps
@@ -373,15 +498,16 @@ test "an unfinished run with a limit gives the longest walk to water" with scena
   })
 }
 
-// A digest of what `plan` and `run` print for many maps, with a limit and without.
-fn digest_of_moves(options: Str) -> Text {
+// A digest of what `plan` and `run` print for many maps.
+fn digest_of_moves(options: Str, only_refusals: Bool = false) -> Text {
   var printed = ""
   with_maps(
     () => for seed in 0..20 {
       for map in [model.random_map(seed), model.random_trek(seed)] {
         scenarios.write_file("map", map)
-        for command in ["plan map", "plan map --max-walk 4", "run map", "run map --max-walk 4"] {
+        for command in ["plan map", "run map"] {
           result = run_command("{command} {options}")
+          if only_refusals and result.exit_code != 1 { continue }
           printed.add("{result.exit_code}\n{result.stdout}{result.stderr}")
         }
       }
@@ -394,7 +520,17 @@ fn digest_of_moves(options: Str) -> Text {
 // The order of a boundary's cells decides which water a heading names and which way an animal is
 // cued. The model doesn't see that order, so this compares with a recording.
 test "the usual lane's plans and runs are as they were recorded" with scenarios {
-  expect digest_of_moves(each("", "--margin 1")) == "717b18c4d5bad07c"
+  expect digest_of_moves(each("", "--margin 1")) == "a35b0fc103c887b4"
+}
+
+// A change in which of several tied routes is taken would change this one too.
+test "the usual lane's plans and runs with a limit are as they were recorded" with scenarios {
+  expect digest_of_moves(each("--max-walk 4", "--max-walk 4 --margin 1")) == "219ae9add3ce6e70"
+}
+
+test "a limit's refusals are as they were recorded" with scenarios {
+  expect digest_of_moves("--max-walk 2", only_refusals: true) == "6c7509e1646ca267"
+  expect digest_of_moves("--max-walk 4", only_refusals: true) == "d3d977e390b6c41b"
 }
 
 test "a margin widens each leg" with scenarios {
