@@ -26,11 +26,13 @@ win, and the move is still planned. Is each of these what you want?
 9. A limit refuses a move only if no stages, each in one piece, could keep it, and the smallest
    limit that I'm told really works.
 10. Without `--margin`, or with `--margin 1`, every plan and run is just as it was before there was
-    such an option.
+    such an option, except that under a limit, the route may be another of those that tie.
 11. The margin never changes the number of stages.
 12. A wider margin never takes ground out of a stage.
 13. No value that I give an option is silently replaced by another.
 14. A run that I stop during a stall has already written every line from before the stall.
+15. Under a limit, the route has the fewest steps that the limit allows, and the same map and
+    options always give the same plan.
 
 ## Other rules that a user would notice
 - Animals step north, south, east or west. A water point is a cell that they can stand on, so mark a

@@ -34,6 +34,10 @@ pub fn steps_to(area: Set<Cell>, goals: Set<Cell>) -> Map<Cell, Int> {
     if goals.has(goal) and can_walk(area, cell, goal) { result.has(cell) }
   }
 
+  claim every cell, count in result {
+    (count == 0) == goals.has(cell) and is_spread(area, result, cell)
+  }
+
   claim never panics
   claim terminates
 

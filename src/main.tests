@@ -525,7 +525,7 @@ test "the usual lane's plans and runs are as they were recorded" with scenarios 
 
 // A change in which of several tied routes is taken would change this one too.
 test "the usual lane's plans and runs with a limit are as they were recorded" with scenarios {
-  expect digest_of_moves(each("--max-walk 4", "--max-walk 4 --margin 1")) == "219ae9add3ce6e70"
+  expect digest_of_moves(each("--max-walk 4", "--max-walk 4 --margin 1")) == "26cfa7b69dfd7cfd"
 }
 
 test "a limit's refusals are as they were recorded" with scenarios {

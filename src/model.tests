@@ -232,3 +232,21 @@ pub fn random_trek(seed: Int) -> Text {
 
   map
 }
+
+// Makes a map with a winding stream that stops short, so that a route has many places to leave it.
+// Each paddock has two water points.
+pub fn random_stream(seed: Int) -> Text {
+  var rng = random.new(seed), map = "AaaA............\n", stream = rng.below(6)
+  stream_rows = rng.between(3, 12)
+  for row in 0..12 {
+    stream += rng.between(-1, 2)
+    for column in 0..16 {
+      is_water = (row < stream_rows and column == stream) or rng.chance(0.02)
+      map.add(if is_water { "w" } else if rng.chance(0.2) { "#" } else { "." })
+    }
+
+    map.add("\n")
+  }
+
+  map + "............BbbB\n"
+}

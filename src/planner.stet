@@ -179,6 +179,7 @@ fn leg_ends(land: Ranch, route: [Cell], max_walk: MaxWalk?) -> List<Int> {
   claim result.size >= 2 and result[0] == 0 and result[result.size - 1] == route.size - 1
   claim every i in 1..result.size { 0 <= result[i - 1] <= result[i] < route.size }
   claim every i in 1..result.size - 1 { is_stop(land, route, result[i], max_walk) }
+  claim never panics
 
   // Without a limit the route lies between the paddocks, so the herd steps onto it and off it.
   gate_steps = if max_walk is none { 1 } else { 0 }

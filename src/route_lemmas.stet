@@ -197,10 +197,27 @@ proof fn near_ground_joins(land: Ranch, ground: Set<Cell>, limit: Int) {
       can_walk(ground, walk.cells[0], walk.cells[walk.cells.size - 1])
     }
   } by {
-    last = walk.cells.size - 1
-    prove every at in 0..walk.cells.size { ground.has(walk.cells[at]) } by {
-      route_is_near_water(land, walk.cells, 0, last, land.walkable, limit, at)
-    }
+    route_keeps_to(land, ground, limit, walk.cells)
+  }
+}
+
+// From any cell of a route, the rest of it is all on ground that's near water.
+proof fn route_keeps_to(land: Ranch, ground: Set<Cell>, limit: Int, cells: [Cell]) {
+  require every cell: Cell {
+    ground.has(cell) == is_near(land.walkable, land.water, cell, limit)
+  }
+
+  require is_route(land, cells, 2 * limit + 1), limit >= 0
+
+  spec last = cells.size - 1
+  claim every at in 0..cells.size { can_walk(ground, cells[at], cells[last]) }
+
+  prove every at in 0..cells.size { ground.has(cells[at]) } by {
+    route_is_near_water(land, cells, 0, last, land.walkable, limit, at)
+  }
+
+  prove every at in 0..cells.size { can_walk(ground, cells[at], cells[last]) } by {
+    distance.along(ground, cells, cells[0], cells[last], at, last)
   }
 }
 

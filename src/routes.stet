@@ -1,10 +1,12 @@
 // Finds routes from the old paddock's water to the new paddock's, by way of other water.
-part route_lemmas, route_search
+part route_lemmas, route_search, scouting, scouting_lemmas
 
-import ./distance { is_near, is_watered, is_within, near_water, steps_to }
-import ./grid { Cell, Walk, can_walk, is_beside, is_walk }
+import ./cell_table { CellTable }
+import ./distance { is_near, is_watered, is_within, near_water, shortest_walk, steps_to }
+import ./grid { Cell, Walk, can_walk, is_beside, is_on_grid, is_walk }
 import ./plan { MaxWalk }
 import ./ranch { Ranch }
+import ./waves { Scout, Steps, Wave, Waves }
 
 // A walk from water in the old paddock, with no more than `longest` steps from water to water.
 pub spec fn leads_to(land: Ranch, cells: [Cell], to: Cell, longest: Int) -> Bool {
@@ -37,6 +39,13 @@ pub spec fn has_route(land: Ranch, longest: Int) -> Bool {
   any walk: Walk { is_route(land, walk.cells, longest) }
 }
 
+// It's a route, and no route within the same limit has fewer steps.
+spec fn is_shortest(land: Ranch, cells: [Cell], longest: Int) -> Bool {
+  is_route(land, cells, longest) and every walk: Walk {
+    if is_route(land, walk.cells, longest) { cells.size <= walk.cells.size }
+  }
+}
+
 // There's some route, however dry.
 pub spec fn is_joined(land: Ranch) -> Bool {
   any from: Cell, to: Cell {
@@ -49,20 +58,28 @@ pub spec fn is_joined(land: Ranch) -> Bool {
 pub fn shortest_within(land: Ranch, max_walk: MaxWalk) -> List<Cell>? {
   proved require is_joined(land)
   claim (result is not none) == has_route(land, 2 * max_walk + 1)
-  claim if result is some(route) { is_route(land, route, 2 * max_walk + 1) }
+  claim if result is some(route) { is_shortest(land, route, 2 * max_walk + 1) }
   claim never panics
   claim terminates
 
   // There's such a route just if the ground that's near water joins the two paddocks' water.
   ground = near_water(land.walkable, land.water, max_walk)
-  to_go = steps_to(ground, land.new_paddock.intersection(land.water))
+  ends = land.new_paddock.intersection(land.water)
+  to_go = steps_to(ground, ends)
   proof near_ground_joins(land, ground, max_walk)
   if not land.old_paddock.any(cell => land.water.has(cell) and to_go.has(cell)) { return none }
 
   prove has_route(land, 2 * max_walk + 1)
-  route = search(land, max_walk, to_go)
-  proof best_keeps(land, route, max_walk, 2 * max_walk + 1)
-  route
+  prove every walk: Walk {
+    if is_route(land, walk.cells, 2 * max_walk + 1) {
+      every at in 0..walk.cells.size { to_go.has(walk.cells[at]) }
+    }
+  } by {
+    route_keeps_to(land, ground, max_walk, walk.cells)
+  }
+
+  prove is_guide(land, to_go)
+  scout_route(land, 2 * u64(max_walk) + 1, to_go)
 }
 
 // A part of a route, from one water point to the next.

@@ -59,6 +59,6 @@ fn check_routes(map: Str) {
 }
 
 test "routes are as short, and as well watered, as a plain model's" (seed: Int) {
-  map = each(model.random_map(seed), model.random_trek(seed))
+  map = each(model.random_map(seed), model.random_trek(seed), model.random_stream(seed))
   if model.can_move(map) { check_routes(map) }
 }

@@ -27,16 +27,22 @@ pub spec fn Wave.has(self, steps: Int, to_go: Int, scout: Scout) -> Bool {
 pub type Waves { heap: Heap<Wave> = Heap() }
   claim is_heap(@heap.items(), (a, b) => is_before(a, b))
 
-pub fn Waves.new() -> Waves { Waves {} }
+pub fn Waves.new() -> Waves {
+  claim every steps: Steps, to_go: Int, scout: Scout { not result.has(steps, to_go, scout) }
+
+  Waves {}
+}
 
 pub spec fn Waves.count(self) -> Int { @heap.size }
 
 pub spec fn Waves.has(self, steps: Int, to_go: Int, scout: Scout) -> Bool {
+  opaque
+
   any wave in @heap.items() { wave.has(steps, to_go, scout) }
 }
 
 pub fn Waves.push(edit self, take wave: Wave) {
-  claim every steps: Int, to_go: Int, scout: Scout {
+  claim every steps: Steps, to_go: Int, scout: Scout {
     @has(steps, to_go, scout)
       == ((old self).has(steps, to_go, scout) or (old wave).has(steps, to_go, scout))
   }
@@ -47,12 +53,16 @@ pub fn Waves.push(edit self, take wave: Wave) {
 // Takes the waves with the least estimate, and of those the fewest steps, and joins them into one.
 pub fn Waves.pop(edit self) -> Wave? {
   claim result is none or @count() < (old self).count()
-  claim every steps: Int, to_go: Int, scout: Scout {
+  claim if result is some(wave) {
+    every scout in wave.scouts { (old self).has(wave.steps, wave.to_go, scout) }
+  }
+
+  claim every steps: Steps, to_go: Int, scout: Scout {
     (old self).has(steps, to_go, scout)
       == (result is some(wave) and (wave.has(steps, to_go, scout) or @has(steps, to_go, scout)))
   }
 
-  claim every steps: Int, to_go: Int, scout: Scout {
+  claim every steps: Steps, to_go: Int, scout: Scout {
     if (old self).has(steps, to_go, scout) and result is some(wave) {
       wave.steps + wave.to_go <= steps + to_go
     }
@@ -64,7 +74,7 @@ pub fn Waves.pop(edit self) -> Wave? {
   var wave = try @heap.pop((a, b) => is_before(a, b))
   while @heap.peek() is some(next) and next.steps == wave.steps and next.to_go == wave.to_go {
     invariant @count() < (old self).count()
-    invariant every steps: Int, to_go: Int, scout: Scout {
+    invariant every steps: Steps, to_go: Int, scout: Scout {
       (old self).has(steps, to_go, scout)
         == (wave.has(steps, to_go, scout) or @has(steps, to_go, scout))
     }

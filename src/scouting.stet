@@ -1,0 +1,265 @@
+// The search for a route with the fewest steps that a limit allows. It's an A* search, in which a
+// scout goes on from a cell only if it has more range left than any that was there before.
+//
+// Each water point on a shore can send scouts over all the ground beside it again, so one cell may
+// be visited hundreds of times. That's why a visit hashes nothing, sorts nothing and keeps nothing.
+part of routes
+
+data Place {
+  to_go: Int,
+  is_water: Bool,
+  best_range: u64 = 0,  // The most that a scout has had here.
+}
+
+// Only the first scout to reach a water point drinks there.
+data Drink {
+  cell: Cell,
+  previous: Int?,  // Where the scout's drink before is, in the list of them.
+  steps: ProofOnly<Steps>,
+}
+
+// Returns a route with the fewest steps, of those that have at most `longest` from water to water.
+fn scout_route(land: Ranch, longest: u64, to_go: Map<Cell, Int>) -> List<Cell> {
+  proved require longest > 0, has_route(land, longest)
+  proved require is_guide(land, to_go), covers_routes(land, to_go, longest)
+  claim is_shortest(land, result, longest)
+  claim never panics
+  claim terminates
+
+  var places = survey(land, to_go), drinks = List<Drink>()
+  var waiting = first_scouts(land, longest, to_go, edit drinks)
+  loop {
+    invariant is_survey(land, to_go, places) and are_drinks(land, longest, drinks)
+    invariant are_on_the_way(land, longest, to_go, drinks, waiting)
+    invariant follows_routes(land, longest, to_go, places, waiting)
+    decreases (room_to_improve(to_go, places), waiting.count())
+
+    spec known = places
+    spec fringe = waiting
+    proof routes_are_awaited(land, longest, to_go, known, fringe)
+    var wave = waiting.pop() else panic("there's a route")
+    prove every scout in wave.scouts {
+      to_go.get(scout.cell) == wave.to_go and has_come(land, longest, drinks, wave.steps, scout)
+    }
+
+    wave.scouts = arrive(edit places, wave.scouts)
+    proof ranges_improve(to_go.keys(), known, places)
+    prove every scout in wave.scouts { to_go.get(scout.cell) == wave.to_go }
+    prove if wave.scouts.first() is some(scout) {
+      to_go.keys().has(scout.cell)
+        and best_range(known, scout.cell) < best_range(places, scout.cell)
+    }
+
+    prove wave.scouts.size == 0 or room_to_improve(to_go, places) < room_to_improve(to_go, known)
+    record_drinks(land, longest, edit wave, edit drinks)
+    prove every scout in wave.scouts { to_go.get(scout.cell) == wave.to_go }
+    prove is_survey(land, to_go, places) and is_raised_by(known, places, wave.scouts)
+    prove are_on_the_way(land, longest, to_go, drinks, waiting)
+    if wave.scouts.first() is some(scout) {
+      if wave.to_go == 0 { return join_drinks(land, longest, drinks, scout.drink) }
+      spec others = waiting
+      step_on(places, longest, wave, edit waiting)
+      proof steps_are_awaited(land, longest, to_go, places, drinks, wave, others, waiting)
+    }
+
+    proof wave_keeps_following(land, longest, to_go, known, places, fringe, waiting, wave)
+  }
+}
+
+fn survey(land: Ranch, to_go: Map<Cell, Int>) -> CellTable<Place> {
+  proved require is_guide(land, to_go)
+  claim is_survey(land, to_go, result) and every cell: Cell { best_range(result, cell) == 0 }
+
+  var places = CellTable.new<Place>()
+  for cell, left in to_go {
+    invariant every each: Cell {
+      if to_go.has(each) and not _rest.has(each) {
+        places.get(each) == Place { to_go: to_go[each], is_water: land.water.has(each) }
+      } else {
+        places.get(each) is none
+      }
+    }
+
+    places.put(cell, Place { to_go: left, is_water: land.water.has(cell) })
+  }
+
+  places
+}
+
+// A scout sets out from each water point of the old paddock that has a way on.
+fn first_scouts(
+  land: Ranch,
+  longest: u64,
+  to_go: Map<Cell, Int>,
+  edit drinks: List<Drink>,
+) -> Waves {
+  proved require longest > 0, drinks.size == 0
+  claim are_drinks(land, longest, drinks) and are_on_the_way(land, longest, to_go, drinks, result)
+  claim every cell: Cell {
+    if is_start(land, cell) and to_go.has(cell) { is_awaited(to_go, result, cell, 0, longest) }
+  }
+
+  var waiting = Waves.new()
+  for cell in land.old_paddock {
+    invariant are_drinks(land, longest, drinks)
+    invariant are_on_the_way(land, longest, to_go, drinks, waiting)
+    invariant every each: Cell {
+      if is_start(land, each) and to_go.has(each) and not _rest.has(each) {
+        is_awaited(to_go, waiting, each, 0, longest)
+      }
+    }
+
+    if land.water.has(cell) and to_go.get(cell) is some(left) {
+      proof distance.walk_shows(land.walkable, Walk { cells: [cell] }, cell, cell, 0)
+      scout = Scout { cell, range: longest, drink: drinks.size }
+      drinks.push(Drink { cell, previous: none, steps: proof_only(0) })
+      waiting.push(Wave { steps: 0, to_go: left, scouts: [scout] })
+      prove waiting.has(0, left, scout)
+    }
+  }
+
+  waiting
+}
+
+// Returns the scouts that have more range than any before them, and of those the best at each cell.
+fn arrive(edit places: CellTable<Place>, scouts: [Scout]) -> List<Scout> {
+  proved require every scout in scouts {
+    is_on_grid(scout.cell) and places.get(scout.cell) is not none
+  }
+
+  claim is_same_ground(old places, places)
+  claim every scout in scouts { best_range(places, scout.cell) >= scout.range }
+  claim every scout in result {
+    scouts.has(scout) and scout.range > best_range(old places, scout.cell)
+  }
+
+  claim is_raised_by(old places, places, result)
+
+  var leaders = List<Scout>()
+  leaders.reserve(scouts.size)
+  for at, scout in scouts {
+    invariant is_same_ground(old places, places) and is_raised_by(old places, places, leaders)
+    invariant every i in 0..at { best_range(places, scouts[i].cell) >= scouts[i].range }
+    invariant every each in leaders {
+      scouts.has(each) and each.range > best_range(old places, each.cell)
+    }
+
+    place = places.get(scout.cell) else panic("scouts keep to the surveyed ground")
+    if scout.range > place.best_range {
+      places.put(scout.cell, Place { ..place, best_range: scout.range })
+      leaders.push(scout)
+    }
+  }
+
+  leaders.retain(scout => places.get(scout.cell)?.best_range == scout.range)
+  leaders
+}
+
+// Records a drink for each scout that's at water. Those are the ones whose range is full.
+fn record_drinks(land: Ranch, longest: u64, edit wave: Wave, edit drinks: List<Drink>) {
+  proved require are_drinks(land, longest, drinks)
+  proved require every scout in wave.scouts { has_come(land, longest, drinks, wave.steps, scout) }
+  claim are_drinks(land, longest, drinks) and extends(old drinks, drinks)
+  claim have_drunk(land, longest, drinks, old wave, wave, wave.scouts.size)
+
+  for at in 0..wave.scouts.size {
+    invariant are_drinks(land, longest, drinks) and extends(old drinks, drinks)
+    invariant have_drunk(land, longest, drinks, old wave, wave, at)
+
+    edit scout = wave.scouts[at]
+    if scout.range == longest {
+      proof distance.walk_shows(
+        land.walkable,
+        Walk { cells: [scout.cell] },
+        scout.cell,
+        scout.cell,
+        0,
+      )
+      drinks.push(Drink { cell: scout.cell, previous: scout.drink, steps: proof_only(wave.steps) })
+      scout.drink = drinks.size - 1
+    }
+  }
+}
+
+// Sends each scout on to the cells beside it where it would have more range than any before.
+fn step_on(places: CellTable<Place>, longest: u64, wave: Wave, edit waiting: Waves) {
+  proved require wave.steps < 1 << 126, 0 < wave.to_go < 1 << 56
+  proved require every scout in wave.scouts {
+    is_on_grid(scout.cell) and scout.range > 0 and every cell: Cell {
+      if is_beside(scout.cell, cell) and places.get(cell) is some(place) {
+        wave.to_go - 1 <= place.to_go <= wave.to_go + 1
+      }
+    }
+  }
+
+  claim has_stepped(places, longest, wave, old waiting, waiting)
+  claim never panics
+
+  var nearer = List<Scout>(), level = List<Scout>(), farther = List<Scout>()
+  nearer.reserve(2 * wave.scouts.size)
+  for at, scout in wave.scouts {
+    invariant every left: Int, next: Scout {
+      is_sorted_into(nearer, level, farther, left - wave.to_go, next)
+        == any i in 0..at { is_step(places, longest, wave.scouts[i], left, next) }
+    }
+
+    around = scout.cell.neighbors()
+    for side, cell in around {
+      invariant every left: Int, next: Scout {
+        is_sorted_into(nearer, level, farther, left - wave.to_go, next)
+          == ((any i in 0..at { is_step(places, longest, wave.scouts[i], left, next) })
+            or (is_step(places, longest, scout, left, next)
+              and any i in 0..side { around[i] == next.cell }))
+      }
+
+      place = places.get(cell) else continue
+      range = if place.is_water { longest } else { scout.range - 1 }
+      if range <= place.best_range { continue }
+      edit onward = if place.to_go < wave.to_go {
+        nearer
+      } else if place.to_go == wave.to_go {
+        level
+      } else {
+        farther
+      }
+
+      onward.push(Scout { ..scout, cell, range })
+    }
+  }
+
+  waiting.push(Wave { steps: wave.steps + 1, to_go: wave.to_go - 1, scouts: nearer })
+  waiting.push(Wave { steps: wave.steps + 1, to_go: wave.to_go, scouts: level })
+  waiting.push(Wave { steps: wave.steps + 1, to_go: wave.to_go + 1, scouts: farther })
+}
+
+// Returns the route that ends with a drink, by the shortest way from each drink to the next.
+fn join_drinks(land: Ranch, longest: u64, drinks: [Drink], last: Int) -> List<Cell> {
+  proved require are_drinks(land, longest, drinks), 0 <= last < drinks.size
+  claim leads_to(land, result, drinks[last].cell, longest) and result.size - 1 <= drinks[last].steps
+  claim never panics
+  claim terminates
+
+  var ahead = List<Int>(), at = last
+  while drinks[at].previous is some(previous) {
+    invariant leads_back(drinks, last, ahead, at)
+    decreases at
+
+    ahead.push(at)
+    at = previous
+  }
+
+  var route: List<Cell> = [drinks[at].cell]
+  loop {
+    invariant leads_back(drinks, last, ahead, at)
+    invariant leads_to(land, route, drinks[at].cell, longest) and route.size - 1 <= drinks[at].steps
+    decreases ahead.size
+
+    next = ahead.pop() else return route
+    (from, to) = (drinks[at].cell, drinks[next].cell)
+    proof distance.turn_around(land.walkable, to, from, drinks[next].steps - drinks[at].steps)
+    stretch = shortest_walk(land.walkable, from, to)
+    proof extend_route(land, route, stretch, from, to, longest)
+    route.extend(stretch[1..])
+    at = next
+  }
+}

@@ -1,0 +1,440 @@
+// The terms that `scout_route` uses in its invariants, and why its route has the fewest steps.
+part of routes
+
+// The counts are 0 at just the new paddock's water, and a step changes them by at most 1.
+spec fn is_guide(land: Ranch, to_go: Map<Cell, Int>) -> Bool {
+  every cell, left in to_go {
+    land.walkable.has(cell)
+      and 0 <= left < to_go.size
+      and (left == 0) == is_end(land, cell)
+      and every next: Cell {
+        if to_go.has(next) and is_beside(cell, next) { left - 1 <= to_go[next] <= left + 1 }
+      }
+  }
+}
+
+spec fn covers_routes(land: Ranch, to_go: Map<Cell, Int>, longest: Int) -> Bool {
+  every walk: Walk {
+    if is_route(land, walk.cells, longest) {
+      every at in 0..walk.cells.size { to_go.has(walk.cells[at]) }
+    }
+  }
+}
+
+spec fn is_survey(land: Ranch, to_go: Map<Cell, Int>, places: CellTable<Place>) -> Bool {
+  every cell: Cell {
+    if places.get(cell) is some(place) {
+      to_go.get(cell) == place.to_go and place.is_water == land.water.has(cell)
+    } else {
+      not to_go.has(cell)
+    }
+  }
+}
+
+spec fn is_same_ground(before: CellTable<Place>, after: CellTable<Place>) -> Bool {
+  every cell: Cell {
+    before.get(cell)?.to_go == after.get(cell)?.to_go
+      and before.get(cell)?.is_water == after.get(cell)?.is_water
+  }
+}
+
+spec fn best_range(places: CellTable<Place>, cell: Cell) -> Int {
+  if places.get(cell) is some(place) { place.best_range } else { 0 }
+}
+
+// Each cell's best range is as it was, or has grown to that of one of these scouts.
+spec fn is_raised_by(before: CellTable<Place>, after: CellTable<Place>, scouts: [Scout]) -> Bool {
+  every cell: Cell {
+    best = best_range(after, cell)
+    best == best_range(before, cell)
+      or (best > best_range(before, cell) and has_scout(scouts, cell, best))
+  }
+}
+
+spec fn has_scout(scouts: [Scout], cell: Cell, range: Int) -> Bool {
+  any scout in scouts { scout.cell == cell and scout.range == range }
+}
+
+spec fn room_to_improve(to_go: Map<Cell, Int>, places: CellTable<Place>) -> Int {
+  to_go.keys().sum(cell => (1 << 64) - best_range(places, cell))
+}
+
+proof fn ranges_improve(cells: [Cell], before: CellTable<Place>, after: CellTable<Place>) {
+  require every cell: Cell { best_range(before, cell) <= best_range(after, cell) }
+
+  spec was = cells.sum(cell => (1 << 64) - best_range(before, cell))
+  spec now = cells.sum(cell => (1 << 64) - best_range(after, cell))
+  claim 0 <= now <= was
+  claim every cell in cells {
+    best_range(before, cell) == best_range(after, cell) or now < was
+  }
+
+  decreases cells.size
+
+  if cells.size > 0 { ranges_improve(cells[..cells.size - 1], before, after) }
+}
+
+// A scout can get from the drink to the cell in one stretch, by the time it's taken these steps.
+spec fn is_hop(land: Ranch, longest: Int, from: Drink, to: Cell, steps: Int) -> Bool {
+  steps - from.steps <= longest and is_within(land.walkable, to, from.cell, steps - from.steps)
+}
+
+// Each drink is at a start, or a stretch on from an earlier one.
+spec fn are_drinks(land: Ranch, longest: Int, drinks: [Drink]) -> Bool {
+  every i in 0..drinks.size {
+    land.water.has(drinks[i].cell)
+      and 0 <= drinks[i].steps <= i * (1 << 64)
+      and if drinks[i].previous is some(index) {
+        0 <= index < i and is_hop(land, longest, drinks[index], drinks[i].cell, drinks[i].steps)
+      } else {
+        is_start(land, drinks[i].cell)
+      }
+  }
+}
+
+spec fn extends(earlier: [Drink], drinks: [Drink]) -> Bool {
+  earlier.size <= drinks.size and every i in 0..earlier.size { identical(earlier[i], drinks[i]) }
+}
+
+// Going back from drink `last` passes just those in `ahead`, and then gets to `at`.
+spec fn leads_back(drinks: [Drink], last: Int, ahead: [Int], at: Int) -> Bool {
+  0 <= at < drinks.size and (ahead.first() else at) == last and every i in 0..ahead.size {
+    0 <= ahead[i] < drinks.size and drinks[ahead[i]].previous == (ahead.get(i + 1) else at)
+  }
+}
+
+// The scout has come from its last drink. At water, its range is full before that drink is
+// recorded.
+spec fn has_come(land: Ranch, longest: Int, drinks: [Drink], steps: Int, scout: Scout) -> Bool {
+  0 <= scout.drink < drinks.size
+    and is_hop(land, longest, drinks[scout.drink], scout.cell, steps)
+    and 0 < scout.range <= longest
+    and (scout.range == longest) == land.water.has(scout.cell)
+    and (scout.range == longest or is_up_to_date(longest, drinks, steps, scout))
+}
+
+// The scout's range is just what its last recorded drink has left it.
+spec fn is_up_to_date(longest: Int, drinks: [Drink], steps: Int, scout: Scout) -> Bool {
+  0 <= scout.drink < drinks.size and scout.range == longest - (steps - drinks[scout.drink].steps)
+}
+
+// The wave is as it was, except that the drinks of its first `count` scouts have been recorded.
+spec fn have_drunk(
+  land: Ranch,
+  longest: Int,
+  drinks: [Drink],
+  was: Wave,
+  wave: Wave,
+  count: Int,
+) -> Bool {
+  wave.steps == was.steps
+    and wave.to_go == was.to_go
+    and wave.scouts.size == was.scouts.size
+    and every i in 0..wave.scouts.size {
+      wave.scouts[i].cell == was.scouts[i].cell
+        and wave.scouts[i].range == was.scouts[i].range
+        and has_come(land, longest, drinks, wave.steps, wave.scouts[i])
+        and (i >= count or is_up_to_date(longest, drinks, wave.steps, wave.scouts[i]))
+    }
+}
+
+spec fn are_on_the_way(
+  land: Ranch,
+  longest: Int,
+  to_go: Map<Cell, Int>,
+  drinks: [Drink],
+  waiting: Waves,
+) -> Bool {
+  every steps: Steps, left: Int, scout: Scout {
+    if waiting.has(steps, left, scout) {
+      to_go.get(scout.cell) == left and has_come(land, longest, drinks, steps, scout)
+    }
+  }
+}
+
+// A scout is due at the cell, with no more steps than this and no less range.
+spec fn is_awaited(
+  to_go: Map<Cell, Int>,
+  waiting: Waves,
+  cell: Cell,
+  steps: Int,
+  range: Int,
+) -> Bool {
+  to_go.has(cell) and any taken: Steps, scout: Scout {
+    waiting.has(taken, to_go[cell], scout)
+      and scout.cell == cell
+      and taken <= steps
+      and scout.range >= range
+  }
+}
+
+spec fn range_after_step(land: Ranch, longest: Int, range: Int, to: Cell) -> Int {
+  if land.water.has(to) { longest } else { range - 1 }
+}
+
+// The range that a scout would have at this position, if it followed these cells.
+spec fn range_on(land: Ranch, longest: Int, cells: [Cell], at: Int) -> Int {
+  claim result <= longest
+  claim every stop in 0..min(at + 1, cells.size) {
+    if land.water.has(cells[stop]) { result >= longest - (at - stop) }
+  }
+
+  decreases max(at, 0)
+
+  if not (0 < at < cells.size) { return longest }
+  range_after_step(land, longest, range_on(land, longest, cells, at - 1), cells[at])
+}
+
+// A scout has been to this position of a route, with as much range as the route has there.
+spec fn is_scouted(
+  land: Ranch,
+  longest: Int,
+  places: CellTable<Place>,
+  cells: [Cell],
+  at: Int,
+) -> Bool {
+  0 <= at < cells.size and best_range(places, cells[at]) >= range_on(land, longest, cells, at)
+}
+
+// Wherever a route leaves what's been scouted, a scout is due that has done at least as well.
+spec fn is_followed(
+  land: Ranch,
+  longest: Int,
+  to_go: Map<Cell, Int>,
+  places: CellTable<Place>,
+  waiting: Waves,
+  cells: [Cell],
+) -> Bool {
+  every at in 0..cells.size {
+    if at == 0 or is_scouted(land, longest, places, cells, at - 1) {
+      is_scouted(land, longest, places, cells, at)
+        or is_awaited(to_go, waiting, cells[at], at, range_on(land, longest, cells, at))
+    }
+  }
+}
+
+// No scout has reached the new paddock's water yet, and every route to it is being followed.
+spec fn follows_routes(
+  land: Ranch,
+  longest: Int,
+  to_go: Map<Cell, Int>,
+  places: CellTable<Place>,
+  waiting: Waves,
+) -> Bool {
+  (every cell: Cell {
+    if is_end(land, cell) { best_range(places, cell) == 0 }
+  })
+    and every walk: Walk {
+      if is_route(land, walk.cells, longest) {
+        is_followed(land, longest, to_go, places, waiting, walk.cells)
+      }
+    }
+}
+
+spec fn has_estimate_within(waiting: Waves, estimate: Int) -> Bool {
+  any steps: Steps, left: Int, scout: Scout {
+    waiting.has(steps, left, scout) and steps + left <= estimate
+  }
+}
+
+// Estimates never fall along a route. So until a position is scouted, some scout that's waiting has
+// an estimate no higher than the route's is there.
+proof fn scout_is_behind(
+  land: Ranch,
+  longest: Int,
+  to_go: Map<Cell, Int>,
+  places: CellTable<Place>,
+  waiting: Waves,
+  cells: [Cell],
+  at: Int,
+) {
+  require is_guide(land, to_go), is_route(land, cells, longest), 0 <= at < cells.size
+  require every i in 0..cells.size { to_go.has(cells[i]) }
+  require is_followed(land, longest, to_go, places, waiting, cells)
+  claim is_scouted(land, longest, places, cells, at)
+    or has_estimate_within(waiting, at + to_go[cells[at]])
+  decreases at
+
+  if at > 0 {
+    scout_is_behind(land, longest, to_go, places, waiting, cells, at - 1)
+  }
+}
+
+// No route has fewer steps than the least estimate that's waiting.
+proof fn routes_are_awaited(
+  land: Ranch,
+  longest: Int,
+  to_go: Map<Cell, Int>,
+  places: CellTable<Place>,
+  waiting: Waves,
+) {
+  require longest > 0, is_guide(land, to_go), covers_routes(land, to_go, longest)
+  require follows_routes(land, longest, to_go, places, waiting)
+  claim every walk: Walk {
+    if is_route(land, walk.cells, longest) { has_estimate_within(waiting, walk.cells.size - 1) }
+  }
+
+  prove every walk: Walk {
+    if is_route(land, walk.cells, longest) { has_estimate_within(waiting, walk.cells.size - 1) }
+  } by {
+    scout_is_behind(land, longest, to_go, places, waiting, walk.cells, walk.cells.size - 1)
+  }
+}
+
+// Each step on from the cell is awaited, unless a scout has been there with as much range.
+spec fn has_gone_on(
+  land: Ranch,
+  longest: Int,
+  to_go: Map<Cell, Int>,
+  places: CellTable<Place>,
+  waiting: Waves,
+  cell: Cell,
+  steps: Int,
+  range: Int,
+) -> Bool {
+  every next: Cell {
+    left = range_after_step(land, longest, range, next)
+    if to_go.has(next) and is_beside(cell, next) {
+      best_range(places, next) >= left or is_awaited(to_go, waiting, next, steps + 1, left)
+    }
+  }
+}
+
+// `next` is the scout a step on, with `to_go` left, and more range than any that was there before.
+spec fn is_step(
+  places: CellTable<Place>,
+  longest: Int,
+  scout: Scout,
+  to_go: Int,
+  next: Scout,
+) -> Bool {
+  is_beside(scout.cell, next.cell)
+    and next.drink == scout.drink
+    and places.get(next.cell) is some(place)
+    and place.to_go == to_go
+    and place.best_range < next.range
+    and if place.is_water { next.range == longest } else { next.range == scout.range - 1 }
+}
+
+spec fn is_sorted_into(
+  nearer: [Scout],
+  level: [Scout],
+  farther: [Scout],
+  change: Int,
+  scout: Scout,
+) -> Bool {
+  (change == -1 and nearer.has(scout))
+    or (change == 0 and level.has(scout))
+    or (change == 1 and farther.has(scout))
+}
+
+// The queue has gained just the steps of the wave's scouts.
+spec fn has_stepped(
+  places: CellTable<Place>,
+  longest: Int,
+  wave: Wave,
+  before: Waves,
+  after: Waves,
+) -> Bool {
+  every steps: Steps, left: Int, next: Scout {
+    is_new = steps == wave.steps + 1
+      and any scout in wave.scouts { is_step(places, longest, scout, left, next) }
+    after.has(steps, left, next) == (before.has(steps, left, next) or is_new)
+  }
+}
+
+proof fn steps_are_awaited(
+  land: Ranch,
+  longest: u64,
+  to_go: Map<Cell, Int>,
+  places: CellTable<Place>,
+  drinks: [Drink],
+  wave: Wave,
+  before: Waves,
+  after: Waves,
+) {
+  require is_guide(land, to_go), is_survey(land, to_go, places), wave.steps < 1 << 126
+  require has_stepped(places, longest, wave, before, after),
+    are_on_the_way(land, longest, to_go, drinks, before)
+  require every scout in wave.scouts {
+    has_come(land, longest, drinks, wave.steps, scout)
+      and is_up_to_date(longest, drinks, wave.steps, scout)
+  }
+
+  claim are_on_the_way(land, longest, to_go, drinks, after)
+  claim every scout in wave.scouts {
+    has_gone_on(land, longest, to_go, places, after, scout.cell, wave.steps, scout.range)
+  }
+
+  prove every scout: Scout, left: Int, next: Scout {
+    if wave.scouts.has(scout) and is_step(places, longest, scout, left, next) {
+      has_come(land, longest, drinks, wave.steps + 1, next)
+    }
+  } by {
+    from = drinks[scout.drink]
+    distance.step_first(land.walkable, next.cell, scout.cell, from.cell, wave.steps - from.steps)
+  }
+
+  prove every scout: Scout, cell: Cell {
+    range = range_after_step(land, longest, scout.range, cell)
+    if wave.scouts.has(scout) and to_go.has(cell) and is_beside(scout.cell, cell) {
+      best_range(places, cell) >= range or is_awaited(to_go, after, cell, wave.steps + 1, range)
+    }
+  } by {
+    left = range_after_step(land, longest, scout.range, cell)
+    if wave.scouts.has(scout)
+        and to_go.has(cell)
+        and is_beside(scout.cell, cell)
+        and best_range(places, cell) < left {
+      next = Scout { ..scout, cell, range: u64(left) }
+      prove is_step(places, longest, scout, to_go[cell], next)
+      prove after.has(wave.steps + 1, to_go[cell], next)
+    }
+  }
+}
+
+// The wave has the least estimate. So where it's the first to scout a route, it has taken no more
+// steps than the route has, and nor have the scouts that go on from there.
+proof fn wave_keeps_following(
+  land: Ranch,
+  longest: Int,
+  to_go: Map<Cell, Int>,
+  known: CellTable<Place>,
+  now: CellTable<Place>,
+  before: Waves,
+  after: Waves,
+  wave: Wave,
+) {
+  require is_guide(land, to_go), covers_routes(land, to_go, longest)
+  require follows_routes(land, longest, to_go, known, before)
+  require not has_estimate_within(before, wave.steps + wave.to_go - 1)
+  require every steps: Steps, left: Int, scout: Scout {
+    if before.has(steps, left, scout) {
+      after.has(steps, left, scout) or best_range(now, scout.cell) >= scout.range
+    }
+  }
+
+  require every cell: Cell {
+    best = best_range(now, cell)
+    best == best_range(known, cell)
+      or (best > best_range(known, cell)
+        and to_go.get(cell) == wave.to_go
+        and wave.to_go != 0
+        and has_gone_on(land, longest, to_go, now, after, cell, wave.steps, best))
+  }
+
+  claim follows_routes(land, longest, to_go, now, after)
+
+  prove every walk: Walk {
+    if is_route(land, walk.cells, longest) {
+      is_followed(land, longest, to_go, now, after, walk.cells)
+    }
+  } by {
+    prove every at in 0..walk.cells.size {
+      is_scouted(land, longest, known, walk.cells, at)
+        or wave.steps + wave.to_go <= at + to_go[walk.cells[at]]
+    } by {
+      scout_is_behind(land, longest, to_go, known, before, walk.cells, at)
+    }
+  }
+}
