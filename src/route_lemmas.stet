@@ -1,4 +1,4 @@
-// Lemmas about routes, and the terms that the search uses in its invariants.
+// Lemmas about routes, and the terms that `wettest_route` uses in its invariants.
 part of routes
 
 pub spec fn can_reach(land: Ranch, to: Cell, longest: Int) -> Bool {
@@ -221,20 +221,20 @@ proof fn route_keeps_to(land: Ranch, ground: Set<Cell>, limit: Int, cells: [Cell
   }
 }
 
-proof fn best_keeps(land: Ranch, route: [Cell], max_walk: Int, allowed: Int) {
-  require any longest: Int { is_best(land, route, max_walk, longest) }
-  require has_route(land, allowed), allowed >= 2 * max_walk + 1
+proof fn best_keeps(land: Ranch, route: [Cell], allowed: Int) {
+  require any longest: Int { is_best(land, route, longest) }
+  require has_route(land, allowed), allowed >= 1
   claim is_route(land, route, allowed)
 
   prove every longest: Int {
-    if is_best(land, route, max_walk, longest) { is_route(land, route, allowed) }
+    if is_best(land, route, longest) { is_route(land, route, allowed) }
   } by {
     loosen(land, allowed, longest - 1)
   }
 }
 
 proof fn best_is_driest(land: Ranch, route: Walk, stretch: Stretch) {
-  require any longest: Int { is_best(land, route.cells, 0, longest) }
+  require any longest: Int { is_best(land, route.cells, longest) }
   require is_longest_of(land, route.cells, stretch)
   claim is_driest(land, stretch)
   claim every limit: MaxWalk {
@@ -242,7 +242,7 @@ proof fn best_is_driest(land: Ranch, route: Walk, stretch: Stretch) {
   }
 
   if stretch.steps > 1 and has_route(land, stretch.steps - 1) {
-    best_keeps(land, route.cells, 0, stretch.steps - 1)
+    best_keeps(land, route.cells, stretch.steps - 1)
     prove every start in 0..route.cells.size {
       not is_stretch_at(land, route.cells, start, stretch)
     } by {

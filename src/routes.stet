@@ -117,13 +117,13 @@ pub fn driest_stretch(land: Ranch) -> Stretch {
   claim never panics
   claim terminates
 
-  route = search(land, 0, Map())
+  route = wettest_route(land)
   stretch = longest_stretch(land, route)
   proof best_is_driest(land, Walk { cells: route }, stretch)
   stretch
 }
 
-// Returns the first, if several tie. On a route that `search` found, that one leaves the water
+// Returns the first, if several tie. On the wettest route, that one leaves the water
 // that shorter stretches can reach, so a trough there would help.
 fn longest_stretch(land: Ranch, route: [Cell]) -> Stretch {
   proved require any longest: Int { is_route(land, route, longest) }
