@@ -45,11 +45,6 @@ pub fn steps_to(area: Set<Cell>, goals: Set<Cell>) -> Map<Cell, Int> {
 
   // This doesn't loop over the goals, since a stage has little of a large map's water.
   for cell in area {
-    invariant every each, count in steps { area.has(each) and goals.has(each) and count == 0 }
-    invariant every each in area {
-      if goals.has(each) and not _rest.has(each) { steps.has(each) }
-    }
-
     if goals.has(cell) { steps[cell] = 0 }
   }
 
@@ -113,8 +108,9 @@ fn spread(area: Set<Cell>, goals: Set<Cell>, edit steps: Map<Cell, Int>, until: 
 
   var explored = 0
   while explored < steps.size and steps.key_at(explored) != until {
-    invariant 0 <= explored <= steps.size
     invariant is_spreading(area, goals, steps) and leads_down(goals, steps)
+
+    // This is why no shorter walk is missed.
     invariant every i in 0..explored { is_spread(area, steps, steps.key_at(i)) }
     invariant if explored < steps.size {
       every _, count in steps { count <= steps.value_at(explored) + 1 }

@@ -30,11 +30,6 @@ pub proof fn stay_put(land: Ranch, longest: Int) {
   }
 }
 
-proof fn loosen_route(land: Ranch, cells: [Cell], longest: Int, longer: Int) {
-  require is_route(land, cells, longest), longest <= longer
-  claim is_route(land, cells, longer)
-}
-
 proof fn loosen(land: Ranch, longest: Int, longer: Int) {
   claim if has_route(land, longest) and longest <= longer { has_route(land, longer) }
 
@@ -42,8 +37,6 @@ proof fn loosen(land: Ranch, longest: Int, longer: Int) {
     if is_route(land, walk.cells, longest) and longest <= longer {
       is_route(land, walk.cells, longer)
     }
-  } by {
-    loosen_route(land, walk.cells, longest, longer)
   }
 }
 
@@ -61,7 +54,6 @@ proof fn hop(land: Ranch, from: Cell, to: Cell, longest: Int) {
     }
   } by {
     extend_route(land, a.cells, b.cells, from, to, longest)
-    walk_reaches(land, Walk { cells: a.cells + b.cells[1..] }, to, longest)
   }
 }
 
@@ -69,9 +61,6 @@ proof fn extend_route(land: Ranch, a: [Cell], b: [Cell], from: Cell, to: Cell, l
   require leads_to(land, a, from, longest), land.water.has(from)
   require is_walk(land.walkable, b, from, to), b.size - 1 <= longest
   claim leads_to(land, a + b[1..], to, longest)
-
-  both = a + b[1..]
-  prove every i in 0..a.size { both[i] == a[i] }
 }
 
 // A route can cross any area whose walks are at most N, with stretches of at most 2N+1. That's
@@ -382,9 +371,7 @@ proof fn visit_keeps_fringe(
 
   claim is_fringe(land, now, after)
 
-  prove every cell, least in known { is_branched(land, now, after, cell, least) } by {
-    prove is_branched(land, known, before, cell, least)
-  }
+  prove every cell, least in known { is_branched(land, now, after, cell, least) }
 }
 
 // Every route leaves the known cells by a visit that's waiting, with no more dry steps than its

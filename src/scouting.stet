@@ -50,11 +50,9 @@ fn scout_route(land: Ranch, longest: u64, to_go: Map<Cell, Int>) -> List<Cell> {
         and best_range(known, scout.cell) < best_range(places, scout.cell)
     }
 
-    prove wave.scouts.size == 0 or room_to_improve(to_go, places) < room_to_improve(to_go, known)
     record_drinks(land, longest, edit wave, edit drinks)
     prove every scout in wave.scouts { to_go.get(scout.cell) == wave.to_go }
     prove is_survey(land, to_go, places) and is_raised_by(known, places, wave.scouts)
-    prove are_on_the_way(land, longest, to_go, drinks, waiting)
     if wave.scouts.first() is some(scout) {
       if wave.to_go == 0 { return join_drinks(land, longest, drinks, scout.drink) }
       spec others = waiting
@@ -137,9 +135,8 @@ fn arrive(edit places: CellTable<Place>, scouts: [Scout]) -> List<Scout> {
 
   var leaders = List<Scout>()
   leaders.reserve(scouts.size)
-  for at, scout in scouts {
+  for scout in scouts {
     invariant is_same_ground(old places, places) and is_raised_by(old places, places, leaders)
-    invariant every i in 0..at { best_range(places, scouts[i].cell) >= scouts[i].range }
     invariant every each in leaders {
       scouts.has(each) and each.range > best_range(old places, each.cell)
     }
@@ -163,9 +160,6 @@ fn record_drinks(land: Ranch, longest: u64, edit wave: Wave, edit drinks: List<D
   claim have_drunk(land, longest, drinks, old wave, wave, wave.scouts.size)
 
   for at in 0..wave.scouts.size {
-    invariant are_drinks(land, longest, drinks) and extends(old drinks, drinks)
-    invariant have_drunk(land, longest, drinks, old wave, wave, at)
-
     edit scout = wave.scouts[at]
     if scout.range == longest {
       proof distance.walk_shows(
@@ -241,7 +235,6 @@ fn join_drinks(land: Ranch, longest: u64, drinks: [Drink], last: Int) -> List<Ce
 
   var ahead = List<Int>(), at = last
   while drinks[at].previous is some(previous) {
-    invariant leads_back(drinks, last, ahead, at)
     decreases at
 
     ahead.push(at)

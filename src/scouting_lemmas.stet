@@ -387,7 +387,6 @@ proof fn steps_are_awaited(
         and is_beside(scout.cell, cell)
         and best_range(places, cell) < left {
       next = Scout { ..scout, cell, range: u64(left) }
-      prove is_step(places, longest, scout, to_go[cell], next)
       prove after.has(wave.steps + 1, to_go[cell], next)
     }
   }
