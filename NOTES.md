@@ -1,16 +1,5 @@
 # Notes
 
-## Open questions about the spec
-Taken to the letter, the ticket for `--margin` would break rules 1 and 8 in three cases. The rules
-win, and the move is still planned. Is each of these what you want?
-- **A margin of 0 isn't always the bare route.** Without a limit, a leg may end beside a trough and
-  not on it, and the two bare legs would share no water. So both take in that one trough.
-- **Ground that's cut off is left out.** A margin of 2 or more can reach over a wall, to cells that
-  can't be walked to inside the boundary. An animal that adopted the stage there would be cut off
-  from the herd's water, so they're left out, even if they have a trough of their own.
-- **`--max-walk` still narrows the lane,** however wide the margin. Ground that this cuts off from
-  the route is left out too.
-
 ## Rules that must always hold
 1. Any two animals can walk to the same water point, each without leaving its own collar's boundary.
 2. No animal is ever outside its collar's boundary, or on impassable ground.

@@ -34,6 +34,8 @@ A map has a line for each row, and a symbol for each cell:
 | Neither | `.` | `w` |
 | Impassable | `#` | |
 
+A map doesn't state its size, so one that has lost whole rows is planned as it stands.
+
 `plan` draws the ground inside each boundary as `o`, and the water inside it as `W`. For the map
 `A....w....w....B`, the stages are:
 
@@ -46,9 +48,7 @@ A map has a line for each row, and a symbol for each cell:
 `--max-walk N`, for `plan` or `run`, limits the walk from any cell to water inside the same
 boundary. The lane then goes from water to water, even if it has to double back, and each stage's
 heading gives its longest walk. If the limit can't be kept, the refusal says where water is lacking,
-and gives the smallest limit that works. NOTES.md has the exact rules. A map of 1,500 by 1,500 with
-a trough every 50 cells takes from 3 to 10 seconds. One with a long stream in open ground, and a
-route that has to double back many times, can take half a minute and 1.6 GB.
+and gives the smallest limit that works. NOTES.md has the exact rules.
 
 `--margin N`, for `plan` or `run`, sets how many cells the lane has to spare on each side of the
 route, from 0 to 50. It's 1 by default, and changes neither the route nor where its legs end. The
@@ -57,14 +57,28 @@ herd's water comes first, in three ways:
 - Ground that a wall cuts off from the rest of the leg is left out.
 - `--max-walk` still narrows the lane.
 
-That map with a trough every 50 cells takes about as long at a margin of 50. But if walls make the
-route wind through all of it, for a million steps, that margin takes from 25 to 45 seconds.
+Without a limit, paddocks that touch have no route between them, so they get no margin.
+
+## How long it takes
+These were measured on maps of 1,500 by 1,500. A limit costs the most when the route has to detour
+and there's a long shore beside open ground. With a loose one, the first five take about 2 seconds.
+
+| Map | Option | Time | Memory |
+|-|-|-|-|
+| A trough every 50 cells | `--max-walk 25`, the smallest | 2 s | 0.25 GB |
+| A stream in open ground | `--max-walk 300`, the smallest | 4 s | 0.25 GB |
+| One round lake | `--max-walk 765`, the smallest | 3 to 5 s | 0.24 GB |
+| A stream, a ridge and a trough | `--max-walk 500`, the smallest | 7 to 8 s | 0.28 GB |
+| Two streams with a ridge between them | `--max-walk 380`, near the smallest | 12 s | 0.27 GB |
+| A maze of a million steps, with water every 5 cells | None, or `--max-walk 5` | 31 to 36 s | 0.21 GB |
+| Such a maze | `--margin 50` | 118 s | 1.6 GB |
 
 ## How it works
 - **The plan** ([planner.stet](src/planner.stet), checked by [plan.stet](src/plan.stet)). Each
   boundary is in one piece, and shares a water point with the next. With a limit,
-  [routes.stet](src/routes.stet) finds the route, and [distance.stet](src/distance.stet) measures
-  the walks. [lane.stet](src/lane.stet) finds the ground within the margin, and
+  [routes.stet](src/routes.stet) finds the route, by the search in
+  [scouting.stet](src/scouting.stet), and [distance.stet](src/distance.stet) measures the walks.
+  [lane.stet](src/lane.stet) finds the ground within the margin, and
   [leg_boundary.stet](src/leg_boundary.stet) makes a boundary of it.
 - **The coordinator** ([coordinator.stet](src/coordinator.stet)) offers a stage again and again
   until every collar has acknowledged it, and only then offers the next. So no two collars are more
@@ -94,6 +108,8 @@ same boundary. A *leg* is a stage between the two paddocks, which covers one par
 - A plan goes from the old paddock to the new one. Each boundary is in one piece, has no impassable
   ground, shares water with the next, and has no walk over the limit. Each plan is also checked for
   this before it's used.
+- With a limit, the route that's found has the fewest steps that the limit allows. That the legs
+  follow that route is only tested.
 - A wider margin refuses the same moves, has the same number of stages, and takes no ground out of
   any of them.
 - A leg takes in just the passable cells within the margin of its part of the route, and a water
@@ -146,17 +162,20 @@ while its collar is down.
   messages get through. A rough run may need more `--ticks`. A run doesn't panic on the way.
 - The lane follows a shortest route, which is compared with a plain model, and its legs end where
   NOTES.md says.
-- With a limit, the route has the fewest steps that the limit allows, and the legs' ends and
-  boundaries are as NOTES.md says. Both are compared with a plain model.
+- With a limit, the legs' ends and boundaries are as NOTES.md says. They're compared with a plain
+  model's.
+- On large maps with a lake or a stream, a tight limit takes at most about 7 times as long as a loose
+  one. Memory was only measured by hand.
 - The lane has the margin that was asked for. Plans are compared with a plain model's at margins of
   0, 1, 2, 3 and 50.
 - Without `--margin`, or with `--margin 1`, plans and runs are as they were before there was such an
-  option. They're compared with a recording.
+  option, except for which of several tied routes a limit takes. They're compared with recordings.
 - Which reason a refusal gives if there are several, and which of the farthest cells it names.
 - The simulated faults happen, a message that's sent during a silence is lost, and an animal takes
   at most one step in a tick.
 - The lines for each tick tell what really happened.
 - A seed repeats its run. The compiler also stops a simulation from using the clock, the system's
   random numbers or any other input.
+- An option's second value is refused, and a run that's stopped in a stall has written its lines.
 - The options are read correctly, and the exit codes, the drawings and the rest of what's printed
   are right, including the wording of a refusal.
