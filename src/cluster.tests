@@ -1,11 +1,10 @@
 import random
+import ./cells { column, spot_of, spots_in }
 import ./model
 import ./planner
 import ./ranch
 
 const map = "Aa....w....B"  // Its plan has four stages, with a stop at the water in the middle.
-
-fn column(number: Int) -> Cell { Cell { row: 1, column: number } }
 
 fn herd_of_three() -> Cluster {
   Cluster.new(Frozen.of(planner.make_plan(ranch.parse(map))), [column(1), column(2), column(1)])
@@ -16,8 +15,7 @@ fn Cluster.stages(self) -> List<Int> { @herd.map(animal => animal.active().numbe
 // Tests the spec's rule on the map itself, with no help from the plan.
 fn Cluster.expect_shared_water(self) {
   ranges = @herd.map(animal => {
-    boundary = animal.active().boundary.value.map(cell => (cell.row, cell.column))
-    model.range(map, boundary, (animal.position.row, animal.position.column))
+    model.range(map, spots_in(animal.active().boundary.value), spot_of(animal.position))
   })
 
   expect ranges.all(a => ranges.all(b => model.share_water(map, a, b)))

@@ -1,4 +1,4 @@
-fn column(number: Int) -> Cell { Cell { row: 1, column: number } }
+import ./cells { column }
 
 // Stage n holds the columns n and n + 1.
 fn stage(number: Int) -> Stage {

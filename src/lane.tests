@@ -1,4 +1,5 @@
 import random
+import ./cells { spots_in, spots_of }
 import ./model
 import ./ranch
 
@@ -17,7 +18,6 @@ test "a lane is as the model's, however its route turns and doubles back" (seed:
   }
 
   for margin in [0, 1, 2, 3, 7, 50] {
-    expect along(land, stretch, margin).map(cell => (cell.row, cell.column)).sorted()
-      == model.lane(map, stretch.map(cell => (cell.row, cell.column)), margin)
+    expect spots_in(along(land, stretch, margin)) == model.lane(map, spots_of(stretch), margin)
   }
 }

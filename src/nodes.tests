@@ -1,7 +1,7 @@
+import ./cells { column, spots_of }
 import ./planner
 import ./ranch
 
-fn column(number: Int) -> Cell { Cell { row: 1, column: number } }
 fn lane() -> Frozen<Plan> { Frozen.of(planner.make_plan(ranch.parse("Aa.B"))) }
 fn stage(number: Int) -> Stage { Stage { number, boundary: lane().boundaries[number] } }
 
@@ -21,7 +21,7 @@ test "an animal steps north, south, east or west, and can't jump or cut a corner
     animal.position != start
   })
 
-  expect moves.map(cell => (cell.row, cell.column)) == [(1, 2), (2, 1), (2, 3), (3, 2)]
+  expect spots_of(moves) == [(1, 2), (2, 1), (2, 3), (3, 2)]
 }
 
 test "an animal stays inside its boundary, even while its collar is down" {

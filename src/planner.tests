@@ -1,3 +1,4 @@
+import ./cells { spots_in, spots_of }
 import ./model { Spot }
 
 fn drawings(map: Str, max_walk: MaxWalk? = none, margin: Margin = 1) -> List<Text> {
@@ -37,6 +38,32 @@ test "the lane passes water without stopping, if that would leave a short leg" {
   expect drawings(each("A.w.........B", "A.........w.B")).size == 3
 }
 
+fn stages_of(move: Plan) -> List<List<Spot>> {
+  move.boundaries.map(boundary => spots_in(boundary.value))
+}
+
+// The stages go from paddock to paddock, and each is in one piece and shares water with the next.
+fn expect_safe(map: Str, stages: [List<Spot>]) {
+  expect stages[0] == model.old_paddock(map)
+  expect stages[stages.size - 1] == model.new_paddock(map)
+  for number, stage in stages {
+    expect model.range(map, stage, stage[0]).size == stage.size
+    if number > 0 { expect model.share_water(map, stages[number - 1], stage) }
+  }
+}
+
+// The stages that the model makes of the route that the planner chooses.
+fn model_stages(map: Str, max_walk: MaxWalk?, margin: Margin) -> List<List<Spot>> {
+  route = spots_of(choose_route(ranch.parse(map), max_walk))
+  between = if max_walk is some(limit) {
+    model.legs(map, route, limit, margin)
+  } else {
+    model.legs_between(map, route, margin)
+  }
+
+  [model.old_paddock(map)] + between + [model.new_paddock(map)]
+}
+
 // Returns whether the move was planned.
 fn check_against_model(map: Str) -> Bool {
   move = make_plan(ranch.parse(map)) catch _ {
@@ -49,14 +76,7 @@ fn check_against_model(map: Str) -> Bool {
     expect shortest_route(move.land).size == model.cells_between(map)
   }
 
-  stages = move.boundaries.map(boundary => boundary.value.map(cell => (cell.row, cell.column)))
-  expect stages[0].sorted() == model.old_paddock(map)
-  expect stages[stages.size - 1].sorted() == model.new_paddock(map)
-  for number, stage in stages {
-    expect model.range(map, stage, stage[0]).size == stage.size
-    if number > 0 { expect model.share_water(map, stages[number - 1], stage) }
-  }
-
+  expect_safe(map, stages_of(move))
   true
 }
 
@@ -97,8 +117,6 @@ test "the other reasons for a refusal come before the limit's" {
   expect make_plan(ranch.parse("aaaA.b"), 1) fails :dry(:destination)
 }
 
-fn spots_of(cells: [Cell]) -> List<Spot> { cells.map(cell => (cell.row, cell.column)) }
-
 // Returns how many stages the plan has, or none if the limit refuses the move.
 fn check_limit_against_model(map: Str, limit: MaxWalk, smallest: Int) -> Int? {
   move = make_plan(ranch.parse(map), limit) catch reason {
@@ -108,16 +126,11 @@ fn check_limit_against_model(map: Str, limit: MaxWalk, smallest: Int) -> Int? {
   }
 
   expect limit >= smallest
-  route = routes.shortest_within(move.land, limit) else panic("the move was planned")
-  stages = move.boundaries.map(boundary => spots_of(boundary.value.keys()).sorted())
-  expect stages
-    == [model.old_paddock(map)]
-      + model.legs(map, spots_of(route), limit, 1)
-      + [model.new_paddock(map)]
+  stages = stages_of(move)
+  expect stages == model_stages(map, limit, 1)
+  expect_safe(map, stages)
   for number, stage in stages {
-    expect model.range(map, stage, stage[0]).size == stage.size
     expect move.longest_walk(number) == model.longest_walk(map, stage) <= limit
-    if number > 0 { expect model.share_water(map, stages[number - 1], stage) }
   }
 
   stages.size
@@ -175,27 +188,15 @@ test "a margin adds nothing if the paddocks touch or share water" {
   expect drawings("aXb\n...", each(none, 1), 50) == ["oW./...", ".Wo/..."]
 }
 
-fn stages_of(map: Str, max_walk: MaxWalk?, margin: Margin) -> List<List<Spot>> {
-  move = make_plan(ranch.parse(map), max_walk, margin)
-  move.boundaries.map(boundary => spots_of(boundary.value.keys()).sorted())
-}
-
 test "legs are as the model's at any margin" (seed: Int) {
   map = model.random_trek(seed)
   if not model.can_move(map) { return }
   smallest = model.smallest_limit(map)
   limits: List<MaxWalk?> = [none, smallest, smallest + 3]
   for max_walk in limits {
-    route = spots_of(choose_route(ranch.parse(map), max_walk))
     for margin in [0, 1, 2, 3, 50] {
-      expected = if max_walk is some(limit) {
-        model.legs(map, route, limit, margin)
-      } else {
-        model.legs_between(map, route, margin)
-      }
-
-      expect stages_of(map, max_walk, margin)
-        == [model.old_paddock(map)] + expected + [model.new_paddock(map)]
+      expect stages_of(make_plan(ranch.parse(map), max_walk, margin))
+        == model_stages(map, max_walk, margin)
     }
   }
 }
@@ -204,9 +205,10 @@ test "a wider margin has as many stages, and takes no ground out of any" (seed: 
   map = each(model.random_map(seed), model.random_trek(seed))
   if not model.can_move(map) { return }
   max_walk: MaxWalk? = each(none, model.smallest_limit(map))
-  var narrower = stages_of(map, max_walk, 0)
+  land = ranch.parse(map)
+  var narrower = stages_of(make_plan(land, max_walk, 0))
   for margin in [1, 2, 3, 4, 9, 50] {
-    wider = stages_of(map, max_walk, margin)
+    wider = stages_of(make_plan(land, max_walk, margin))
     expect wider.size == narrower.size
     for number, stage in narrower { expect stage.all(spot => wider[number].has(spot)) }
     narrower = wider

@@ -1,3 +1,4 @@
+import ./cells { spot_of, spots_in }
 import ./model
 import ./planner
 import ./ranch
@@ -22,8 +23,8 @@ test "wherever a run stops, the whole herd can reach the water that's named" {
 
     expect named.size == 1
     for animal in run.cluster.herd {
-      boundary = animal.active().boundary.value.map(cell => (cell.row, cell.column))
-      expect model.range(map, boundary, (animal.position.row, animal.position.column)).has(named[0])
+      boundary = spots_in(animal.active().boundary.value)
+      expect model.range(map, boundary, spot_of(animal.position)).has(named[0])
     }
 
     _ = run.advance()
@@ -39,10 +40,7 @@ test "with a limit, the report gives the longest walk of the stages that collars
   var figures = List<Int>()
   while not run.is_over() {
     walks = run.cluster.herd.map(animal => {
-      model.longest_walk(
-        uneven,
-        animal.active().boundary.value.map(cell => (cell.row, cell.column)),
-      )
+      model.longest_walk(uneven, spots_in(animal.active().boundary.value))
     })
 
     longest = walks.max() else panic("there's a herd")

@@ -1,6 +1,5 @@
+import ./cells { spot_of }
 import ./model { Spot }
-
-fn spot_of(cell: Cell) -> Spot { (cell.row, cell.column) }
 
 fn steps_within(map: Str, max_walk: MaxWalk) -> Int? {
   (try shortest_within(ranch.parse(map), max_walk)).size - 1

@@ -1,3 +1,4 @@
+import ./cells { spot_of, spots_in }
 import ./model
 import ./planner
 import ./ranch
@@ -226,12 +227,11 @@ test "on any map and network, water is shared at every tick and the herd arrives
   while not run.is_over() {
     _ = run.advance()
     for index, animal in run.cluster.herd {
-      spot = (animal.position.row, animal.position.column)
+      spot = spot_of(animal.position)
       expect animal.active().number >= stages[index]
       if animal.active().number > stages[index] {
         stages[index] = animal.active().number
-        boundary = animal.active().boundary.value.map(cell => (cell.row, cell.column))
-        ranges[index] = model.range(map, boundary, spot)
+        ranges[index] = model.range(map, spots_in(animal.active().boundary.value), spot)
       }
 
       expect ranges[index].has(spot)
@@ -257,10 +257,10 @@ test "with a limit, each animal is near water at every tick, and the herd arrive
   while not run.is_over() {
     for animal in run.cluster.herd {
       walks = walks_by_stage.get_or_insert_by(animal.active().number, () => {
-        model.walks(map, animal.active().boundary.value.map(cell => (cell.row, cell.column)))
+        model.walks(map, spots_in(animal.active().boundary.value))
       })
 
-      expect walks[(animal.position.row, animal.position.column)] <= limit
+      expect walks[spot_of(animal.position)] <= limit
     }
 
     _ = run.advance()
