@@ -4,38 +4,14 @@ import sha256
 import server/scenarios { CommandResult, run_command }
 import ./model
 
-fn with_maps(scene: fn()) {
-  files = [
-    ("lane", "Aa..bB\n"),
-    ("stops", "A....w....w....B\n"),
-    ("typo", "Aa?bB\n"),
-    ("uneven", "Aa\nB\n"),
-    ("empty", ""),
-    ("lonely", "A"),
-    ("dry", "aB"),
-    ("split", "A.aB"),
-    ("cliff", "A#B"),
-    ("detour", "A.........B\n.#########.\n.....w.....\n"),
-    ("wide", "aa.............bb\naA......w......Bb\naa.............bb\n"),
-    ("dead_end", "A.........B\n#####.#####\n#####w#####\n"),
-    ("close", "A..w..w..w..B\n"),
-    ("corner", "Aa........B\na#########.\n.....w.....\n"),
-    ("gap", "A....w.........w...B\n"),
-    ("deep", "Aaaaw.........B\naaaa...........\n"),
-    (
-      "field",
-      ".............\n.............\n.............\nA.....w.....B\n.............\n.............\n.............\n",
-    ),
-    ("hay", "aa..............\naA....w........B\naa..............\n"),
-    ("rock", ".........\n.........\n.........\n....#....\nA.......B\n"),
-    ("trough", "......w......\n.............\nA...........B\n.............\n"),
-    ("yard", ".....\n.A.B.\n.....\n"),
-    ("strip", ".............\nA.....w.....B\n.............\n"),
-    ("brook", "A.www.w.......\n.w#####.......\n.w#####.......\n..#####.......\n.......w.....B\n"),
-    ("fork", "Aw.w.........B\n###.#########.\n###......w....\n"),
-    ("spur", "Aww.......B\n######.####\n######w####\n"),
-  ]
-  scenarios.run(main, autostart: false, files: files.map(x => (x.0, x.1.bytes)), scene)
+// Runs a command on a new machine, whose file map.txt holds the map.
+fn fence(arguments: Str, map: Str) -> CommandResult {
+  var result = CommandResult {}
+  scenarios.run(main, autostart: false, files: [("map.txt", map.bytes)], () => {
+    result = run_command(arguments)
+  })
+
+  result
 }
 
 fn bad_input(message: Str) -> CommandResult {
@@ -43,6 +19,7 @@ fn bad_input(message: Str) -> CommandResult {
 }
 
 test "plan draws each stage" with scenarios {
+  map = "Aa..bB"
   stdout = """
     Stage 0, the old paddock: 2 cells
     Wo...w
@@ -54,10 +31,11 @@ test "plan draws each stage" with scenarios {
     w...oW
 
     """
-  with_maps(() => { expect run_command("plan lane") == CommandResult { stdout } })
+  expect fence("plan map.txt", map) == CommandResult { stdout }
 }
 
 test "plan names the water that each stage shares with the one before" with scenarios {
+  map = "A....w....w....B"
   stdout = """
     Stage 0, the old paddock: 1 cell
     W....w....w....w
@@ -75,7 +53,7 @@ test "plan names the water that each stage shares with the one before" with scen
     w....w....w....W
 
     """
-  with_maps(() => { expect run_command("plan stops") == CommandResult { stdout } })
+  expect fence("plan map.txt", map) == CommandResult { stdout }
 }
 
 fn refused(reason: Str) -> CommandResult {
@@ -83,35 +61,31 @@ fn refused(reason: Str) -> CommandResult {
 }
 
 test "a refusal is explained, and exits with 1" with scenarios {
-  with_maps(() => {
-    expect run_command("plan lonely")
-      == refused("the new paddock isn't on the map. Mark it with b.")
-    expect run_command("plan dry")
-      == refused("the old paddock has no water point. Mark one with A.")
-    expect run_command("plan split") == refused(
-      "the old paddock is in pieces, so its animals might not share water. "
-        + "There's no way inside it from row 1, column 1 to row 1, column 3."
-    )
-    expect run_command("plan cliff") == refused(
-      "impassable ground cuts off the new paddock. "
-        + "There's no way from row 1, column 1 to row 1, column 3."
-    )
-  })
+  expect fence("plan map.txt", "A") == refused("the new paddock isn't on the map. Mark it with b.")
+  expect fence("plan map.txt", "aB")
+    == refused("the old paddock has no water point. Mark one with A.")
+  expect fence("plan map.txt", "A.aB") == refused(
+    "the old paddock is in pieces, so its animals might not share water. "
+      + "There's no way inside it from row 1, column 1 to row 1, column 3."
+  )
+  expect fence("plan map.txt", "A#B") == refused(
+    "impassable ground cuts off the new paddock. "
+      + "There's no way from row 1, column 1 to row 1, column 3."
+  )
 }
 
 test "a map that can't be read exits with 2" with scenarios {
-  with_maps(() => {
-    expect run_command("plan missing") == bad_input("missing: no such file or folder")
-    expect run_command("plan empty") == bad_input("empty: the map is empty")
-    expect run_command("plan uneven") == bad_input("uneven: row 2 has 1 cell, but row 1 has 2")
-    expect run_command("plan typo")
-      == bad_input("typo: row 1, column 3: expected one of . # w a A b B x X")
-  })
+  expect fence("plan missing", "AB") == bad_input("missing: no such file or folder")
+  expect fence("plan map.txt", "") == bad_input("map.txt: the map is empty")
+  expect fence("plan map.txt", "Aa\nB\n") == bad_input("map.txt: row 2 has 1 cell, but row 1 has 2")
+  expect fence("plan map.txt", "Aa?bB\n")
+    == bad_input("map.txt: row 1, column 3: expected one of . # w a A b B x X")
 }
 
 const calm = "--collars 1 --loss 0 --repeats 0 --crashes 0 --delay 1"
 
 test "run prints each milestone, and exits with 0 when the move is complete" with scenarios {
+  map = "Aa..bB"
   stdout = """
     tick 3: the coordinator opens stage 1
     tick 4: collar 1 adopts stage 1 at row 1, column 2
@@ -121,12 +95,11 @@ test "run prints each milestone, and exits with 0 when the move is complete" wit
     Messages: 19 sent, 0 repeated, 0 lost. Crashes: 0.
 
     """
-  with_maps(() => {
-    expect run_command("run lane {calm}") == CommandResult { stdout }
-  })
+  expect fence("run map.txt {calm}", map) == CommandResult { stdout }
 }
 
 test "a trace shows each message, and an unfinished move exits with 3" with scenarios {
+  map = "Aa..bB"
   stdout = """
     tick 1: sent offer of stage 0 to collar 1
     tick 2: delivered offer of stage 0 to collar 1
@@ -138,13 +111,12 @@ test "a trace shows each message, and an unfinished move exits with 3" with scen
     Messages: 3 sent, 0 repeated, 0 lost. Crashes: 0.
 
     """
-  with_maps(() => {
-    expect run_command("run lane {calm} --ticks 2 --trace")
-      == CommandResult { exit_code: 3, stdout }
-  })
+  expect fence("run map.txt {calm} --ticks 2 --trace", map)
+    == CommandResult { exit_code: 3, stdout }
 }
 
 test "a run can end while the coordinator is down" with scenarios {
+  map = "Aa..bB"
   stdout = """
     tick 1: the coordinator crashes
     tick 1: collar 1 crashes
@@ -154,55 +126,49 @@ test "a run can end while the coordinator is down" with scenarios {
     Messages: 0 sent, 0 repeated, 0 lost. Crashes: 2.
 
     """
-  with_maps(() => {
-    expect run_command("run lane --collars 1 --crashes 100 --ticks 1 --trace")
-      == CommandResult { exit_code: 3, stdout }
-  })
+  expect fence("run map.txt --collars 1 --crashes 100 --ticks 1 --trace", map)
+    == CommandResult { exit_code: 3, stdout }
 }
 
 test "a stalled run names the silent collars" with scenarios {
-  with_maps(() => {
-    result = run_command("run lane --silent 4 --silent 2 --crashes 0 --ticks 500")
-    expect result.exit_code == 3
-    expect result.stdout.lines()[..2] == [
-      "The move is unfinished after 500 ticks, at stage 0 of 2.",
-      "The coordinator is waiting for collars 2, 4.",
-    ]
-    expect run_command("run lane --silent 6")
-      == bad_input("--silent names a collar that isn't in the herd (see --help)")
-  })
+  map = "Aa..bB"
+  result = fence("run map.txt --silent 4 --silent 2 --crashes 0 --ticks 500", map)
+  expect result.exit_code == 3
+  expect result.stdout.lines()[..2] == [
+    "The move is unfinished after 500 ticks, at stage 0 of 2.",
+    "The coordinator is waiting for collars 2, 4.",
+  ]
+  expect fence("run map.txt --silent 6", map)
+    == bad_input("--silent names a collar that isn't in the herd (see --help)")
 }
 
 test "a stalled run names the silent collar, even if it ends during a crash" with scenarios {
-  with_maps(() => {
-    result = run_command("run lane --silent 2 --downtime 1000000 --ticks 500")
-    expect result.stdout.lines()[1] == "The coordinator is down, and has yet to hear from collar 2."
-  })
+  map = "Aa..bB"
+  result = fence("run map.txt --silent 2 --downtime 1000000 --ticks 500", map)
+  expect result.stdout.lines()[1] == "The coordinator is down, and has yet to hear from collar 2."
 }
 
 test "a refused move sends nothing" with scenarios {
-  with_maps(() => {
-    expect run_command("run cliff --trace") == run_command("plan cliff")
-  })
+  map = "A#B"
+  expect fence("run map.txt --trace", map) == fence("plan map.txt", map)
 }
 
 test "a setting that's out of range exits with 2" with scenarios {
-  with_maps(() => {
-    expect run_command("run lane --loss 101")
-      == bad_input("--loss: must be from 0 to 100 (see --help)")
-    option = each(
-      "--collars 0",
-      "--delay 0",
-      "--downtime 0",
-      "--ticks -1",
-      "--crashes -1",
-      "--repeats nan",
-    )
-    expect run_command("run lane {option}").exit_code == 2
-  })
+  map = "Aa..bB"
+  expect fence("run map.txt --loss 101", map)
+    == bad_input("--loss: must be from 0 to 100 (see --help)")
+  option =
+    each("--collars 0", "--delay 0", "--downtime 0", "--ticks -1", "--crashes -1", "--repeats nan")
+  expect fence("run map.txt {option}", map).exit_code == 2
 }
 
 test "a tight limit sends the lane around by the water" with scenarios {
+  map = """
+    A.........B
+    .#########.
+    .....w.....
+    """
+
   stdout = """
     Stage 0, the old paddock: 1 cell; the longest walk to water is 0 steps
     W.........w
@@ -225,12 +191,16 @@ test "a tight limit sends the lane around by the water" with scenarios {
     .....w.....
 
     """
-  with_maps(() => {
-    expect run_command("plan detour --max-walk 3") == CommandResult { stdout }
-  })
+  expect fence("plan map.txt --max-walk 3", map) == CommandResult { stdout }
 }
 
 test "a loose limit lets the lane go straight" with scenarios {
+  map = """
+    A.........B
+    .#########.
+    .....w.....
+    """
+
   stdout = """
     Stage 0, the old paddock: 1 cell; the longest walk to water is 0 steps
     W.........w
@@ -248,12 +218,16 @@ test "a loose limit lets the lane go straight" with scenarios {
     .....w.....
 
     """
-  with_maps(() => {
-    expect run_command("plan detour --max-walk 5") == CommandResult { stdout }
-  })
+  expect fence("plan map.txt --max-walk 5", map) == CommandResult { stdout }
 }
 
 test "a limit narrows the lane where its sides are too far from water" with scenarios {
+  map = """
+    aa.............bb
+    aA......w......Bb
+    aa.............bb
+    """
+
   stdout = """
     Stage 0, the old paddock: 6 cells; the longest walk to water is 2 steps
     oo...............
@@ -276,12 +250,16 @@ test "a limit narrows the lane where its sides are too far from water" with scen
     ...............oo
 
     """
-  with_maps(() => {
-    expect run_command("plan wide --max-walk 3") == CommandResult { stdout }
-  })
+  expect fence("plan map.txt --max-walk 3", map) == CommandResult { stdout }
 }
 
 test "a limit can make the lane double back from a dead end" with scenarios {
+  map = """
+    A.........B
+    #####.#####
+    #####w#####
+    """
+
   stdout = """
     Stage 0, the old paddock: 1 cell; the longest walk to water is 0 steps
     W.........w
@@ -304,12 +282,18 @@ test "a limit can make the lane double back from a dead end" with scenarios {
     #####w#####
 
     """
-  with_maps(() => {
-    expect run_command("plan dead_end --max-walk 3") == CommandResult { stdout }
-  })
+  expect fence("plan map.txt --max-walk 3", map) == CommandResult { stdout }
 }
 
 test "a route takes the wetter of two ways that are as short" with scenarios {
+  map = """
+    A.www.w.......
+    .w#####.......
+    .w#####.......
+    ..#####.......
+    .......w.....B
+    """
+
   stdout = """
     Stage 0, the old paddock: 1 cell; the longest walk to water is 0 steps
     W.www.w.......
@@ -347,12 +331,16 @@ test "a route takes the wetter of two ways that are as short" with scenarios {
     .......w.....W
 
     """
-  with_maps(() => {
-    expect run_command("plan brook --max-walk 3 --margin 0") == CommandResult { stdout }
-  })
+  expect fence("plan map.txt --max-walk 3 --margin 0", map) == CommandResult { stdout }
 }
 
 test "a route leaves a run of water for a trough that's out of its way" with scenarios {
+  map = """
+    Aw.w.........B
+    ###.#########.
+    ###......w....
+    """
+
   stdout = """
     Stage 0, the old paddock: 1 cell; the longest walk to water is 0 steps
     Ww.w.........w
@@ -375,12 +363,16 @@ test "a route leaves a run of water for a trough that's out of its way" with sce
     ###......w....
 
     """
-  with_maps(() => {
-    expect run_command("plan fork --max-walk 4") == CommandResult { stdout }
-  })
+  expect fence("plan map.txt --max-walk 4", map) == CommandResult { stdout }
 }
 
 test "a route passes that trough by, once the limit allows it" with scenarios {
+  map = """
+    Aw.w.........B
+    ###.#########.
+    ###......w....
+    """
+
   stdout = """
     Stage 0, the old paddock: 1 cell; the longest walk to water is 0 steps
     Ww.w.........w
@@ -398,12 +390,16 @@ test "a route passes that trough by, once the limit allows it" with scenarios {
     ###......w....
 
     """
-  with_maps(() => {
-    expect run_command("plan fork --max-walk 5") == CommandResult { stdout }
-  })
+  expect fence("plan map.txt --max-walk 5", map) == CommandResult { stdout }
 }
 
 test "a route goes back over ground that it crossed with more thirst" with scenarios {
+  map = """
+    Aww.......B
+    ######.####
+    ######w####
+    """
+
   stdout = """
     Stage 0, the old paddock: 1 cell; the longest walk to water is 0 steps
     Www.......w
@@ -426,12 +422,11 @@ test "a route goes back over ground that it crossed with more thirst" with scena
     ######w####
 
     """
-  with_maps(() => {
-    expect run_command("plan spur --max-walk 3") == CommandResult { stdout }
-  })
+  expect fence("plan map.txt --max-walk 3", map) == CommandResult { stdout }
 }
 
 test "a limit doesn't end a leg at every water point" with scenarios {
+  map = "A..w..w..w..B"
   stdout = """
     Stage 0, the old paddock: 1 cell; the longest walk to water is 0 steps
     W..w..w..w..w
@@ -446,44 +441,51 @@ test "a limit doesn't end a leg at every water point" with scenarios {
     w..w..w..w..W
 
     """
-  with_maps(() => {
-    expect run_command("plan close --max-walk 1") == CommandResult { stdout }
-  })
+  expect fence("plan map.txt --max-walk 1", map) == CommandResult { stdout }
 }
 
 test "a limit's refusal says where water is lacking, and gives a limit that works" with scenarios {
+  gap = "A....w.........w...B"
+  deep = """
+    Aaaaw.........B
+    aaaa...........
+    """
+
   command = each("plan", "run")
-  with_maps(() => {
-    expect run_command("{command} gap --max-walk 2") == refused(
-      "the water is too far apart. "
-        + "The best route has 10 dry steps, from row 1, column 6 to row 1, column 16. "
-        + "The smallest limit that allows the move is 5."
-    )
-    expect run_command("{command} deep --max-walk 2") == refused(
-      "the old paddock has ground too far from water. The walk from row 2, column 4 is 4 steps. "
-        + "The smallest limit that allows the move is 5."
-    )
-    for map in ["gap", "deep"] {
-      expect run_command("{command} {map} --max-walk 4").exit_code == 1
-      expect run_command("{command} {map} --max-walk 5").exit_code == 0
-    }
-  })
+  expect fence("{command} map.txt --max-walk 2", gap) == refused(
+    "the water is too far apart. "
+      + "The best route has 10 dry steps, from row 1, column 6 to row 1, column 16. "
+      + "The smallest limit that allows the move is 5."
+  )
+  expect fence("{command} map.txt --max-walk 2", deep) == refused(
+    "the old paddock has ground too far from water. The walk from row 2, column 4 is 4 steps. "
+      + "The smallest limit that allows the move is 5."
+  )
+  for map in [gap, deep] {
+    expect fence("{command} map.txt --max-walk 4", map).exit_code == 1
+    expect fence("{command} map.txt --max-walk 5", map).exit_code == 0
+  }
 }
 
 test "a limit has to be a whole number, at least 1" with scenarios {
+  map = "Aa..bB"
   command = each("plan", "run")
-  with_maps(() => {
-    expect run_command("{command} lane --max-walk 0")
-      == bad_input("--max-walk: must be at least 1 (see --help)")
-    for value in ["-1", "1.5", "far", ""] {
-      expect run_command("{command} lane --max-walk={value}").exit_code == 2
-    }
+  expect fence("{command} map.txt --max-walk 0", map)
+    == bad_input("--max-walk: must be at least 1 (see --help)")
+  for value in ["-1", "1.5", "far", ""] {
+    expect fence("{command} map.txt --max-walk={value}", map).exit_code == 2
+  }
 
-    expect run_command("{command} lane --max-walk {Int.max_value()}").exit_code == 0
-  })
+  expect fence("{command} map.txt --max-walk {Int.max_value()}", map).exit_code == 0
 }
 
 test "an unfinished run with a limit gives the longest walk to water" with scenarios {
+  map = """
+    Aa........B
+    a#########.
+    .....w.....
+    """
+
   stdout = """
     The move is unfinished after 1 tick, at stage 0 of 3.
     The coordinator is waiting for collar 1.
@@ -493,26 +495,21 @@ test "an unfinished run with a limit gives the longest walk to water" with scena
 
     """
   options = "--max-walk 3 --collars 1 --silent 1 --ticks 1 --loss 0 --repeats 0 --crashes 0"
-  with_maps(() => {
-    expect run_command("run corner {options}") == CommandResult { exit_code: 3, stdout }
-  })
+  expect fence("run map.txt {options}", map) == CommandResult { exit_code: 3, stdout }
 }
 
 // A digest of what `plan` and `run` print for many maps.
 fn digest_of_moves(options: Str, only_refusals: Bool = false) -> Text {
   var printed = ""
-  with_maps(
-    () => for seed in 0..20 {
-      for map in [model.random_map(seed), model.random_trek(seed)] {
-        scenarios.write_file("map", map)
-        for command in ["plan map", "run map"] {
-          result = run_command("{command} {options}")
-          if only_refusals and result.exit_code != 1 { continue }
-          printed.add("{result.exit_code}\n{result.stdout}{result.stderr}")
-        }
+  for seed in 0..20 {
+    for map in [model.random_map(seed), model.random_trek(seed)] {
+      for command in ["plan", "run"] {
+        result = fence("{command} map.txt {options}", map)
+        if only_refusals and result.exit_code != 1 { continue }
+        printed.add("{result.exit_code}\n{result.stdout}{result.stderr}")
       }
     }
-  )
+  }
 
   codec.hex(sha256.sha256(printed))[..16]
 }
@@ -534,6 +531,16 @@ test "a limit's refusals are as they were recorded" with scenarios {
 }
 
 test "a margin widens each leg" with scenarios {
+  map = """
+    .............
+    .............
+    .............
+    A.....w.....B
+    .............
+    .............
+    .............
+    """
+
   stdout = """
     Stage 0, the old paddock: 1 cell
     .............
@@ -572,12 +579,16 @@ test "a margin widens each leg" with scenarios {
     .............
 
     """
-  with_maps(() => {
-    expect run_command("plan field --margin 2") == CommandResult { stdout }
-  })
+  expect fence("plan map.txt --margin 2", map) == CommandResult { stdout }
 }
 
 test "a margin of 0 gives the bare route" with scenarios {
+  map = """
+    aa..............
+    aA....w........B
+    aa..............
+    """
+
   stdout = """
     Stage 0, the old paddock: 6 cells
     oo..............
@@ -600,12 +611,18 @@ test "a margin of 0 gives the bare route" with scenarios {
     ................
 
     """
-  with_maps(() => {
-    expect run_command("plan hay --margin 0") == CommandResult { stdout }
-  })
+  expect fence("plan map.txt --margin 0", map) == CommandResult { stdout }
 }
 
 test "a margin takes in ground behind a rock, and gives the paddocks none" with scenarios {
+  map = """
+    .........
+    .........
+    .........
+    ....#....
+    A.......B
+    """
+
   stdout = """
     Stage 0, the old paddock: 1 cell
     .........
@@ -629,12 +646,17 @@ test "a margin takes in ground behind a rock, and gives the paddocks none" with 
     w.......W
 
     """
-  with_maps(() => {
-    expect run_command("plan rock --margin 3") == CommandResult { stdout }
-  })
+  expect fence("plan map.txt --margin 3", map) == CommandResult { stdout }
 }
 
 test "a trough that a wider lane takes in doesn't start a leg" with scenarios {
+  map = """
+    ......w......
+    .............
+    A...........B
+    .............
+    """
+
   stdout = """
     Stage 0, the old paddock: 1 cell
     ......w......
@@ -655,12 +677,20 @@ test "a trough that a wider lane takes in doesn't start a leg" with scenarios {
     .............
 
     """
-  with_maps(() => {
-    expect run_command("plan trough --margin 2") == CommandResult { stdout }
-  })
+  expect fence("plan map.txt --margin 2", map) == CommandResult { stdout }
 }
 
 test "a margin goes with a limit" with scenarios {
+  map = """
+    .............
+    .............
+    .............
+    A.....w.....B
+    .............
+    .............
+    .............
+    """
+
   stdout = """
     Stage 0, the old paddock: 1 cell; the longest walk to water is 0 steps
     .............
@@ -699,12 +729,16 @@ test "a margin goes with a limit" with scenarios {
     .............
 
     """
-  with_maps(() => {
-    expect run_command("plan field --margin 2 --max-walk 9") == CommandResult { stdout }
-  })
+  expect fence("plan map.txt --margin 2 --max-walk 9", map) == CommandResult { stdout }
 }
 
 test "the widest margin stops at the map's edge" with scenarios {
+  map = """
+    .....
+    .A.B.
+    .....
+    """
+
   stdout = """
     Stage 0, the old paddock: 1 cell
     .....
@@ -722,12 +756,16 @@ test "the widest margin stops at the map's edge" with scenarios {
     .....
 
     """
-  with_maps(() => {
-    expect run_command("plan yard --margin 50") == CommandResult { stdout }
-  })
+  expect fence("plan map.txt --margin 50", map) == CommandResult { stdout }
 }
 
 test "run takes a margin too" with scenarios {
+  map = """
+    .............
+    A.....w.....B
+    .............
+    """
+
   stdout = """
     The move is unfinished after 1 tick, at stage 0 of 3.
     The coordinator is waiting for collar 1.
@@ -735,59 +773,62 @@ test "run takes a margin too" with scenarios {
     Messages: 1 sent, 0 repeated, 1 lost. Crashes: 0.
 
     """
-  with_maps(() => {
-    expect run_command(
-      "run strip --margin 3 --collars 1 --silent 1 --ticks 1 --loss 0 --repeats 0 --crashes 0"
-    ) == CommandResult { exit_code: 3, stdout }
-  })
+  options = "--margin 3 --collars 1 --silent 1 --ticks 1 --loss 0 --repeats 0 --crashes 0"
+  expect fence("run map.txt {options}", map) == CommandResult { exit_code: 3, stdout }
 }
 
 test "a margin has to be a whole number from 0 to 50, and is in the help" with scenarios {
+  map = "Aa..bB"
   command = each("plan", "run")
-  with_maps(() => {
-    for value in ["-1", "51"] {
-      expect run_command("{command} lane --margin {value}")
-        == bad_input("--margin: must be from 0 to 50 (see --help)")
-    }
+  for value in ["-1", "51"] {
+    expect fence("{command} map.txt --margin {value}", map)
+      == bad_input("--margin: must be from 0 to 50 (see --help)")
+  }
 
-    for value in ["1.5", "wide", "", "99999999999999999999"] {
-      result = run_command("{command} lane --margin={value}")
-      expect result.exit_code == 2 and result.stderr.contains("--margin")
-    }
+  for value in ["1.5", "wide", "", "99999999999999999999"] {
+    result = fence("{command} map.txt --margin={value}", map)
+    expect result.exit_code == 2 and result.stderr.contains("--margin")
+  }
 
-    expect run_command("{command} --help").stdout.contains("--margin N")
-  })
+  expect fence("{command} --help", map).stdout.contains("--margin N")
 }
 
 test "a run's animals use the ground that its margin opens" with scenarios {
-  with_maps(() => {
-    // No paddock has ground in row 2, which is two rows from the route.
-    expect not run_command("run field --collars 50").stdout.contains("at row 2,")
-    expect run_command("run field --collars 50 --margin 2").stdout.contains("at row 2,")
-  })
+  map = """
+    .............
+    .............
+    .............
+    A.....w.....B
+    .............
+    .............
+    .............
+    """
+
+  // No paddock has ground in row 2, which is two rows from the route.
+  expect not fence("run map.txt --collars 50", map).stdout.contains("at row 2,")
+  expect fence("run map.txt --collars 50 --margin 2", map).stdout.contains("at row 2,")
 }
 
 fn given_twice(option: Str) -> CommandResult { bad_input("{option} was given twice (see --help)") }
 
 test "an option's second value doesn't replace its first" with scenarios {
-  with_maps(() => {
-    expect run_command("plan lane --max-walk 3 --max-walk 30") == given_twice("--max-walk")
-    expect run_command("plan lane --margin 2 --margin 3") == given_twice("--margin")
-    expect run_command("run lane --seed 1 --collars 2 --seed 1") == given_twice("--seed")
-  })
+  map = "Aa..bB"
+  expect fence("plan map.txt --max-walk 3 --max-walk 30", map) == given_twice("--max-walk")
+  expect fence("plan map.txt --margin 2 --margin 3", map) == given_twice("--margin")
+  expect fence("run map.txt --seed 1 --collars 2 --seed 1", map) == given_twice("--seed")
 }
 
 test "no option that takes a number can be given twice, however it's written" with scenarios {
+  map = "Aa..bB"
   command = each("plan", "run")
-  with_maps(() => {
-    for line in run_command("{command} --help").stdout.lines() {
-      [option, "N", ..] = line.words().list() else continue
-      expect run_command("{command} {option}=1 lane {option} 1") == given_twice(option)
-    }
-  })
+  for line in fence("{command} --help", map).stdout.lines() {
+    [option, "N", ..] = line.words().list() else continue
+    expect fence("{command} {option}=1 map.txt {option} 1", map) == given_twice(option)
+  }
 }
 
 test "--silent can be repeated, and so can a flag" with scenarios {
+  map = "Aa..bB"
   stdout = """
     The move is unfinished after 1 tick, at stage 0 of 2.
     The coordinator is waiting for collars 1, 2.
@@ -796,8 +837,6 @@ test "--silent can be repeated, and so can a flag" with scenarios {
 
     """
   options = "--collars 2 --silent 1 --silent 2 --ticks 1 --loss 0 --repeats 0 --crashes 0"
-  with_maps(() => {
-    expect run_command("run lane {options}") == CommandResult { exit_code: 3, stdout }
-    expect run_command("run lane --trace --trace") == run_command("run lane --trace")
-  })
+  expect fence("run map.txt {options}", map) == CommandResult { exit_code: 3, stdout }
+  expect fence("run map.txt --trace --trace", map) == fence("run map.txt --trace", map)
 }
