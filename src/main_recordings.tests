@@ -1,20 +1,35 @@
-// Compares what the commands print for many maps with recordings.
+// Compares what the commands print for many maps with recordings, which are kept as digests.
+//
+// When one fails, this prints each map whose answer differs from that at the last commit, with both
+// answers. Give it the failing test's options, and an earlier commit if the change is committed.
+//
+//     stet eval src/main_recordings.tests --since HEAD \
+//       'fence("{each("plan", "run")} map.txt --max-walk 4", each(recorded_maps()))'
+//
+// Replace a digest only if every one of those differences is meant.
 import codec
 import sha256
 import server/scenarios
 import ./main { fence }
 import ./model
 
-// A digest of what `plan` and `run` print for many maps.
+fn recorded_maps() -> List<Text> {
+  var maps = List<Text>()
+  for seed in 0..20 {
+    maps.append([model.random_map(seed), model.random_trek(seed)])
+  }
+
+  maps
+}
+
+// A digest of what `plan` and `run` print for all those maps.
 fn digest_of_moves(options: Str, only_refusals: Bool = false) -> Text {
   var printed = ""
-  for seed in 0..20 {
-    for map in [model.random_map(seed), model.random_trek(seed)] {
-      for command in ["plan", "run"] {
-        result = fence("{command} map.txt {options}", map)
-        if only_refusals and result.exit_code != 1 { continue }
-        printed.add("{result.exit_code}\n{result.stdout}{result.stderr}")
-      }
+  for map in recorded_maps() {
+    for command in ["plan", "run"] {
+      result = fence("{command} map.txt {options}", map)
+      if only_refusals and result.exit_code != 1 { continue }
+      printed.add("{result.exit_code}\n{result.stdout}{result.stderr}")
     }
   }
 
