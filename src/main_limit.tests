@@ -307,6 +307,14 @@ test "a limit's refusal says where water is lacking, and gives a limit that work
   }
 }
 
+test "a paddock in pieces is refused for that, before any limit" with scenarios {
+  map = "aaA..Bb#b"
+  expect fence("run map.txt --max-walk 1", map) == refused(
+    "the new paddock is in pieces, so its animals might not share water. "
+      + "There's no way inside it from row 1, column 6 to row 1, column 9."
+  )
+}
+
 test "an unfinished run with a limit gives the longest walk to water" with scenarios {
   map = """
     Aa........B

@@ -86,6 +86,33 @@ test "a margin of 0 gives the bare route" with scenarios {
   expect fence("plan map.txt --margin 0", map) == CommandResult { stdout }
 }
 
+test "at a margin of 0, legs that meet beside a trough both take it in" with scenarios {
+  map = """
+    A...........B
+    .......w.....
+    """
+
+  stdout = """
+    Stage 0, the old paddock: 1 cell
+    W...........w
+    .......w.....
+
+    Stage 1: 9 cells, sharing the water at row 1, column 1 with stage 0
+    Wooooooo....w
+    .......W.....
+
+    Stage 2: 7 cells, sharing the water at row 2, column 8 with stage 1
+    w......oooooW
+    .......W.....
+
+    Stage 3, the new paddock: 1 cell, sharing the water at row 1, column 13 with stage 2
+    w...........W
+    .......w.....
+
+    """
+  expect fence("plan map.txt --margin 0", map) == CommandResult { stdout }
+}
+
 test "the widest margin stops at the map's edge" with scenarios {
   map = """
     .....
@@ -146,6 +173,68 @@ test "a margin takes in ground behind a rock, and gives the paddocks none" with 
 
     """
   expect fence("plan map.txt --margin 3", map) == CommandResult { stdout }
+}
+
+test "a margin doesn't reach water behind a wall" with scenarios {
+  map = """
+    ......
+    A....B
+    ######
+    ..w...
+    """
+
+  stdout = """
+    Stage 0, the old paddock: 1 cell
+    ......
+    W....w
+    ######
+    ..w...
+
+    Stage 1: 12 cells, sharing the water at row 2, column 1 with stage 0
+    oooooo
+    WooooW
+    ######
+    ..w...
+
+    Stage 2, the new paddock: 1 cell, sharing the water at row 2, column 6 with stage 1
+    ......
+    w....W
+    ######
+    ..w...
+
+    """
+  expect fence("plan map.txt --margin 2", map) == CommandResult { stdout }
+}
+
+test "paddocks that touch get no margin" with scenarios {
+  map = """
+    aaaa####
+    aAaa####
+    aaaabbbb
+    ....bbBb
+    """
+
+  stdout = """
+    Stage 0, the old paddock: 12 cells
+    oooo####
+    oWoo####
+    oooo....
+    ......w.
+
+    Stage 1: 20 cells, sharing the water at row 2, column 2 with stage 0
+    oooo####
+    oWoo####
+    oooooooo
+    ....ooWo
+
+    Stage 2, the new paddock: 8 cells, sharing the water at row 4, column 7 with stage 1
+    ....####
+    .w..####
+    ....oooo
+    ....ooWo
+
+    """
+  expect fence("plan map.txt --margin 5", map) == CommandResult { stdout }
 }
 
 test "a trough that a wider lane takes in doesn't start a leg" with scenarios {
@@ -229,6 +318,37 @@ test "a margin goes with a limit" with scenarios {
 
     """
   expect fence("plan map.txt --margin 2 --max-walk 9", map) == CommandResult { stdout }
+}
+
+test "a limit narrows a wide margin" with scenarios {
+  map = """
+    A...B
+    .....
+    .....
+    .....
+    """
+
+  stdout = """
+    Stage 0, the old paddock: 1 cell; the longest walk to water is 0 steps
+    W...w
+    .....
+    .....
+    .....
+
+    Stage 1: 11 cells, sharing the water at row 1, column 1 with stage 0; the longest walk to water is 2 steps
+    WoooW
+    oo.oo
+    o...o
+    .....
+
+    Stage 2, the new paddock: 1 cell, sharing the water at row 1, column 5 with stage 1; the longest walk to water is 0 steps
+    w...W
+    .....
+    .....
+    .....
+
+    """
+  expect fence("plan map.txt --max-walk 2 --margin 3", map) == CommandResult { stdout }
 }
 
 test "run takes a margin too" with scenarios {

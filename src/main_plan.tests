@@ -40,6 +40,39 @@ test "plan names the water that each stage shares with the one before" with scen
   expect fence("plan map.txt", map) == CommandResult { stdout }
 }
 
+test "a drawing says which part of a wide map it shows" with scenarios {
+  map = "A..................................B"
+  stdout = """
+    Stage 0, the old paddock: 1 cell
+    Rows 1 to 1, columns 1 to 31:
+    W..............................
+
+    Stage 1: 36 cells, sharing the water at row 1, column 1 with stage 0
+    WooooooooooooooooooooooooooooooooooW
+
+    Stage 2, the new paddock: 1 cell, sharing the water at row 1, column 36 with stage 1
+    Rows 1 to 1, columns 6 to 36:
+    ..............................W
+
+    """
+  expect fence("plan map.txt", map) == CommandResult { stdout }
+}
+
+test "a map may have CR LF, a blank last line and paddocks that overlap" with scenarios {
+  map = "aaXb\r\n.xxb\r\n\r\n"
+  stdout = """
+    Stage 0, the old paddock: 5 cells
+    ooW.
+    .oo.
+
+    Stage 1, the new paddock: 5 cells, sharing the water at row 1, column 3 with stage 0
+    ..Wo
+    .ooo
+
+    """
+  expect fence("plan map.txt", map) == CommandResult { stdout }
+}
+
 test "a refusal is explained, and exits with 1" with scenarios {
   expect fence("plan map.txt", "A") == refused("the new paddock isn't on the map. Mark it with b.")
   expect fence("plan map.txt", "aB")

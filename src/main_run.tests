@@ -50,6 +50,19 @@ test "a run can end while the coordinator is down" with scenarios {
     == CommandResult { exit_code: 3, stdout }
 }
 
+test "the report names each collar that a crashed coordinator has yet to hear from" with scenarios {
+  map = "aA..B"
+  stdout = """
+    The move is unfinished after 1 tick, at stage 0 of 2.
+    The coordinator is down, and has yet to hear from collars 1, 2.
+    Every animal can walk to the water at row 1, column 2.
+    Messages: 0 sent, 0 repeated, 0 lost. Crashes: 3.
+
+    """
+  expect fence("run map.txt --collars 2 --crashes 100 --ticks 1", map)
+    == CommandResult { exit_code: 3, stdout }
+}
+
 test "a stalled run names the silent collars" with scenarios {
   map = "Aa..bB"
   result = fence("run map.txt --silent 4 --silent 2 --crashes 0 --ticks 500", map)
