@@ -1,12 +1,13 @@
 #!/bin/sh
 # Draws large maps with a long shore, and checks that no limit takes far longer than a loose one.
 set -eu
-. "$(dirname "$0")/timing.sh"
+. "$(dirname "$0")/helpers/maps.sh"
+. "$(dirname "$0")/helpers/timing.sh"
 
 # Prints a map of 800 by 800. An odd seed has a lake between the paddocks, and an even one has a
 # stream, with a ridge beyond it and a trough behind that. The map may be flipped either way.
-draw_map() {
-  awk -v seed="$1" '
+draw_shore() {
+  draw_map 800 '
     # This gives the same numbers in every awk, which rand() would not.
     function between(low, high) {
       state = state * 16807 % 2147483647
@@ -24,27 +25,26 @@ draw_map() {
       return c == ridge && r < 790 ? "#" : "."
     }
 
+    function symbol(r, c) {
+      if (flips_rows) r = 799 - r
+      if (flips_columns) c = 799 - c
+      return r + c == 0 ? "A" : seed % 2 ? by_lake(r, c) : by_stream(r, c)
+    }
+
     BEGIN {
+      seed = '"$1"'
       state = seed * 1000003
       radius = between(150, 280)
       lake_row = radius + between(10, 80); lake_column = radius + between(10, 80)
       mouth = between(250, 550); ridge = mouth + 10; goal_row = between(100, 300)
       trough_row = between(450, 650); trough_column = ridge + between(100, 230)
       flips_rows = between(0, 1); flips_columns = between(0, 1)
-      for (row = 0; row < 800; row++) {
-        for (column = 0; column < 800; column++) {
-          r = flips_rows ? 799 - row : row
-          c = flips_columns ? 799 - column : column
-          printf "%s", (r + c == 0 ? "A" : seed % 2 ? by_lake(r, c) : by_stream(r, c))
-        }
-        print ""
-      }
     }'
 }
 
 for seed in 1 2 3 4 5 6; do
   map=shore_$seed
-  draw_map "$seed" > "$map"
+  draw_shore "$seed" > "$map"
   smallest=$("$PROGRAM" plan "$map" --max-walk 1 2>&1 | sed 's/.*allows the move is \(.*\)\.$/\1/')
   seconds=$(time_allowed "$map")
   for percent in 100 102 110; do

@@ -1,16 +1,12 @@
 #!/bin/sh
 # Plans three maps of 1,500 by 1,500 at their smallest limits, where each needs a detour.
 set -eu
-. "$(dirname "$0")/timing.sh"
+. "$(dirname "$0")/helpers/maps.sh"
+. "$(dirname "$0")/helpers/timing.sh"
 
 # Takes a map's name, its smallest limit, its route's steps, and the symbol at row r and column c.
 check_map() {
-  awk 'BEGIN {
-    for (r = 0; r < 1500; r++) {
-      for (c = 0; c < 1500; c++) printf "%s", (r + c == 0 ? "A" : '"$4"')
-      print ""
-    }
-  }' > "$1"
+  draw_map 1500 'function symbol(r, c) { return r + c == 0 ? "A" : '"$4"' }' > "$1"
   seconds=$(time_allowed "$1")
   plan_in_time "$1" "$2" "$seconds"
 
