@@ -91,6 +91,10 @@ pub fn shortest_walk(area: Set<Cell>, from: Cell, to: Cell) -> List<Cell> {
 
 // Counts the steps outward from the goals, which are all that `steps` has at first. It covers all
 // the ground that it can, or stops when it gets to `until`.
+//
+// This flood remembers the distance, where `trails` in grid.stet remembers the way. Limits are
+// about distances, and counting those along trails would take another pass over the whole area.
+// Only this flood can stop early, and only its counts are proved to be the fewest.
 fn spread(area: Set<Cell>, goals: Set<Cell>, edit steps: Map<Cell, Int>, until: Cell?) {
   proved require every cell in area {
     is_on_grid(cell) and (steps.has(cell) or not goals.has(cell))

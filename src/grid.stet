@@ -50,56 +50,22 @@ pub spec fn can_walk(area: Set<Cell>, from: Cell, to: Cell) -> Bool {
   any walk: Walk { is_walk(area, walk.cells, from, to) }
 }
 
-// Returns every cell that an animal can walk to from `start`, without leaving the area.
-pub fn reachable(area: Set<Cell>, start: Cell) -> Set<Cell> {
+// Returns a map whose keys are the cells that an animal can walk to from `start`, inside the area.
+// Making a Set of them would hash each cell again.
+pub fn reachable(area: Set<Cell>, start: Cell) -> Map<Cell, Cell> {
   require area.has(start)
   proved require every cell in area { is_on_grid(cell) }
   claim every cell: Cell { result.has(cell) == can_walk(area, start, cell) }
   claim never panics
   claim terminates
 
-  var reached = Set<Cell>(), frontier: List<Cell> = [start]
-  reached.add(start)
-  proof stand_still(area, start)
-  while frontier.size > 0 {
-    invariant every cell in frontier { reached.has(cell) }
-    invariant every cell in reached { can_walk(area, start, cell) }
-    invariant every cell in reached { frontier.has(cell) or is_explored(area, reached, cell) }
-    invariant every cell in reached { area.has(cell) }
-    decreases area.keys().count(cell => not reached.has(cell)) + frontier.size
-
-    spec work_left = area.keys().count(cell => not reached.has(cell)) + frontier.size
-    here = frontier.pop() else panic("the frontier isn't empty")
-    around = here.neighbors()
-    for at, next in around {
-      invariant reached.has(start) and reached.has(here)
-      invariant every cell in reached { area.has(cell) }
-      invariant area.keys().count(cell => not reached.has(cell)) + frontier.size < work_left
-      invariant every cell in frontier { reached.has(cell) }
-      invariant every cell in reached { can_walk(area, start, cell) }
-      invariant every cell in reached {
-        cell == here or frontier.has(cell) or is_explored(area, reached, cell)
-      }
-
-      invariant every i in 0..at {
-        if area.has(around[i]) { reached.has(around[i]) }
-      }
-
-      if area.has(next) and not reached.has(next) {
-        proof step_on(area, start, here, next)
-        reached.add(next)
-        frontier.push(next)
-      }
-    }
+  next_step = trails(area, Set.of([start]))
+  prove every cell: Cell { next_step.has(cell) == can_walk(area, start, cell) } by {
+    if next_step.has(cell) { trail_is_a_walk(area, next_step, start, cell) }
+    if can_walk(area, start, cell) { walk_back(area, start, cell) }
   }
 
-  prove every cell: Cell {
-    if can_walk(area, start, cell) { reached.has(cell) }
-  } by {
-    no_way_out(area, reached, start, cell)
-  }
-
-  reached
+  next_step
 }
 
 pub spec fn is_one_piece(area: Set<Cell>) -> Bool {
@@ -116,16 +82,7 @@ pub fn piece_with(area: Set<Cell>, hub: Cell) -> Set<Cell> {
 
   reached = reachable(area, hub)
   piece = area.filter(cell => reached.has(cell))
-  prove every cell in piece { can_walk(piece, hub, cell) } by {
-    prove every walk: Walk {
-      if is_walk(area, walk.cells, hub, cell) { is_walk(piece, walk.cells, hub, cell) }
-    } by {
-      stand_still(area, hub)
-      stays_in_piece(area, piece, hub, walk.cells, hub, cell)
-    }
-  }
-
-  proof gather_at(piece, hub)
+  proof piece_is_whole(area, piece, hub)
   piece
 }
 
@@ -166,6 +123,11 @@ pub spec fn rank(next_step: Map<Cell, Cell>, cell: Cell) -> Int { next_step.posi
 
 // Maps each cell that can reach a goal inside the area to its next step toward the nearest one.
 // A goal maps to itself, and nearer cells come first.
+//
+// This flood remembers the way, where `spread` in distance.stet remembers the distance. A route and
+// an animal's cue each need a next step, and finding that from distances would take four lookups
+// for each one. It also starts from the goals in their own order, which decides between tied
+// routes.
 pub fn trails(area: Set<Cell>, goals: Set<Cell>) -> Map<Cell, Cell> {
   proved require every cell in area { is_on_grid(cell) }
   claim leads_to_goals(result, area, goals)
@@ -213,7 +175,7 @@ pub fn trails(area: Set<Cell>, goals: Set<Cell>) -> Map<Cell, Cell> {
         if area.has(around[i]) { next_step.has(around[i]) }
       }
 
-      if area.has(cell) and not next_step.has(cell) { next_step[cell] = here }
+      if not next_step.has(cell) and area.has(cell) { next_step[cell] = here }
     }
 
     explored += 1

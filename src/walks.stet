@@ -1,4 +1,4 @@
-// Lemmas about walks, and the terms that the searches in grid.stet use in their invariants.
+// Lemmas about walks, and the terms that `trails` uses in its invariants.
 part of grid
 
 spec fn is_expanded(area: Set<Cell>, next_step: Map<Cell, Cell>, cell: Cell) -> Bool {
@@ -21,9 +21,17 @@ proof fn trails_reach(area: Set<Cell>, next_step: Map<Cell, Cell>, from: Cell, t
   }
 }
 
-spec fn is_explored(area: Set<Cell>, reached: Set<Cell>, cell: Cell) -> Bool {
-  every next: Cell {
-    if area.has(next) and is_beside(cell, next) { reached.has(next) }
+// The trail from any cell is a walk to the goal.
+proof fn trail_is_a_walk(area: Set<Cell>, next_step: Map<Cell, Cell>, goal: Cell, cell: Cell) {
+  require leads_to_goals(next_step, area, Set.of([goal])), next_step.has(cell)
+  claim can_walk(area, goal, cell)
+  decreases rank(next_step, cell)
+
+  if cell == goal {
+    stand_still(area, goal)
+  } else {
+    trail_is_a_walk(area, next_step, goal, next_step[cell])
+    step_on(area, goal, next_step[cell], cell)
   }
 }
 
@@ -50,34 +58,6 @@ pub proof fn step_on(area: Set<Cell>, from: Cell, via: Cell, to: Cell) {
   }
 }
 
-// No walk leaves a set of cells that have all been explored.
-proof fn no_way_out(area: Set<Cell>, reached: Set<Cell>, from: Cell, to: Cell) {
-  require reached.has(from), can_walk(area, from, to)
-  require every cell in reached { is_explored(area, reached, cell) }
-  claim reached.has(to)
-
-  prove every walk: Walk {
-    if is_walk(area, walk.cells, from, to) { reached.has(to) }
-  } by {
-    stays_inside(area, reached, walk.cells, from, to, walk.cells.size - 1)
-  }
-}
-
-proof fn stays_inside(
-  area: Set<Cell>,
-  reached: Set<Cell>,
-  cells: [Cell],
-  from: Cell,
-  to: Cell,
-  at: Int,
-) {
-  require reached.has(from), is_walk(area, cells, from, to), 0 <= at < cells.size
-  require every cell in reached { is_explored(area, reached, cell) }
-  claim reached.has(cells[at])
-
-  if at > 0 { stays_inside(area, reached, cells, from, to, at - 1) }
-}
-
 // If two cells can be reached from one place, each can be reached from the other.
 proof fn walk_via(area: Set<Cell>, hub: Cell, from: Cell, to: Cell) {
   require can_walk(area, hub, from), can_walk(area, hub, to)
@@ -92,17 +72,21 @@ proof fn walk_via(area: Set<Cell>, hub: Cell, from: Cell, to: Cell) {
   }
 }
 
+proof fn walk_back(area: Set<Cell>, from: Cell, to: Cell) {
+  require can_walk(area, from, to)
+  claim can_walk(area, to, from)
+
+  stand_still(area, from)
+  walk_via(area, from, to, from)
+}
+
 // One walk can follow another.
 pub proof fn walk_on(area: Set<Cell>, from: Cell, via: Cell, to: Cell) {
   require can_walk(area, from, via), can_walk(area, via, to)
   claim can_walk(area, from, to)
 
-  stand_still(area, from)
-
-  // Turn the first walk around, so that both start from `via`.
-  walk_via(area, from, via, from)
-
-  // Then join them there.
+  // Turn the first walk around, so that both start from `via`, and then join them there.
+  walk_back(area, from, via)
   walk_via(area, via, from, to)
 }
 
@@ -130,6 +114,21 @@ pub proof fn stays_in_piece(
   } by {
     step_on(area, hub, cell, next)
   }
+}
+
+// The cells that can be walked to from one place are in one piece by themselves.
+proof fn piece_is_whole(area: Set<Cell>, piece: Set<Cell>, hub: Cell) {
+  require area.has(hub), every cell: Cell { piece.has(cell) == can_walk(area, hub, cell) }
+  claim is_one_piece(piece)
+
+  stand_still(area, hub)
+  prove every walk: Walk, cell: Cell {
+    if is_walk(area, walk.cells, hub, cell) { can_walk(piece, hub, cell) }
+  } by {
+    stays_in_piece(area, piece, hub, walk.cells, hub, cell)
+  }
+
+  gather_at(piece, hub)
 }
 
 // An animal that's next to an area in one piece can walk to any cell of it.
