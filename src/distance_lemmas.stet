@@ -85,7 +85,14 @@ proof fn spreads_along(
 }
 
 // Any part of a walk is a walk.
-pub proof fn along(area: Set<Cell>, cells: [Cell], from: Cell, to: Cell, start: Int, end: Int) {
+pub proof fn cut_out_walk(
+  area: Set<Cell>,
+  cells: [Cell],
+  from: Cell,
+  to: Cell,
+  start: Int,
+  end: Int,
+) {
   require is_walk(area, cells, from, to), 0 <= start <= end < cells.size
   claim is_within(area, cells[start], cells[end], end - start)
 
@@ -196,7 +203,7 @@ proof fn trimming_keeps_walks(area: Set<Cell>, near: Set<Cell>, water: Set<Cell>
     }
   } by {
     prove every i in 0..walk.cells.size { near.has(walk.cells[i]) } by {
-      along(area, walk.cells, from, to, i, walk.cells.size - 1)
+      cut_out_walk(area, walk.cells, from, to, i, walk.cells.size - 1)
     }
   }
 }

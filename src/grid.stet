@@ -1,5 +1,5 @@
 // The cells of a map, and where an animal can walk.
-part walks
+part grid_lemmas
 
 // Rows and columns count from 1, as a text editor counts the map file's.
 pub data Cell { row: Int, column: Int }

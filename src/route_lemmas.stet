@@ -79,7 +79,7 @@ pub proof fn cross(land: Ranch, area: Set<Cell>, from: Cell, to: Cell, limit: In
     if is_walk(area, walk.cells, from, to) { can_reach(land, to, 2 * limit + 1) }
   } by {
     last = walk.cells.size - 1
-    distance.along(land.walkable, walk.cells, from, to, last, last)
+    distance.cut_out_walk(land.walkable, walk.cells, from, to, last, last)
     cross_to(land, walk.cells, limit, last, to)
   }
 }
@@ -206,7 +206,7 @@ proof fn route_keeps_to(land: Ranch, ground: Set<Cell>, limit: Int, cells: [Cell
   }
 
   prove every at in 0..cells.size { can_walk(ground, cells[at], cells[last]) } by {
-    distance.along(ground, cells, cells[0], cells[last], at, last)
+    distance.cut_out_walk(ground, cells, cells[0], cells[last], at, last)
   }
 }
 

@@ -56,7 +56,7 @@ fn scout_route(land: Ranch, longest: u64, to_go: Map<Cell, Int>) -> List<Cell> {
     if wave.scouts.first() is some(scout) {
       if wave.to_go == 0 { return join_drinks(land, longest, drinks, scout.drink) }
       spec others = waiting
-      step_on(places, longest, wave, edit waiting)
+      send_onward(places, longest, wave, edit waiting)
       proof steps_are_awaited(land, longest, to_go, places, drinks, wave, others, waiting)
     }
 
@@ -176,7 +176,7 @@ fn record_drinks(land: Ranch, longest: u64, edit wave: Wave, edit drinks: List<D
 }
 
 // Sends each scout on to the cells beside it where it would have more range than any before.
-fn step_on(places: CellTable<Place>, longest: u64, wave: Wave, edit waiting: Waves) {
+fn send_onward(places: CellTable<Place>, longest: u64, wave: Wave, edit waiting: Waves) {
   proved require wave.steps < 1 << 126, 0 < wave.to_go < 1 << 56
   proved require every scout in wave.scouts {
     is_on_grid(scout.cell) and scout.range > 0 and every cell: Cell {
