@@ -96,13 +96,13 @@ pub fn gaps(map: Str) -> Gaps {
   found
 }
 
-// The fewest steps to each water point from one of the starts, with no stretch over `longest`.
-pub fn hops_from(between: Gaps, starts: [Spot], longest: Int) -> Map<Spot, Int> {
+// The fewest steps to each water point from one of the starts, with no stretch over `max_stretch`.
+pub fn hops_from(between: Gaps, starts: [Spot], max_stretch: Int) -> Map<Spot, Int> {
   var fewest = Map.of(starts, spot => (spot, 0))
   loop {
     before = copy fewest
     for (from, to), steps in between {
-      if steps <= longest and fewest.get(from) is some(so_far) {
+      if steps <= max_stretch and fewest.get(from) is some(so_far) {
         fewest[to] = min(fewest.get(to) else so_far + steps, so_far + steps)
       }
     }
@@ -111,17 +111,18 @@ pub fn hops_from(between: Gaps, starts: [Spot], longest: Int) -> Map<Spot, Int> 
   }
 }
 
-// The fewest steps from the old paddock's water to the new one's, with no stretch over `longest`.
-pub fn route_steps(map: Str, between: Gaps, longest: Int) -> Int? {
-  fewest = hops_from(between, spots(map, "AX"), longest)
+// The fewest steps from the old paddock's water to the new one's, with no stretch over
+// `max_stretch`.
+pub fn route_steps(map: Str, between: Gaps, max_stretch: Int) -> Int? {
+  fewest = hops_from(between, spots(map, "AX"), max_stretch)
   spots(map, "BX").filter_map(spot => fewest.get(spot)).min()
 }
 
 // The longest stretch of the best route. The paddocks have to be joined.
 pub fn driest_steps(map: Str, between: Gaps) -> Int {
-  var longest = 0
-  while route_steps(map, between, longest) is none { longest += 1 }
-  longest
+  var max_stretch = 0
+  while route_steps(map, between, max_stretch) is none { max_stretch += 1 }
+  max_stretch
 }
 
 pub fn longest_walk(map: Str, boundary: [Spot]) -> Int {

@@ -12,7 +12,7 @@ proof fn trimming_keeps_leg(
   limit: MaxWalk,
 ) {
   require is_leg(land, route, start, end, ground), paddocks_keep(land, limit)
-  require routes.is_route(land, route, 2 * limit + 1)
+  require routes.is_route(land, route, max_stretch_for(limit))
   require land.water.has(route[start]), land.water.has(route[end])
   require every cell: Cell { leg.has(cell) == is_near(ground, land.water, cell, limit) }
   require every cell in leg { ground.has(cell) }

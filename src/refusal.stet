@@ -5,7 +5,7 @@ import ./distance { Farthest, farthest, is_farthest, is_watered }
 import ./grid { Cell, can_walk, find_split, is_one_piece, reachable }
 import ./plan { Boundary, MaxWalk, is_safe, keeps_limit }
 import ./ranch { Ranch }
-import ./routes { Stretch, driest_stretch, has_route, is_driest, limit_for }
+import ./routes { Stretch, driest_stretch, has_route, is_driest, limit_for, max_stretch_for }
 
 pub table Paddock | title: Str        | grass_symbol: Str | water_symbol: Str {
   origin          | "the old paddock" | "a"               | "A"
@@ -77,7 +77,7 @@ pub spec fn applies(reason: Refusal, max_walk: MaxWalk?) -> Bool {
     :missing(_) | :dry(_) | :split(_, _, _) | :no_route(_, _) => true
     :far_ground(_, walk, smallest) => max_walk is some(limit) and limit < min(walk.steps, smallest)
     :far_apart(stretch, smallest) =>
-      max_walk is some(limit) and 2 * limit + 1 < stretch.steps and limit < smallest
+      max_walk is some(limit) and max_stretch_for(limit) < stretch.steps and limit < smallest
   }
 }
 
@@ -92,7 +92,7 @@ pub spec fn paddocks_keep(land: Ranch, limit: Int) -> Bool {
 
 // Neither paddock has a walk over N, and some route has at most 2N+1 steps from water to water.
 pub spec fn can_keep(land: Ranch, limit: Int) -> Bool {
-  paddocks_keep(land, limit) and has_route(land, 2 * limit + 1)
+  paddocks_keep(land, limit) and has_route(land, max_stretch_for(limit))
 }
 
 spec fn can_keep_herd(land: Ranch, paddock: Set<Cell>) -> Bool {
@@ -156,10 +156,10 @@ pub fn find_far_ground(land: Ranch, max_walk: MaxWalk) -> Refusal? {
 
   in_old = farthest(land.old_paddock, land.water)
   in_new = farthest(land.new_paddock, land.water)
-  longest = max(in_old.steps, in_new.steps)
-  if longest <= max_walk { return none }
+  longest_walk = max(in_old.steps, in_new.steps)
+  if longest_walk <= max_walk { return none }
 
-  smallest_limit = max(longest, limit_for(driest_stretch(land).steps))
+  smallest_limit = max(longest_walk, limit_for(driest_stretch(land).steps))
   if in_old.steps > max_walk { return :far_ground(:origin, in_old, smallest_limit) }
   :far_ground(:destination, in_new, smallest_limit)
 }

@@ -64,7 +64,7 @@ proof fn stages_keep(land: Ranch, boundaries: [Boundary], limit: MaxWalk) {
   distance.same_ground(boundaries[0].value, land.old_paddock, land.water, limit)
   distance.same_ground(boundaries[last].value, land.new_paddock, land.water, limit)
   prove every water in boundaries[last].value {
-    if land.water.has(water) { has_route(land, 2 * limit + 1) }
+    if land.water.has(water) { has_route(land, max_stretch_for(limit)) }
   } by {
     stages_reach(land, boundaries, limit, last, water)
   }
@@ -75,16 +75,16 @@ proof fn stages_reach(land: Ranch, boundaries: [Boundary], limit: MaxWalk, stage
     keeps_limit(land, boundaries, limit),
     0 <= stage < boundaries.size
   require boundaries[stage].value.has(to), land.water.has(to)
-  claim routes.can_reach(land, to, 2 * limit + 1)
+  claim routes.can_reach(land, to, max_stretch_for(limit))
   decreases stage
 
   area = boundaries[stage].value
   if stage == 0 {
-    routes.set_out(land, to, 2 * limit + 1)
+    routes.set_out(land, to, max_stretch_for(limit))
   } else {
     prove every water: Cell {
       if land.water.has(water) and boundaries[stage - 1].value.has(water) and area.has(water) {
-        routes.can_reach(land, to, 2 * limit + 1)
+        routes.can_reach(land, to, max_stretch_for(limit))
       }
     } by {
       stages_reach(land, boundaries, limit, stage - 1, water)

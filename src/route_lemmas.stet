@@ -1,66 +1,66 @@
 // Lemmas about routes, and the terms that `wettest_route` uses in its invariants.
 part of routes
 
-pub spec fn can_reach(land: Ranch, to: Cell, longest: Int) -> Bool {
-  any walk: Walk { leads_to(land, walk.cells, to, longest) }
+pub spec fn can_reach(land: Ranch, to: Cell, max_stretch: Int) -> Bool {
+  any walk: Walk { leads_to(land, walk.cells, to, max_stretch) }
 }
 
-proof fn walk_reaches(land: Ranch, walk: Walk, to: Cell, longest: Int) {
-  require leads_to(land, walk.cells, to, longest)
-  claim can_reach(land, to, longest)
+proof fn walk_reaches(land: Ranch, walk: Walk, to: Cell, max_stretch: Int) {
+  require leads_to(land, walk.cells, to, max_stretch)
+  claim can_reach(land, to, max_stretch)
 }
 
-pub proof fn set_out(land: Ranch, cell: Cell, longest: Int) {
+pub proof fn set_out(land: Ranch, cell: Cell, max_stretch: Int) {
   require is_start(land, cell)
-  claim can_reach(land, cell, longest)
+  claim can_reach(land, cell, max_stretch)
 
-  walk_reaches(land, Walk { cells: [cell] }, cell, longest)
+  walk_reaches(land, Walk { cells: [cell] }, cell, max_stretch)
 }
 
 // Water that the paddocks share is a route by itself.
-pub proof fn stay_put(land: Ranch, longest: Int) {
+pub proof fn stay_put(land: Ranch, max_stretch: Int) {
   claim if plan.have_common_water(land, land.old_paddock, land.new_paddock) {
-    has_route(land, longest)
+    has_route(land, max_stretch)
   }
 
   prove every cell: Cell {
-    if is_start(land, cell) and is_end(land, cell) { has_route(land, longest) }
+    if is_start(land, cell) and is_end(land, cell) { has_route(land, max_stretch) }
   } by {
-    set_out(land, cell, longest)
+    set_out(land, cell, max_stretch)
   }
 }
 
-proof fn loosen(land: Ranch, longest: Int, longer: Int) {
-  claim if has_route(land, longest) and longest <= longer { has_route(land, longer) }
+proof fn loosen(land: Ranch, max_stretch: Int, looser: Int) {
+  claim if has_route(land, max_stretch) and max_stretch <= looser { has_route(land, looser) }
 
   prove every walk: Walk {
-    if is_route(land, walk.cells, longest) and longest <= longer {
-      is_route(land, walk.cells, longer)
+    if is_route(land, walk.cells, max_stretch) and max_stretch <= looser {
+      is_route(land, walk.cells, looser)
     }
   }
 }
 
 // A route can go on from water to anywhere that's no more than a stretch away.
-proof fn hop(land: Ranch, from: Cell, to: Cell, longest: Int) {
-  require can_reach(land, from, longest), land.water.has(from)
-  require is_within(land.walkable, from, to, longest)
-  claim can_reach(land, to, longest)
+proof fn hop(land: Ranch, from: Cell, to: Cell, max_stretch: Int) {
+  require can_reach(land, from, max_stretch), land.water.has(from)
+  require is_within(land.walkable, from, to, max_stretch)
+  claim can_reach(land, to, max_stretch)
 
   prove every a: Walk, b: Walk {
-    if leads_to(land, a.cells, from, longest)
+    if leads_to(land, a.cells, from, max_stretch)
         and is_walk(land.walkable, b.cells, from, to)
-        and b.cells.size - 1 <= longest {
-      can_reach(land, to, longest)
+        and b.cells.size - 1 <= max_stretch {
+      can_reach(land, to, max_stretch)
     }
   } by {
-    extend_route(land, a.cells, b.cells, from, to, longest)
+    extend_route(land, a.cells, b.cells, from, to, max_stretch)
   }
 }
 
-proof fn extend_route(land: Ranch, a: [Cell], b: [Cell], from: Cell, to: Cell, longest: Int) {
-  require leads_to(land, a, from, longest), land.water.has(from)
-  require is_walk(land.walkable, b, from, to), b.size - 1 <= longest
-  claim leads_to(land, a + b[1..], to, longest)
+proof fn extend_route(land: Ranch, a: [Cell], b: [Cell], from: Cell, to: Cell, max_stretch: Int) {
+  require leads_to(land, a, from, max_stretch), land.water.has(from)
+  require is_walk(land.walkable, b, from, to), b.size - 1 <= max_stretch
+  claim leads_to(land, a + b[1..], to, max_stretch)
 }
 
 // A route can cross any area whose walks are at most N, with stretches of at most 2N+1. That's
@@ -68,15 +68,15 @@ proof fn extend_route(land: Ranch, a: [Cell], b: [Cell], from: Cell, to: Cell, l
 pub proof fn cross(land: Ranch, area: Set<Cell>, from: Cell, to: Cell, limit: Int) {
   require every cell in area { land.walkable.has(cell) }, is_watered(area, land.water, limit)
   require can_walk(area, from, to), land.water.has(from), land.water.has(to), limit >= 0
-  require can_reach(land, from, 2 * limit + 1)
-  claim can_reach(land, to, 2 * limit + 1)
+  require can_reach(land, from, max_stretch_for(limit))
+  claim can_reach(land, to, max_stretch_for(limit))
 
   prove every cell in area { is_near(land.walkable, land.water, cell, limit) } by {
     distance.stays_near(area, land.walkable, land.water, cell, limit, limit)
   }
 
   prove every walk: Walk {
-    if is_walk(area, walk.cells, from, to) { can_reach(land, to, 2 * limit + 1) }
+    if is_walk(area, walk.cells, from, to) { can_reach(land, to, max_stretch_for(limit)) }
   } by {
     last = walk.cells.size - 1
     distance.cut_out_walk(land.walkable, walk.cells, from, to, last, last)
@@ -87,19 +87,19 @@ pub proof fn cross(land: Ranch, area: Set<Cell>, from: Cell, to: Cell, limit: In
 proof fn cross_to(land: Ranch, cells: [Cell], limit: Int, at: Int, water: Cell) {
   require 0 <= at < cells.size, is_walk(land.walkable, cells, cells[0], cells[cells.size - 1])
   require every i in 0..cells.size { is_near(land.walkable, land.water, cells[i], limit) }
-  require land.water.has(cells[0]), can_reach(land, cells[0], 2 * limit + 1), limit >= 0
+  require land.water.has(cells[0]), can_reach(land, cells[0], max_stretch_for(limit)), limit >= 0
   require is_within(land.walkable, cells[at], water, limit)
-  claim can_reach(land, water, 2 * limit + 1)
+  claim can_reach(land, water, max_stretch_for(limit))
   decreases at
 
   if at == 0 {
-    hop(land, cells[0], water, 2 * limit + 1)
+    hop(land, cells[0], water, max_stretch_for(limit))
   } else {
     behind = cells[at - 1]
     distance.step_first(land.walkable, behind, cells[at], water, limit)
     prove every stop: Cell {
       if land.water.has(stop) and is_within(land.walkable, behind, stop, limit) {
-        can_reach(land, water, 2 * limit + 1)
+        can_reach(land, water, max_stretch_for(limit))
       }
     } by {
       cross_to(land, cells, limit, at - 1, stop)
@@ -107,7 +107,7 @@ proof fn cross_to(land: Ranch, cells: [Cell], limit: Int, at: Int, water: Cell) 
       distance.add_walks(land.walkable, stop, behind, water, limit, limit + 1)
 
       // So the water that's near the cell behind is no more than a stretch from this water.
-      hop(land, stop, water, 2 * limit + 1)
+      hop(land, stop, water, max_stretch_for(limit))
     }
   }
 }
@@ -122,13 +122,15 @@ pub proof fn route_is_near_water(
   limit: Int,
   at: Int,
 ) {
-  require is_route(land, cells, 2 * limit + 1), 0 <= start <= at <= end < cells.size, limit >= 0
+  require is_route(land, cells, max_stretch_for(limit)),
+    0 <= start <= at <= end < cells.size,
+    limit >= 0
   require land.water.has(cells[start]), land.water.has(cells[end])
   require every i in start..end + 1 { area.has(cells[i]) }
   claim is_near(area, land.water, cells[at], limit)
 
   if at + limit < end {
-    prove drank_within(land, cells, at + limit + 1, 2 * limit + 1)
+    prove drank_within(land, cells, at + limit + 1, max_stretch_for(limit))
   }
 
   // The 2N+1 cells around this one can't all be dry.
@@ -168,21 +170,21 @@ proof fn near_ground_joins(land: Ranch, ground: Set<Cell>, limit: Int) {
   require every cell in ground { land.walkable.has(cell) },
     is_watered(ground, land.water, limit),
     limit >= 0
-  claim has_route(land, 2 * limit + 1) == any from: Cell, to: Cell {
+  claim has_route(land, max_stretch_for(limit)) == any from: Cell, to: Cell {
     is_start(land, from) and is_end(land, to) and can_walk(ground, from, to)
   }
 
   prove every from: Cell, to: Cell {
     if is_start(land, from) and is_end(land, to) and can_walk(ground, from, to) {
-      has_route(land, 2 * limit + 1)
+      has_route(land, max_stretch_for(limit))
     }
   } by {
-    set_out(land, from, 2 * limit + 1)
+    set_out(land, from, max_stretch_for(limit))
     cross(land, ground, from, to, limit)
   }
 
   prove every walk: Walk {
-    if is_route(land, walk.cells, 2 * limit + 1) {
+    if is_route(land, walk.cells, max_stretch_for(limit)) {
       can_walk(ground, walk.cells[0], walk.cells[walk.cells.size - 1])
     }
   } by {
@@ -196,7 +198,7 @@ proof fn route_keeps_to(land: Ranch, ground: Set<Cell>, limit: Int, cells: [Cell
     ground.has(cell) == is_near(land.walkable, land.water, cell, limit)
   }
 
-  require is_route(land, cells, 2 * limit + 1), limit >= 0
+  require is_route(land, cells, max_stretch_for(limit)), limit >= 0
 
   spec last = cells.size - 1
   claim every at in 0..cells.size { can_walk(ground, cells[at], cells[last]) }
@@ -211,23 +213,23 @@ proof fn route_keeps_to(land: Ranch, ground: Set<Cell>, limit: Int, cells: [Cell
 }
 
 proof fn best_keeps(land: Ranch, route: [Cell], allowed: Int) {
-  require any longest: Int { is_best(land, route, longest) }
+  require any max_stretch: Int { is_best(land, route, max_stretch) }
   require has_route(land, allowed), allowed >= 1
   claim is_route(land, route, allowed)
 
-  prove every longest: Int {
-    if is_best(land, route, longest) { is_route(land, route, allowed) }
+  prove every max_stretch: Int {
+    if is_best(land, route, max_stretch) { is_route(land, route, allowed) }
   } by {
-    loosen(land, allowed, longest - 1)
+    loosen(land, allowed, max_stretch - 1)
   }
 }
 
 proof fn best_is_driest(land: Ranch, route: Walk, stretch: Stretch) {
-  require any longest: Int { is_best(land, route.cells, longest) }
+  require any max_stretch: Int { is_best(land, route.cells, max_stretch) }
   require is_longest_of(land, route.cells, stretch)
   claim is_driest(land, stretch)
   claim every limit: MaxWalk {
-    has_route(land, 2 * limit + 1) == (stretch.steps <= 2 * limit + 1)
+    has_route(land, max_stretch_for(limit)) == (stretch.steps <= max_stretch_for(limit))
   }
 
   if stretch.steps > 1 and has_route(land, stretch.steps - 1) {
@@ -243,10 +245,10 @@ proof fn best_is_driest(land: Ranch, route: Walk, stretch: Stretch) {
 
   prove has_route(land, stretch.steps)
   prove every limit: MaxWalk {
-    has_route(land, 2 * limit + 1) == (stretch.steps <= 2 * limit + 1)
+    has_route(land, max_stretch_for(limit)) == (stretch.steps <= max_stretch_for(limit))
   } by {
-    loosen(land, stretch.steps, 2 * limit + 1)
-    loosen(land, 2 * limit + 1, stretch.steps - 1)
+    loosen(land, stretch.steps, max_stretch_for(limit))
+    loosen(land, max_stretch_for(limit), stretch.steps - 1)
   }
 }
 
@@ -288,18 +290,18 @@ spec fn route_to(made: [Visit], at: Int) -> [Cell] {
   }
 }
 
-proof fn trail_leads_to(land: Ranch, made: [Visit], at: Int, longest: Int) {
+proof fn trail_leads_to(land: Ranch, made: [Visit], at: Int, max_stretch: Int) {
   require is_trail(land, made), 0 <= at < made.size
-  require every i in 0..made.size { made[i].dry_steps <= longest }
+  require every i in 0..made.size { made[i].dry_steps <= max_stretch }
 
   spec cells = route_to(made, at)
   spec drank_at = cells.size - 1 - thirst_at(land, made[at])
-  claim leads_to(land, cells, made[at].cell, longest)
+  claim leads_to(land, cells, made[at].cell, max_stretch)
   claim 0 <= drank_at < cells.size and land.water.has(cells[drank_at])
 
   decreases at
 
-  if made[at].previous is some(index) { trail_leads_to(land, made, index, longest) }
+  if made[at].previous is some(index) { trail_leads_to(land, made, index, max_stretch) }
 }
 
 spec fn is_waiting(waiting: [Visit], cell: Cell, dry_steps: Int) -> Bool {
@@ -381,14 +383,14 @@ proof fn route_meets_fringe(
   known: Map<Cell, Int>,
   waiting: [Visit],
   cells: [Cell],
-  longest: Int,
+  max_stretch: Int,
 ) {
-  require is_fringe(land, known, waiting), longest >= 0
-  require every visit in waiting { visit.dry_steps > longest }
-  claim not is_route(land, cells, longest)
+  require is_fringe(land, known, waiting), max_stretch >= 0
+  require every visit in waiting { visit.dry_steps > max_stretch }
+  claim not is_route(land, cells, max_stretch)
 
-  if is_route(land, cells, longest) {
-    stays_known(land, known, waiting, cells, longest, cells.size - 1)
+  if is_route(land, cells, max_stretch) {
+    stays_known(land, known, waiting, cells, max_stretch, cells.size - 1)
   }
 }
 
@@ -397,11 +399,11 @@ proof fn stays_known(
   known: Map<Cell, Int>,
   waiting: [Visit],
   cells: [Cell],
-  longest: Int,
+  max_stretch: Int,
   at: Int,
 ) {
-  require is_fringe(land, known, waiting), is_route(land, cells, longest), longest >= 0
-  require every visit in waiting { visit.dry_steps > longest }, 0 <= at < cells.size
+  require is_fringe(land, known, waiting), is_route(land, cells, max_stretch), max_stretch >= 0
+  require every visit in waiting { visit.dry_steps > max_stretch }, 0 <= at < cells.size
   claim known.has(cells[at]) and every stop in 0..at + 1 {
     if land.water.has(cells[stop]) { known[cells[at]] <= at - stop }
   }
@@ -409,20 +411,25 @@ proof fn stays_known(
   decreases at
 
   if at > 0 {
-    stays_known(land, known, waiting, cells, longest, at - 1)
+    stays_known(land, known, waiting, cells, max_stretch, at - 1)
     thirst = known[cells[at - 1]]
-    prove drank_within(land, cells, at, longest) and thirst < longest
+    prove drank_within(land, cells, at, max_stretch) and thirst < max_stretch
     prove is_branched(land, known, waiting, cells[at - 1], thirst)
   }
 }
 
-proof fn fringe_blocks_routes(land: Ranch, known: Map<Cell, Int>, waiting: [Visit], longest: Int) {
-  require is_fringe(land, known, waiting), longest >= 0
-  require every visit in waiting { visit.dry_steps > longest }
-  claim not has_route(land, longest)
+proof fn fringe_blocks_routes(
+  land: Ranch,
+  known: Map<Cell, Int>,
+  waiting: [Visit],
+  max_stretch: Int,
+) {
+  require is_fringe(land, known, waiting), max_stretch >= 0
+  require every visit in waiting { visit.dry_steps > max_stretch }
+  claim not has_route(land, max_stretch)
 
-  prove every walk: Walk { not is_route(land, walk.cells, longest) } by {
-    route_meets_fringe(land, known, waiting, walk.cells, longest)
+  prove every walk: Walk { not is_route(land, walk.cells, max_stretch) } by {
+    route_meets_fringe(land, known, waiting, walk.cells, max_stretch)
   }
 }
 

@@ -11,23 +11,24 @@ data Visit {
 }
 
 // No route has shorter stretches, unless this one's are single steps.
-spec fn is_best(land: Ranch, route: [Cell], longest: Int) -> Bool {
-  is_route(land, route, longest) and (longest <= 1 or not has_route(land, longest - 1))
+spec fn is_best(land: Ranch, route: [Cell], max_stretch: Int) -> Bool {
+  is_route(land, route, max_stretch) and (max_stretch <= 1 or not has_route(land, max_stretch - 1))
 }
 
 fn wettest_route(land: Ranch) -> List<Cell> {
   proved require is_joined(land)
-  claim any longest: Int { is_best(land, result, longest) }
+  claim any max_stretch: Int { is_best(land, result, max_stretch) }
   claim never panics
   claim terminates
 
   var waiting = starts(land), made = List<Visit>(), least_thirst = Map<Cell, Int>()
-  spec var longest = 0
+  spec var max_stretch = 0
   loop {
     invariant every visit in waiting.heap.items() { follows(land, made, made.size, visit) }
     invariant is_fringe(land, least_thirst, waiting.heap.items())
-    invariant 0 <= longest <= made.size and every i in 0..made.size { made[i].dry_steps <= longest }
-    invariant longest <= 1 or not has_route(land, longest - 1)
+    invariant 0 <= max_stretch <= made.size
+      and every i in 0..made.size { made[i].dry_steps <= max_stretch }
+    invariant max_stretch <= 1 or not has_route(land, max_stretch - 1)
     decreases (
       land.walkable.size - least_thirst.size,
       least_thirst.values().sum(),
@@ -50,14 +51,14 @@ fn wettest_route(land: Ranch) -> List<Cell> {
       fringe_blocks_routes(land, known, fringe, visit.dry_steps - 1)
     }
 
-    spec longest = max(longest, visit.dry_steps)
+    spec max_stretch = max(max_stretch, visit.dry_steps)
     spec earlier = made
     least_thirst[visit.cell] = thirst
     made.push(visit)
     proof trail_grows(land, earlier, made, visit)
     if land.water.has(visit.cell) and land.new_paddock.has(visit.cell) {
       route = retrace(made)
-      proof trail_leads_to(land, made, made.size - 1, longest)
+      proof trail_leads_to(land, made, made.size - 1, max_stretch)
       return route
     }
 

@@ -8,16 +8,22 @@ import ./plan { MaxWalk }
 import ./ranch { Ranch }
 import ./waves { Scout, Steps, Wave, Waves }
 
-// A walk from water in the old paddock, with no more than `longest` steps from water to water.
-pub spec fn leads_to(land: Ranch, cells: [Cell], to: Cell, longest: Int) -> Bool {
+// A stretch is a part of a route, from one water point to the next. This is the most steps that one
+// may have under a limit, since each of its cells has to be within the limit of one end.
+pub spec fn max_stretch_for(limit: Int) -> Int { 2 * limit + 1 }
+
+// A walk from water in the old paddock, with no more than `max_stretch` steps from water to water.
+pub spec fn leads_to(land: Ranch, cells: [Cell], to: Cell, max_stretch: Int) -> Bool {
   cells.size > 0
     and is_start(land, cells[0])
     and is_walk(land.walkable, cells, cells[0], to)
-    and every at in 1..cells.size { drank_within(land, cells, at, longest) }
+    and every at in 1..cells.size { drank_within(land, cells, at, max_stretch) }
 }
 
-pub spec fn drank_within(land: Ranch, cells: [Cell], at: Int, longest: Int) -> Bool {
-  any before in 0..min(at, cells.size) { land.water.has(cells[before]) and at - before <= longest }
+pub spec fn drank_within(land: Ranch, cells: [Cell], at: Int, max_stretch: Int) -> Bool {
+  any before in 0..min(at, cells.size) {
+    land.water.has(cells[before]) and at - before <= max_stretch
+  }
 }
 
 spec fn is_start(land: Ranch, cell: Cell) -> Bool {
@@ -29,20 +35,20 @@ spec fn is_end(land: Ranch, cell: Cell) -> Bool {
 }
 
 // Such a walk is a route if it ends at water in the new paddock.
-pub spec fn is_route(land: Ranch, cells: [Cell], longest: Int) -> Bool {
+pub spec fn is_route(land: Ranch, cells: [Cell], max_stretch: Int) -> Bool {
   cells.size > 0
     and is_end(land, cells[cells.size - 1])
-    and leads_to(land, cells, cells[cells.size - 1], longest)
+    and leads_to(land, cells, cells[cells.size - 1], max_stretch)
 }
 
-pub spec fn has_route(land: Ranch, longest: Int) -> Bool {
-  any walk: Walk { is_route(land, walk.cells, longest) }
+pub spec fn has_route(land: Ranch, max_stretch: Int) -> Bool {
+  any walk: Walk { is_route(land, walk.cells, max_stretch) }
 }
 
 // It's a route, and no route within the same limit has fewer steps.
-spec fn is_shortest(land: Ranch, cells: [Cell], longest: Int) -> Bool {
-  is_route(land, cells, longest) and every walk: Walk {
-    if is_route(land, walk.cells, longest) { cells.size <= walk.cells.size }
+spec fn is_shortest(land: Ranch, cells: [Cell], max_stretch: Int) -> Bool {
+  is_route(land, cells, max_stretch) and every walk: Walk {
+    if is_route(land, walk.cells, max_stretch) { cells.size <= walk.cells.size }
   }
 }
 
@@ -57,8 +63,8 @@ pub spec fn is_joined(land: Ranch) -> Bool {
 // the next. It's none if there are no such routes.
 pub fn shortest_within(land: Ranch, max_walk: MaxWalk) -> List<Cell>? {
   proved require is_joined(land)
-  claim (result is not none) == has_route(land, 2 * max_walk + 1)
-  claim if result is some(route) { is_shortest(land, route, 2 * max_walk + 1) }
+  claim (result is not none) == has_route(land, max_stretch_for(max_walk))
+  claim if result is some(route) { is_shortest(land, route, max_stretch_for(max_walk)) }
   claim never panics
   claim terminates
 
@@ -69,9 +75,9 @@ pub fn shortest_within(land: Ranch, max_walk: MaxWalk) -> List<Cell>? {
   proof near_ground_joins(land, ground, max_walk)
   if not land.old_paddock.any(cell => land.water.has(cell) and to_go.has(cell)) { return none }
 
-  prove has_route(land, 2 * max_walk + 1)
+  prove has_route(land, max_stretch_for(max_walk))
   prove every walk: Walk {
-    if is_route(land, walk.cells, 2 * max_walk + 1) {
+    if is_route(land, walk.cells, max_stretch_for(max_walk)) {
       every at in 0..walk.cells.size { to_go.has(walk.cells[at]) }
     }
   } by {
@@ -82,7 +88,6 @@ pub fn shortest_within(land: Ranch, max_walk: MaxWalk) -> List<Cell>? {
   scout_route(land, 2 * u64(max_walk) + 1, to_go)
 }
 
-// A part of a route, from one water point to the next.
 pub data Stretch { from: Cell, to: Cell, steps: Int }
 
 spec fn is_stretch_at(land: Ranch, cells: [Cell], start: Int, stretch: Stretch) -> Bool {
@@ -111,7 +116,7 @@ pub fn driest_stretch(land: Ranch) -> Stretch {
   proved require is_joined(land)
   claim is_driest(land, result)
   claim every limit: MaxWalk {
-    has_route(land, 2 * limit + 1) == (limit_for(result.steps) <= limit)
+    has_route(land, max_stretch_for(limit)) == (limit_for(result.steps) <= limit)
   }
 
   claim never panics
@@ -126,28 +131,28 @@ pub fn driest_stretch(land: Ranch) -> Stretch {
 // Returns the first, if several tie. On the wettest route, that one leaves the water
 // that shorter stretches can reach, so a trough there would help.
 fn longest_stretch(land: Ranch, route: [Cell]) -> Stretch {
-  proved require any longest: Int { is_route(land, route, longest) }
+  proved require any max_stretch: Int { is_route(land, route, max_stretch) }
   claim is_longest_of(land, route, result)
 
-  var longest = Stretch { from: route[0], to: route[0], steps: 0 }, start = 0
-  spec var longest_at = 0
+  var driest = Stretch { from: route[0], to: route[0], steps: 0 }, start = 0
+  spec var driest_at = 0
   for at, cell in route {
     invariant 0 <= start <= max(at - 1, 0) and land.water.has(route[start])
     invariant every i in start + 1..at { not land.water.has(route[i]) }
-    invariant is_stretch_at(land, route, longest_at, longest)
-    invariant every i in 1..start + 1 { drank_within(land, route, i, longest.steps) }
+    invariant is_stretch_at(land, route, driest_at, driest)
+    invariant every i in 1..start + 1 { drank_within(land, route, i, driest.steps) }
 
     if land.water.has(cell) {
-      if at - start > longest.steps {
-        longest = Stretch { from: route[start], to: cell, steps: at - start }
-        spec longest_at = start
+      if at - start > driest.steps {
+        driest = Stretch { from: route[start], to: cell, steps: at - start }
+        spec driest_at = start
       }
 
       start = at
     }
   }
 
-  longest
+  driest
 }
 
 // The least limit that allows a stretch, which is the walk from its middle to the nearer end.

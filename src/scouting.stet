@@ -18,28 +18,29 @@ data Drink {
   steps: ProofOnly<Steps>,
 }
 
-// Returns a route with the fewest steps, of those that have at most `longest` from water to water.
-fn scout_route(land: Ranch, longest: u64, to_go: Map<Cell, Int>) -> List<Cell> {
-  proved require longest > 0, has_route(land, longest)
-  proved require is_guide(land, to_go), covers_routes(land, to_go, longest)
-  claim is_shortest(land, result, longest)
+// Returns a route with the fewest steps, of those that have at most `max_stretch` from water to
+// water.
+fn scout_route(land: Ranch, max_stretch: u64, to_go: Map<Cell, Int>) -> List<Cell> {
+  proved require max_stretch > 0, has_route(land, max_stretch)
+  proved require is_guide(land, to_go), covers_routes(land, to_go, max_stretch)
+  claim is_shortest(land, result, max_stretch)
   claim never panics
   claim terminates
 
   var places = survey(land, to_go), drinks = List<Drink>()
-  var waiting = first_scouts(land, longest, to_go, edit drinks)
+  var waiting = first_scouts(land, max_stretch, to_go, edit drinks)
   loop {
-    invariant is_survey(land, to_go, places) and are_drinks(land, longest, drinks)
-    invariant are_on_the_way(land, longest, to_go, drinks, waiting)
-    invariant follows_routes(land, longest, to_go, places, waiting)
+    invariant is_survey(land, to_go, places) and are_drinks(land, max_stretch, drinks)
+    invariant are_on_the_way(land, max_stretch, to_go, drinks, waiting)
+    invariant follows_routes(land, max_stretch, to_go, places, waiting)
     decreases (room_to_improve(to_go, places), waiting.count())
 
     spec known = places
     spec fringe = waiting
-    proof routes_are_awaited(land, longest, to_go, known, fringe)
+    proof routes_are_awaited(land, max_stretch, to_go, known, fringe)
     var wave = waiting.pop() else panic("there's a route")
     prove every scout in wave.scouts {
-      to_go.get(scout.cell) == wave.to_go and has_come(land, longest, drinks, wave.steps, scout)
+      to_go.get(scout.cell) == wave.to_go and has_come(land, max_stretch, drinks, wave.steps, scout)
     }
 
     wave.scouts = arrive(edit places, wave.scouts)
@@ -50,17 +51,17 @@ fn scout_route(land: Ranch, longest: u64, to_go: Map<Cell, Int>) -> List<Cell> {
         and best_range(known, scout.cell) < best_range(places, scout.cell)
     }
 
-    record_drinks(land, longest, edit wave, edit drinks)
+    record_drinks(land, max_stretch, edit wave, edit drinks)
     prove every scout in wave.scouts { to_go.get(scout.cell) == wave.to_go }
     prove is_survey(land, to_go, places) and is_raised_by(known, places, wave.scouts)
     if wave.scouts.first() is some(scout) {
-      if wave.to_go == 0 { return join_drinks(land, longest, drinks, scout.drink) }
+      if wave.to_go == 0 { return join_drinks(land, max_stretch, drinks, scout.drink) }
       spec others = waiting
-      send_onward(places, longest, wave, edit waiting)
-      proof steps_are_awaited(land, longest, to_go, places, drinks, wave, others, waiting)
+      send_onward(places, max_stretch, wave, edit waiting)
+      proof steps_are_awaited(land, max_stretch, to_go, places, drinks, wave, others, waiting)
     }
 
-    proof wave_keeps_following(land, longest, to_go, known, places, fringe, waiting, wave)
+    proof wave_keeps_following(land, max_stretch, to_go, known, places, fringe, waiting, wave)
   }
 }
 
@@ -87,29 +88,30 @@ fn survey(land: Ranch, to_go: Map<Cell, Int>) -> CellTable<Place> {
 // A scout sets out from each water point of the old paddock that has a way on.
 fn first_scouts(
   land: Ranch,
-  longest: u64,
+  max_stretch: u64,
   to_go: Map<Cell, Int>,
   edit drinks: List<Drink>,
 ) -> Waves {
-  proved require longest > 0, drinks.size == 0
-  claim are_drinks(land, longest, drinks) and are_on_the_way(land, longest, to_go, drinks, result)
+  proved require max_stretch > 0, drinks.size == 0
+  claim are_drinks(land, max_stretch, drinks)
+    and are_on_the_way(land, max_stretch, to_go, drinks, result)
   claim every cell: Cell {
-    if is_start(land, cell) and to_go.has(cell) { is_awaited(to_go, result, cell, 0, longest) }
+    if is_start(land, cell) and to_go.has(cell) { is_awaited(to_go, result, cell, 0, max_stretch) }
   }
 
   var waiting = Waves.new()
   for cell in land.old_paddock {
-    invariant are_drinks(land, longest, drinks)
-    invariant are_on_the_way(land, longest, to_go, drinks, waiting)
+    invariant are_drinks(land, max_stretch, drinks)
+    invariant are_on_the_way(land, max_stretch, to_go, drinks, waiting)
     invariant every each: Cell {
       if is_start(land, each) and to_go.has(each) and not _rest.has(each) {
-        is_awaited(to_go, waiting, each, 0, longest)
+        is_awaited(to_go, waiting, each, 0, max_stretch)
       }
     }
 
     if land.water.has(cell) and to_go.get(cell) is some(left) {
       proof distance.walk_shows(land.walkable, Walk { cells: [cell] }, cell, cell, 0)
-      scout = Scout { cell, range: longest, drink: drinks.size }
+      scout = Scout { cell, range: max_stretch, drink: drinks.size }
       drinks.push(Drink { cell, previous: none, steps: proof_only(0) })
       waiting.push(Wave { steps: 0, to_go: left, scouts: [scout] })
       prove waiting.has(0, left, scout)
@@ -153,15 +155,18 @@ fn arrive(edit places: CellTable<Place>, scouts: [Scout]) -> List<Scout> {
 }
 
 // Records a drink for each scout that's at water. Those are the ones whose range is full.
-fn record_drinks(land: Ranch, longest: u64, edit wave: Wave, edit drinks: List<Drink>) {
-  proved require are_drinks(land, longest, drinks)
-  proved require every scout in wave.scouts { has_come(land, longest, drinks, wave.steps, scout) }
-  claim are_drinks(land, longest, drinks) and extends(old drinks, drinks)
-  claim have_drunk(land, longest, drinks, old wave, wave, wave.scouts.size)
+fn record_drinks(land: Ranch, max_stretch: u64, edit wave: Wave, edit drinks: List<Drink>) {
+  proved require are_drinks(land, max_stretch, drinks)
+  proved require every scout in wave.scouts {
+    has_come(land, max_stretch, drinks, wave.steps, scout)
+  }
+
+  claim are_drinks(land, max_stretch, drinks) and extends(old drinks, drinks)
+  claim have_drunk(land, max_stretch, drinks, old wave, wave, wave.scouts.size)
 
   for at in 0..wave.scouts.size {
     edit scout = wave.scouts[at]
-    if scout.range == longest {
+    if scout.range == max_stretch {
       proof distance.walk_shows(
         land.walkable,
         Walk { cells: [scout.cell] },
@@ -176,7 +181,7 @@ fn record_drinks(land: Ranch, longest: u64, edit wave: Wave, edit drinks: List<D
 }
 
 // Sends each scout on to the cells beside it where it would have more range than any before.
-fn send_onward(places: CellTable<Place>, longest: u64, wave: Wave, edit waiting: Waves) {
+fn send_onward(places: CellTable<Place>, max_stretch: u64, wave: Wave, edit waiting: Waves) {
   proved require wave.steps < 1 << 126, 0 < wave.to_go < 1 << 56
   proved require every scout in wave.scouts {
     is_on_grid(scout.cell) and scout.range > 0 and every cell: Cell {
@@ -186,7 +191,7 @@ fn send_onward(places: CellTable<Place>, longest: u64, wave: Wave, edit waiting:
     }
   }
 
-  claim has_stepped(places, longest, wave, old waiting, waiting)
+  claim has_stepped(places, max_stretch, wave, old waiting, waiting)
   claim never panics
 
   var nearer = List<Scout>(), level = List<Scout>(), farther = List<Scout>()
@@ -194,20 +199,20 @@ fn send_onward(places: CellTable<Place>, longest: u64, wave: Wave, edit waiting:
   for at, scout in wave.scouts {
     invariant every left: Int, next: Scout {
       is_sorted_into(nearer, level, farther, left - wave.to_go, next)
-        == any i in 0..at { is_step(places, longest, wave.scouts[i], left, next) }
+        == any i in 0..at { is_step(places, max_stretch, wave.scouts[i], left, next) }
     }
 
     around = scout.cell.neighbors()
     for side, cell in around {
       invariant every left: Int, next: Scout {
         is_sorted_into(nearer, level, farther, left - wave.to_go, next)
-          == ((any i in 0..at { is_step(places, longest, wave.scouts[i], left, next) })
-            or (is_step(places, longest, scout, left, next)
+          == ((any i in 0..at { is_step(places, max_stretch, wave.scouts[i], left, next) })
+            or (is_step(places, max_stretch, scout, left, next)
               and any i in 0..side { around[i] == next.cell }))
       }
 
       place = places.get(cell) else continue
-      range = if place.is_water { longest } else { scout.range - 1 }
+      range = if place.is_water { max_stretch } else { scout.range - 1 }
       if range <= place.best_range { continue }
       edit onward = if place.to_go < wave.to_go {
         nearer
@@ -227,9 +232,10 @@ fn send_onward(places: CellTable<Place>, longest: u64, wave: Wave, edit waiting:
 }
 
 // Returns the route that ends with a drink, by the shortest way from each drink to the next.
-fn join_drinks(land: Ranch, longest: u64, drinks: [Drink], last: Int) -> List<Cell> {
-  proved require are_drinks(land, longest, drinks), 0 <= last < drinks.size
-  claim leads_to(land, result, drinks[last].cell, longest) and result.size - 1 <= drinks[last].steps
+fn join_drinks(land: Ranch, max_stretch: u64, drinks: [Drink], last: Int) -> List<Cell> {
+  proved require are_drinks(land, max_stretch, drinks), 0 <= last < drinks.size
+  claim leads_to(land, result, drinks[last].cell, max_stretch)
+    and result.size - 1 <= drinks[last].steps
   claim never panics
   claim terminates
 
@@ -244,14 +250,15 @@ fn join_drinks(land: Ranch, longest: u64, drinks: [Drink], last: Int) -> List<Ce
   var route: List<Cell> = [drinks[at].cell]
   loop {
     invariant leads_back(drinks, last, ahead, at)
-    invariant leads_to(land, route, drinks[at].cell, longest) and route.size - 1 <= drinks[at].steps
+    invariant leads_to(land, route, drinks[at].cell, max_stretch)
+      and route.size - 1 <= drinks[at].steps
     decreases ahead.size
 
     next = ahead.pop() else return route
     (from, to) = (drinks[at].cell, drinks[next].cell)
     proof distance.turn_around(land.walkable, to, from, drinks[next].steps - drinks[at].steps)
     stretch = shortest_walk(land.walkable, from, to)
-    proof extend_route(land, route, stretch, from, to, longest)
+    proof extend_route(land, route, stretch, from, to, max_stretch)
     route.extend(stretch[1..])
     at = next
   }

@@ -13,9 +13,9 @@ spec fn is_guide(land: Ranch, to_go: Map<Cell, Int>) -> Bool {
   }
 }
 
-spec fn covers_routes(land: Ranch, to_go: Map<Cell, Int>, longest: Int) -> Bool {
+spec fn covers_routes(land: Ranch, to_go: Map<Cell, Int>, max_stretch: Int) -> Bool {
   every walk: Walk {
-    if is_route(land, walk.cells, longest) {
+    if is_route(land, walk.cells, max_stretch) {
       every at in 0..walk.cells.size { to_go.has(walk.cells[at]) }
     }
   }
@@ -75,17 +75,17 @@ proof fn ranges_improve(cells: [Cell], before: CellTable<Place>, after: CellTabl
 }
 
 // A scout can get from the drink to the cell in one stretch, by the time it's taken these steps.
-spec fn is_hop(land: Ranch, longest: Int, from: Drink, to: Cell, steps: Int) -> Bool {
-  steps - from.steps <= longest and is_within(land.walkable, to, from.cell, steps - from.steps)
+spec fn is_hop(land: Ranch, max_stretch: Int, from: Drink, to: Cell, steps: Int) -> Bool {
+  steps - from.steps <= max_stretch and is_within(land.walkable, to, from.cell, steps - from.steps)
 }
 
 // Each drink is at a start, or a stretch on from an earlier one.
-spec fn are_drinks(land: Ranch, longest: Int, drinks: [Drink]) -> Bool {
+spec fn are_drinks(land: Ranch, max_stretch: Int, drinks: [Drink]) -> Bool {
   every i in 0..drinks.size {
     land.water.has(drinks[i].cell)
       and 0 <= drinks[i].steps <= i * (1 << 64)
       and if drinks[i].previous is some(index) {
-        0 <= index < i and is_hop(land, longest, drinks[index], drinks[i].cell, drinks[i].steps)
+        0 <= index < i and is_hop(land, max_stretch, drinks[index], drinks[i].cell, drinks[i].steps)
       } else {
         is_start(land, drinks[i].cell)
       }
@@ -105,23 +105,24 @@ spec fn leads_back(drinks: [Drink], last: Int, ahead: [Int], at: Int) -> Bool {
 
 // The scout has come from its last drink. At water, its range is full before that drink is
 // recorded.
-spec fn has_come(land: Ranch, longest: Int, drinks: [Drink], steps: Int, scout: Scout) -> Bool {
+spec fn has_come(land: Ranch, max_stretch: Int, drinks: [Drink], steps: Int, scout: Scout) -> Bool {
   0 <= scout.drink < drinks.size
-    and is_hop(land, longest, drinks[scout.drink], scout.cell, steps)
-    and 0 < scout.range <= longest
-    and (scout.range == longest) == land.water.has(scout.cell)
-    and (scout.range == longest or is_up_to_date(longest, drinks, steps, scout))
+    and is_hop(land, max_stretch, drinks[scout.drink], scout.cell, steps)
+    and 0 < scout.range <= max_stretch
+    and (scout.range == max_stretch) == land.water.has(scout.cell)
+    and (scout.range == max_stretch or is_up_to_date(max_stretch, drinks, steps, scout))
 }
 
 // The scout's range is just what its last recorded drink has left it.
-spec fn is_up_to_date(longest: Int, drinks: [Drink], steps: Int, scout: Scout) -> Bool {
-  0 <= scout.drink < drinks.size and scout.range == longest - (steps - drinks[scout.drink].steps)
+spec fn is_up_to_date(max_stretch: Int, drinks: [Drink], steps: Int, scout: Scout) -> Bool {
+  0 <= scout.drink < drinks.size
+    and scout.range == max_stretch - (steps - drinks[scout.drink].steps)
 }
 
 // The wave is as it was, except that the drinks of its first `count` scouts have been recorded.
 spec fn have_drunk(
   land: Ranch,
-  longest: Int,
+  max_stretch: Int,
   drinks: [Drink],
   was: Wave,
   wave: Wave,
@@ -133,21 +134,21 @@ spec fn have_drunk(
     and every i in 0..wave.scouts.size {
       wave.scouts[i].cell == was.scouts[i].cell
         and wave.scouts[i].range == was.scouts[i].range
-        and has_come(land, longest, drinks, wave.steps, wave.scouts[i])
-        and (i >= count or is_up_to_date(longest, drinks, wave.steps, wave.scouts[i]))
+        and has_come(land, max_stretch, drinks, wave.steps, wave.scouts[i])
+        and (i >= count or is_up_to_date(max_stretch, drinks, wave.steps, wave.scouts[i]))
     }
 }
 
 spec fn are_on_the_way(
   land: Ranch,
-  longest: Int,
+  max_stretch: Int,
   to_go: Map<Cell, Int>,
   drinks: [Drink],
   waiting: Waves,
 ) -> Bool {
   every steps: Steps, left: Int, scout: Scout {
     if waiting.has(steps, left, scout) {
-      to_go.get(scout.cell) == left and has_come(land, longest, drinks, steps, scout)
+      to_go.get(scout.cell) == left and has_come(land, max_stretch, drinks, steps, scout)
     }
   }
 }
@@ -168,47 +169,47 @@ spec fn is_awaited(
   }
 }
 
-spec fn range_after_step(land: Ranch, longest: Int, range: Int, to: Cell) -> Int {
-  if land.water.has(to) { longest } else { range - 1 }
+spec fn range_after_step(land: Ranch, max_stretch: Int, range: Int, to: Cell) -> Int {
+  if land.water.has(to) { max_stretch } else { range - 1 }
 }
 
 // The range that a scout would have at this position, if it followed these cells.
-spec fn range_on(land: Ranch, longest: Int, cells: [Cell], at: Int) -> Int {
-  claim result <= longest
+spec fn range_on(land: Ranch, max_stretch: Int, cells: [Cell], at: Int) -> Int {
+  claim result <= max_stretch
   claim every stop in 0..min(at + 1, cells.size) {
-    if land.water.has(cells[stop]) { result >= longest - (at - stop) }
+    if land.water.has(cells[stop]) { result >= max_stretch - (at - stop) }
   }
 
   decreases max(at, 0)
 
-  if not (0 < at < cells.size) { return longest }
-  range_after_step(land, longest, range_on(land, longest, cells, at - 1), cells[at])
+  if not (0 < at < cells.size) { return max_stretch }
+  range_after_step(land, max_stretch, range_on(land, max_stretch, cells, at - 1), cells[at])
 }
 
 // A scout has been to this position of a route, with as much range as the route has there.
 spec fn is_scouted(
   land: Ranch,
-  longest: Int,
+  max_stretch: Int,
   places: CellTable<Place>,
   cells: [Cell],
   at: Int,
 ) -> Bool {
-  0 <= at < cells.size and best_range(places, cells[at]) >= range_on(land, longest, cells, at)
+  0 <= at < cells.size and best_range(places, cells[at]) >= range_on(land, max_stretch, cells, at)
 }
 
 // Wherever a route leaves what's been scouted, a scout is due that has done at least as well.
 spec fn is_followed(
   land: Ranch,
-  longest: Int,
+  max_stretch: Int,
   to_go: Map<Cell, Int>,
   places: CellTable<Place>,
   waiting: Waves,
   cells: [Cell],
 ) -> Bool {
   every at in 0..cells.size {
-    if at == 0 or is_scouted(land, longest, places, cells, at - 1) {
-      is_scouted(land, longest, places, cells, at)
-        or is_awaited(to_go, waiting, cells[at], at, range_on(land, longest, cells, at))
+    if at == 0 or is_scouted(land, max_stretch, places, cells, at - 1) {
+      is_scouted(land, max_stretch, places, cells, at)
+        or is_awaited(to_go, waiting, cells[at], at, range_on(land, max_stretch, cells, at))
     }
   }
 }
@@ -216,7 +217,7 @@ spec fn is_followed(
 // No scout has reached the new paddock's water yet, and every route to it is being followed.
 spec fn follows_routes(
   land: Ranch,
-  longest: Int,
+  max_stretch: Int,
   to_go: Map<Cell, Int>,
   places: CellTable<Place>,
   waiting: Waves,
@@ -225,8 +226,8 @@ spec fn follows_routes(
     if is_end(land, cell) { best_range(places, cell) == 0 }
   })
     and every walk: Walk {
-      if is_route(land, walk.cells, longest) {
-        is_followed(land, longest, to_go, places, waiting, walk.cells)
+      if is_route(land, walk.cells, max_stretch) {
+        is_followed(land, max_stretch, to_go, places, waiting, walk.cells)
       }
     }
 }
@@ -241,50 +242,50 @@ spec fn has_estimate_within(waiting: Waves, estimate: Int) -> Bool {
 // an estimate no higher than the route's is there.
 proof fn scout_is_behind(
   land: Ranch,
-  longest: Int,
+  max_stretch: Int,
   to_go: Map<Cell, Int>,
   places: CellTable<Place>,
   waiting: Waves,
   cells: [Cell],
   at: Int,
 ) {
-  require is_guide(land, to_go), is_route(land, cells, longest), 0 <= at < cells.size
+  require is_guide(land, to_go), is_route(land, cells, max_stretch), 0 <= at < cells.size
   require every i in 0..cells.size { to_go.has(cells[i]) }
-  require is_followed(land, longest, to_go, places, waiting, cells)
-  claim is_scouted(land, longest, places, cells, at)
+  require is_followed(land, max_stretch, to_go, places, waiting, cells)
+  claim is_scouted(land, max_stretch, places, cells, at)
     or has_estimate_within(waiting, at + to_go[cells[at]])
   decreases at
 
   if at > 0 {
-    scout_is_behind(land, longest, to_go, places, waiting, cells, at - 1)
+    scout_is_behind(land, max_stretch, to_go, places, waiting, cells, at - 1)
   }
 }
 
 // No route has fewer steps than the least estimate that's waiting.
 proof fn routes_are_awaited(
   land: Ranch,
-  longest: Int,
+  max_stretch: Int,
   to_go: Map<Cell, Int>,
   places: CellTable<Place>,
   waiting: Waves,
 ) {
-  require longest > 0, is_guide(land, to_go), covers_routes(land, to_go, longest)
-  require follows_routes(land, longest, to_go, places, waiting)
+  require max_stretch > 0, is_guide(land, to_go), covers_routes(land, to_go, max_stretch)
+  require follows_routes(land, max_stretch, to_go, places, waiting)
   claim every walk: Walk {
-    if is_route(land, walk.cells, longest) { has_estimate_within(waiting, walk.cells.size - 1) }
+    if is_route(land, walk.cells, max_stretch) { has_estimate_within(waiting, walk.cells.size - 1) }
   }
 
   prove every walk: Walk {
-    if is_route(land, walk.cells, longest) { has_estimate_within(waiting, walk.cells.size - 1) }
+    if is_route(land, walk.cells, max_stretch) { has_estimate_within(waiting, walk.cells.size - 1) }
   } by {
-    scout_is_behind(land, longest, to_go, places, waiting, walk.cells, walk.cells.size - 1)
+    scout_is_behind(land, max_stretch, to_go, places, waiting, walk.cells, walk.cells.size - 1)
   }
 }
 
 // Each step on from the cell is awaited, unless a scout has been there with as much range.
 spec fn has_gone_on(
   land: Ranch,
-  longest: Int,
+  max_stretch: Int,
   to_go: Map<Cell, Int>,
   places: CellTable<Place>,
   waiting: Waves,
@@ -293,7 +294,7 @@ spec fn has_gone_on(
   range: Int,
 ) -> Bool {
   every next: Cell {
-    left = range_after_step(land, longest, range, next)
+    left = range_after_step(land, max_stretch, range, next)
     if to_go.has(next) and is_beside(cell, next) {
       best_range(places, next) >= left or is_awaited(to_go, waiting, next, steps + 1, left)
     }
@@ -303,7 +304,7 @@ spec fn has_gone_on(
 // `next` is the scout a step on, with `to_go` left, and more range than any that was there before.
 spec fn is_step(
   places: CellTable<Place>,
-  longest: Int,
+  max_stretch: Int,
   scout: Scout,
   to_go: Int,
   next: Scout,
@@ -313,7 +314,7 @@ spec fn is_step(
     and places.get(next.cell) is some(place)
     and place.to_go == to_go
     and place.best_range < next.range
-    and if place.is_water { next.range == longest } else { next.range == scout.range - 1 }
+    and if place.is_water { next.range == max_stretch } else { next.range == scout.range - 1 }
 }
 
 spec fn is_sorted_into(
@@ -331,21 +332,21 @@ spec fn is_sorted_into(
 // The queue has gained just the steps of the wave's scouts.
 spec fn has_stepped(
   places: CellTable<Place>,
-  longest: Int,
+  max_stretch: Int,
   wave: Wave,
   before: Waves,
   after: Waves,
 ) -> Bool {
   every steps: Steps, left: Int, next: Scout {
     is_new = steps == wave.steps + 1
-      and any scout in wave.scouts { is_step(places, longest, scout, left, next) }
+      and any scout in wave.scouts { is_step(places, max_stretch, scout, left, next) }
     after.has(steps, left, next) == (before.has(steps, left, next) or is_new)
   }
 }
 
 proof fn steps_are_awaited(
   land: Ranch,
-  longest: u64,
+  max_stretch: u64,
   to_go: Map<Cell, Int>,
   places: CellTable<Place>,
   drinks: [Drink],
@@ -354,21 +355,21 @@ proof fn steps_are_awaited(
   after: Waves,
 ) {
   require is_guide(land, to_go), is_survey(land, to_go, places), wave.steps < 1 << 126
-  require has_stepped(places, longest, wave, before, after),
-    are_on_the_way(land, longest, to_go, drinks, before)
+  require has_stepped(places, max_stretch, wave, before, after),
+    are_on_the_way(land, max_stretch, to_go, drinks, before)
   require every scout in wave.scouts {
-    has_come(land, longest, drinks, wave.steps, scout)
-      and is_up_to_date(longest, drinks, wave.steps, scout)
+    has_come(land, max_stretch, drinks, wave.steps, scout)
+      and is_up_to_date(max_stretch, drinks, wave.steps, scout)
   }
 
-  claim are_on_the_way(land, longest, to_go, drinks, after)
+  claim are_on_the_way(land, max_stretch, to_go, drinks, after)
   claim every scout in wave.scouts {
-    has_gone_on(land, longest, to_go, places, after, scout.cell, wave.steps, scout.range)
+    has_gone_on(land, max_stretch, to_go, places, after, scout.cell, wave.steps, scout.range)
   }
 
   prove every scout: Scout, left: Int, next: Scout {
-    if wave.scouts.has(scout) and is_step(places, longest, scout, left, next) {
-      has_come(land, longest, drinks, wave.steps + 1, next)
+    if wave.scouts.has(scout) and is_step(places, max_stretch, scout, left, next) {
+      has_come(land, max_stretch, drinks, wave.steps + 1, next)
     }
   } by {
     from = drinks[scout.drink]
@@ -376,12 +377,12 @@ proof fn steps_are_awaited(
   }
 
   prove every scout: Scout, cell: Cell {
-    range = range_after_step(land, longest, scout.range, cell)
+    range = range_after_step(land, max_stretch, scout.range, cell)
     if wave.scouts.has(scout) and to_go.has(cell) and is_beside(scout.cell, cell) {
       best_range(places, cell) >= range or is_awaited(to_go, after, cell, wave.steps + 1, range)
     }
   } by {
-    left = range_after_step(land, longest, scout.range, cell)
+    left = range_after_step(land, max_stretch, scout.range, cell)
     if wave.scouts.has(scout)
         and to_go.has(cell)
         and is_beside(scout.cell, cell)
@@ -396,7 +397,7 @@ proof fn steps_are_awaited(
 // steps than the route has, and nor have the scouts that go on from there.
 proof fn wave_keeps_following(
   land: Ranch,
-  longest: Int,
+  max_stretch: Int,
   to_go: Map<Cell, Int>,
   known: CellTable<Place>,
   now: CellTable<Place>,
@@ -404,8 +405,8 @@ proof fn wave_keeps_following(
   after: Waves,
   wave: Wave,
 ) {
-  require is_guide(land, to_go), covers_routes(land, to_go, longest)
-  require follows_routes(land, longest, to_go, known, before)
+  require is_guide(land, to_go), covers_routes(land, to_go, max_stretch)
+  require follows_routes(land, max_stretch, to_go, known, before)
   require not has_estimate_within(before, wave.steps + wave.to_go - 1)
   require every steps: Steps, left: Int, scout: Scout {
     if before.has(steps, left, scout) {
@@ -419,21 +420,21 @@ proof fn wave_keeps_following(
       or (best > best_range(known, cell)
         and to_go.get(cell) == wave.to_go
         and wave.to_go != 0
-        and has_gone_on(land, longest, to_go, now, after, cell, wave.steps, best))
+        and has_gone_on(land, max_stretch, to_go, now, after, cell, wave.steps, best))
   }
 
-  claim follows_routes(land, longest, to_go, now, after)
+  claim follows_routes(land, max_stretch, to_go, now, after)
 
   prove every walk: Walk {
-    if is_route(land, walk.cells, longest) {
-      is_followed(land, longest, to_go, now, after, walk.cells)
+    if is_route(land, walk.cells, max_stretch) {
+      is_followed(land, max_stretch, to_go, now, after, walk.cells)
     }
   } by {
     prove every at in 0..walk.cells.size {
-      is_scouted(land, longest, known, walk.cells, at)
+      is_scouted(land, max_stretch, known, walk.cells, at)
         or wave.steps + wave.to_go <= at + to_go[walk.cells[at]]
     } by {
-      scout_is_behind(land, longest, to_go, known, before, walk.cells, at)
+      scout_is_behind(land, max_stretch, to_go, known, before, walk.cells, at)
     }
   }
 }
