@@ -118,7 +118,7 @@ pub fn route_steps(map: Str, between: Gaps, max_stretch: Int) -> Int? {
   spots(map, "BX").filter_map(spot => fewest.get(spot)).min()
 }
 
-// The longest stretch of the best route. The paddocks have to be joined.
+// The longest stretch of the wettest route. The paddocks have to be joined.
 pub fn driest_steps(map: Str, between: Gaps) -> Int {
   var max_stretch = 0
   while route_steps(map, between, max_stretch) is none { max_stretch += 1 }

@@ -13,6 +13,7 @@ import ./plan {
 import ./ranch { Ranch }
 import ./refusal { Refusal, applies, can_keep, can_move, paddocks_keep }
 import ./routes { max_stretch_for }
+import ./scouting
 
 // Without this, a lane beside a stream would have a stage for every step.
 const min_steps_per_leg = 5
@@ -93,7 +94,7 @@ fn choose_route(land: Ranch, max_walk: MaxWalk?) -> List<Cell> {
   claim if fails Refusal(reason) { refusal.is_true(land, reason) and applies(reason, max_walk) }
 
   limit = max_walk else return shortest_route(land)
-  routes.shortest_within(land, limit) else fail refusal.explain_dry_route(land)
+  scouting.shortest_within(land, limit) else fail refusal.explain_dry_route(land)
 }
 
 // The move can be made by this route, and it keeps any limit.

@@ -5,7 +5,8 @@ import ./distance { Farthest, farthest, is_farthest, is_watered }
 import ./grid { Cell, can_walk, find_split, is_one_piece, reachable }
 import ./plan { Boundary, MaxWalk, is_safe, keeps_limit }
 import ./ranch { Ranch }
-import ./routes { Stretch, driest_stretch, has_route, is_driest, limit_for, max_stretch_for }
+import ./refusal_search { Stretch, driest_stretch, is_driest }
+import ./routes { has_route, limit_for, max_stretch_for }
 
 pub table Paddock | title: Str        | grass_symbol: Str | water_symbol: Str {
   origin          | "the old paddock" | "a"               | "A"

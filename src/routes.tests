@@ -1,5 +1,9 @@
+// Tests both searches for a route from water to water.
 import ./cells { spot_of }
 import ./model { Spot }
+import ./plan { MaxWalk }
+import ./refusal_search { driest_stretch }
+import ./scouting { shortest_within }
 
 fn steps_within(map: Str, max_walk: MaxWalk) -> Int? {
   (try shortest_within(ranch.parse(map), max_walk)).size - 1

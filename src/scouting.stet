@@ -1,9 +1,54 @@
-// The search for a route with the fewest steps that a limit allows. It's an A* search, in which a
-// scout goes on from a cell only if it has more range left than any that was there before.
+// Finds the route that a plan follows under a limit: one with the fewest steps that it allows. It's
+// an A* search, in which a scout goes on from a cell only if it has more range left than any that
+// was there before.
 //
 // Each water point on a shore can send scouts over all the ground beside it again, so one cell may
 // be visited hundreds of times. That's why a visit hashes nothing, sorts nothing and keeps nothing.
-part of routes
+part scouting_lemmas
+
+import ./cell_table { CellTable }
+import ./distance { is_near, is_watered, is_within, near_water, shortest_walk, steps_to }
+import ./grid { Cell, Walk, can_walk, is_beside, is_on_grid }
+import ./plan { MaxWalk }
+import ./ranch { Ranch }
+import ./routes { has_route, is_end, is_joined, is_route, is_start, leads_to, max_stretch_for }
+import ./waves { Scout, Steps, Wave, Waves }
+
+// It's a route, and no route within the same limit has fewer steps.
+spec fn is_shortest(land: Ranch, cells: [Cell], max_stretch: Int) -> Bool {
+  is_route(land, cells, max_stretch) and every walk: Walk {
+    if is_route(land, walk.cells, max_stretch) { cells.size <= walk.cells.size }
+  }
+}
+
+// Returns a route with the fewest steps, of those that have at most 2N+1 from each water point to
+// the next. It's none if there are no such routes.
+pub fn shortest_within(land: Ranch, max_walk: MaxWalk) -> List<Cell>? {
+  proved require is_joined(land)
+  claim (result is not none) == has_route(land, max_stretch_for(max_walk))
+  claim if result is some(route) { is_shortest(land, route, max_stretch_for(max_walk)) }
+  claim never panics
+  claim terminates
+
+  // There's such a route just if the ground that's near water joins the two paddocks' water.
+  ground = near_water(land.walkable, land.water, max_walk)
+  ends = land.new_paddock.intersection(land.water)
+  to_go = steps_to(ground, ends)
+  proof near_ground_joins(land, ground, max_walk)
+  if not land.old_paddock.any(cell => land.water.has(cell) and to_go.has(cell)) { return none }
+
+  prove has_route(land, max_stretch_for(max_walk))
+  prove every walk: Walk {
+    if is_route(land, walk.cells, max_stretch_for(max_walk)) {
+      every at in 0..walk.cells.size { to_go.has(walk.cells[at]) }
+    }
+  } by {
+    route_keeps_to(land, ground, max_walk, walk.cells)
+  }
+
+  prove is_guide(land, to_go)
+  scout_route(land, 2 * u64(max_walk) + 1, to_go)
+}
 
 data Place {
   to_go: Int,
@@ -258,7 +303,7 @@ fn join_drinks(land: Ranch, max_stretch: u64, drinks: [Drink], last: Int) -> Lis
     (from, to) = (drinks[at].cell, drinks[next].cell)
     proof distance.turn_around(land.walkable, to, from, drinks[next].steps - drinks[at].steps)
     stretch = shortest_walk(land.walkable, from, to)
-    proof extend_route(land, route, stretch, from, to, max_stretch)
+    proof routes.extend_route(land, route, stretch, from, to, max_stretch)
     route.extend(stretch[1..])
     at = next
   }

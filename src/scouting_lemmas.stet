@@ -1,5 +1,55 @@
 // The terms that `scout_route` uses in its invariants, and why its route has the fewest steps.
-part of routes
+part of scouting
+
+proof fn near_ground_joins(land: Ranch, ground: Set<Cell>, limit: Int) {
+  require every cell: Cell {
+    ground.has(cell) == is_near(land.walkable, land.water, cell, limit)
+  }
+
+  require every cell in ground { land.walkable.has(cell) },
+    is_watered(ground, land.water, limit),
+    limit >= 0
+  claim has_route(land, max_stretch_for(limit)) == any from: Cell, to: Cell {
+    is_start(land, from) and is_end(land, to) and can_walk(ground, from, to)
+  }
+
+  prove every from: Cell, to: Cell {
+    if is_start(land, from) and is_end(land, to) and can_walk(ground, from, to) {
+      has_route(land, max_stretch_for(limit))
+    }
+  } by {
+    routes.set_out(land, from, max_stretch_for(limit))
+    routes.cross(land, ground, from, to, limit)
+  }
+
+  prove every walk: Walk {
+    if is_route(land, walk.cells, max_stretch_for(limit)) {
+      can_walk(ground, walk.cells[0], walk.cells[walk.cells.size - 1])
+    }
+  } by {
+    route_keeps_to(land, ground, limit, walk.cells)
+  }
+}
+
+// From any cell of a route, the rest of it is all on ground that's near water.
+proof fn route_keeps_to(land: Ranch, ground: Set<Cell>, limit: Int, cells: [Cell]) {
+  require every cell: Cell {
+    ground.has(cell) == is_near(land.walkable, land.water, cell, limit)
+  }
+
+  require is_route(land, cells, max_stretch_for(limit)), limit >= 0
+
+  spec last = cells.size - 1
+  claim every at in 0..cells.size { can_walk(ground, cells[at], cells[last]) }
+
+  prove every at in 0..cells.size { ground.has(cells[at]) } by {
+    routes.route_is_near_water(land, cells, 0, last, land.walkable, limit, at)
+  }
+
+  prove every at in 0..cells.size { can_walk(ground, cells[at], cells[last]) } by {
+    distance.cut_out_walk(ground, cells, cells[0], cells[last], at, last)
+  }
+}
 
 // The counts are 0 at just the new paddock's water, and a step changes them by at most 1.
 spec fn is_guide(land: Ranch, to_go: Map<Cell, Int>) -> Bool {

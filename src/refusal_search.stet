@@ -1,6 +1,86 @@
-// The search for the route that a refusal describes, whose longest stretch is as short as can be.
-// It visits a cell again only if it gets there with fewer dry steps.
-part of routes
+// Finds the stretch that a refusal names, and that sets the smallest limit. It's the driest stretch
+// of the wettest route, which the refusal calls "the best route". No plan follows that route.
+part refusal_search_lemmas
+
+import ./grid { Cell, Walk, is_beside, is_walk }
+import ./plan { MaxWalk }
+import ./ranch { Ranch }
+import ./routes {
+  drank_within, has_route, is_end, is_joined, is_route, is_start, leads_to, limit_for,
+  max_stretch_for,
+}
+
+pub data Stretch { from: Cell, to: Cell, steps: Int }
+
+spec fn is_stretch_at(land: Ranch, cells: [Cell], start: Int, stretch: Stretch) -> Bool {
+  end = start + stretch.steps
+  0 <= start <= end < cells.size
+    and cells[start] == stretch.from
+    and cells[end] == stretch.to
+    and land.water.has(stretch.from)
+    and land.water.has(stretch.to)
+    and every i in start + 1..end { not land.water.has(cells[i]) }
+}
+
+spec fn is_longest_of(land: Ranch, cells: [Cell], stretch: Stretch) -> Bool {
+  is_route(land, cells, stretch.steps)
+    and any start in 0..cells.size { is_stretch_at(land, cells, start, stretch) }
+}
+
+// It's the longest stretch of some route, and no route does better, unless it's a single step.
+pub spec fn is_driest(land: Ranch, stretch: Stretch) -> Bool {
+  (any walk: Walk { is_longest_of(land, walk.cells, stretch) })
+    and (stretch.steps <= 1 or not has_route(land, stretch.steps - 1))
+}
+
+// Returns the longest stretch of a wettest route.
+pub fn driest_stretch(land: Ranch) -> Stretch {
+  proved require is_joined(land)
+  claim is_driest(land, result)
+  claim every limit: MaxWalk {
+    has_route(land, max_stretch_for(limit)) == (limit_for(result.steps) <= limit)
+  }
+
+  claim never panics
+  claim terminates
+
+  route = wettest_route(land)
+  stretch = longest_stretch(land, route)
+  proof wettest_has_driest(land, Walk { cells: route }, stretch)
+  stretch
+}
+
+// Returns the first, if several tie. On the wettest route, that one leaves the water
+// that shorter stretches can reach, so a trough there would help.
+fn longest_stretch(land: Ranch, route: [Cell]) -> Stretch {
+  proved require any max_stretch: Int { is_route(land, route, max_stretch) }
+  claim is_longest_of(land, route, result)
+
+  var driest = Stretch { from: route[0], to: route[0], steps: 0 }, start = 0
+  spec var driest_at = 0
+  for at, cell in route {
+    invariant 0 <= start <= max(at - 1, 0) and land.water.has(route[start])
+    invariant every i in start + 1..at { not land.water.has(route[i]) }
+    invariant is_stretch_at(land, route, driest_at, driest)
+    invariant every i in 1..start + 1 { drank_within(land, route, i, driest.steps) }
+
+    if land.water.has(cell) {
+      if at - start > driest.steps {
+        driest = Stretch { from: route[start], to: cell, steps: at - start }
+        spec driest_at = start
+      }
+
+      start = at
+    }
+  }
+
+  driest
+}
+
+// No route has shorter stretches, unless this one's are single steps.
+spec fn is_wettest(land: Ranch, route: [Cell], max_stretch: Int) -> Bool {
+  is_route(land, route, max_stretch) and (max_stretch <= 1 or not has_route(land, max_stretch - 1))
+}
 
 // The end of a route that has set out from the old paddock's water.
 data Visit {
@@ -10,14 +90,10 @@ data Visit {
   previous: Int?,  // Where the visit before is, in the list of those that were made.
 }
 
-// No route has shorter stretches, unless this one's are single steps.
-spec fn is_best(land: Ranch, route: [Cell], max_stretch: Int) -> Bool {
-  is_route(land, route, max_stretch) and (max_stretch <= 1 or not has_route(land, max_stretch - 1))
-}
-
+// It visits a cell again only if it gets there with fewer dry steps.
 fn wettest_route(land: Ranch) -> List<Cell> {
   proved require is_joined(land)
-  claim any max_stretch: Int { is_best(land, result, max_stretch) }
+  claim any max_stretch: Int { is_wettest(land, result, max_stretch) }
   claim never panics
   claim terminates
 
@@ -150,6 +226,9 @@ fn retrace(made: [Visit]) -> List<Cell> {
 type Queue { heap: Heap<Visit> = Heap() }
   claim is_heap(@heap.items(), (a, b) => is_before(a, b))
 
+// The fewest dry steps go first, so the first route to arrive is a wettest one. Breaking ties by
+// `steps` isn't needed for that. It favors a direct route among those that are as wet, and so it
+// decides which of several equal stretches a refusal names, which the tests' recordings hold fixed.
 fn is_before(a: Visit, b: Visit) -> Bool { (a.dry_steps, a.steps) < (b.dry_steps, b.steps) }
 
 fn Queue.push(edit self, visit: Visit) {
