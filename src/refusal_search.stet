@@ -85,12 +85,12 @@ spec fn is_wettest(land: Ranch, route: [Cell], max_stretch: Int) -> Bool {
 // The end of a route that has set out from the old paddock's water.
 data Visit {
   cell: Cell,
-  dry_steps: Int,  // The steps since the route last left water.
+  thirst_on_arrival: Int,  // The steps since it last drank, even if there's water here.
   steps: Int,
   previous: Int?,  // Where the visit before is, in the list of those that were made.
 }
 
-// It visits a cell again only if it gets there with fewer dry steps.
+// It visits a cell again only if it gets there with less thirst.
 fn wettest_route(land: Ranch) -> List<Cell> {
   proved require is_joined(land)
   claim any max_stretch: Int { is_wettest(land, result, max_stretch) }
@@ -103,7 +103,7 @@ fn wettest_route(land: Ranch) -> List<Cell> {
     invariant every visit in waiting.heap.items() { follows(land, made, made.size, visit) }
     invariant is_fringe(land, least_thirst, waiting.heap.items())
     invariant 0 <= max_stretch <= made.size
-      and every i in 0..made.size { made[i].dry_steps <= max_stretch }
+      and every i in 0..made.size { made[i].thirst_on_arrival <= max_stretch }
     invariant max_stretch <= 1 or not has_route(land, max_stretch - 1)
     decreases (
       land.walkable.size - least_thirst.size,
@@ -117,17 +117,17 @@ fn wettest_route(land: Ranch) -> List<Cell> {
     proof fringe_is_not_empty(land, known, fringe)
     visit = waiting.pop() else panic("a move with no route is refused")
     prove follows(land, made, made.size, visit)
-    thirst = thirst_at(land, visit)
+    thirst = thirst_on_leaving(land, visit)
     if is_matched(least_thirst, visit.cell, thirst) {
       proof skip_keeps_fringe(land, known, fringe, waiting.heap.items(), visit)
       continue
     }
 
-    prove if visit.dry_steps > 1 { not has_route(land, visit.dry_steps - 1) } by {
-      fringe_blocks_routes(land, known, fringe, visit.dry_steps - 1)
+    prove if visit.thirst_on_arrival > 1 { not has_route(land, visit.thirst_on_arrival - 1) } by {
+      fringe_blocks_routes(land, known, fringe, visit.thirst_on_arrival - 1)
     }
 
-    spec max_stretch = max(max_stretch, visit.dry_steps)
+    spec max_stretch = max(max_stretch, visit.thirst_on_arrival)
     spec earlier = made
     least_thirst[visit.cell] = thirst
     made.push(visit)
@@ -158,7 +158,7 @@ fn starts(land: Ranch) -> Queue {
     }
 
     if land.water.has(cell) {
-      waiting.push(Visit { cell, dry_steps: 0, steps: 0, previous: none })
+      waiting.push(Visit { cell, thirst_on_arrival: 0, steps: 0, previous: none })
     }
   }
 
@@ -172,29 +172,27 @@ fn Queue.branch_out(edit self, land: Ranch, made: [Visit], least_thirst: Map<Cel
   spec last = made[made.size - 1]
   claim every visit in @heap.items() { follows(land, made, made.size, visit) }
   claim every visit in (old @heap).items() { @heap.items().has(visit) }
-  claim is_branched(land, least_thirst, @heap.items(), last.cell, thirst_at(land, last))
+  claim is_branched(land, least_thirst, @heap.items(), last.cell, thirst_on_leaving(land, last))
   claim never panics
   claim terminates
 
   previous = made.size - 1
-  (dry_steps, steps) = (thirst_at(land, made[previous]) + 1, made[previous].steps + 1)
+  (thirst, steps) = (thirst_on_leaving(land, made[previous]) + 1, made[previous].steps + 1)
   around = made[previous].cell.neighbors()
   for at, cell in around {
     invariant every i in 0..at {
-      if land.walkable.has(around[i]) {
-        is_covered(least_thirst, @heap.items(), around[i], dry_steps)
-      }
+      if land.walkable.has(around[i]) { is_covered(least_thirst, @heap.items(), around[i], thirst) }
     }
 
-    if not is_matched(least_thirst, cell, dry_steps) and land.walkable.has(cell) {
-      @push(Visit { cell, dry_steps, steps, previous })
+    if not is_matched(least_thirst, cell, thirst) and land.walkable.has(cell) {
+      @push(Visit { cell, thirst_on_arrival: thirst, steps, previous })
     }
   }
 }
 
-// The dry steps that a route carries on with, once it has drunk any water that's there.
-fn thirst_at(land: Ranch, visit: Visit) -> Int {
-  if land.water.has(visit.cell) { 0 } else { visit.dry_steps }
+// The route's thirst once it has drunk any water that's there, which is what a Scout counts too.
+fn thirst_on_leaving(land: Ranch, visit: Visit) -> Int {
+  if land.water.has(visit.cell) { 0 } else { visit.thirst_on_arrival }
 }
 
 fn is_matched(least_thirst: Map<Cell, Int>, cell: Cell, thirst: Int) -> Bool {
@@ -226,10 +224,12 @@ fn retrace(made: [Visit]) -> List<Cell> {
 type Queue { heap: Heap<Visit> = Heap() }
   claim is_heap(@heap.items(), (a, b) => is_before(a, b))
 
-// The fewest dry steps go first, so the first route to arrive is a wettest one. Breaking ties by
-// `steps` isn't needed for that. It favors a direct route among those that are as wet, and so it
+// The least thirsty visit goes first, so the first route to arrive is a wettest one. Breaking ties
+// by `steps` isn't needed for that. It favors a direct route among those that are as wet, and so it
 // decides which of several equal stretches a refusal names, which the tests' recordings hold fixed.
-fn is_before(a: Visit, b: Visit) -> Bool { (a.dry_steps, a.steps) < (b.dry_steps, b.steps) }
+fn is_before(a: Visit, b: Visit) -> Bool {
+  (a.thirst_on_arrival, a.steps) < (b.thirst_on_arrival, b.steps)
+}
 
 fn Queue.push(edit self, visit: Visit) {
   claim @heap.items().has(visit)

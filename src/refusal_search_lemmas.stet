@@ -44,11 +44,11 @@ proof fn wettest_has_driest(land: Ranch, route: Walk, stretch: Stretch) {
 // The visit is a start, or one step on from one of the first `count` visits that were made.
 spec fn follows(land: Ranch, made: [Visit], count: Int, visit: Visit) -> Bool {
   land.walkable.has(visit.cell)
-    and 0 <= visit.dry_steps <= visit.steps <= count <= made.size
+    and 0 <= visit.thirst_on_arrival <= visit.steps <= count <= made.size
     and if visit.previous is some(index) {
       0 <= index < count
         and is_beside(made[index].cell, visit.cell)
-        and visit.dry_steps == thirst_at(land, made[index]) + 1
+        and visit.thirst_on_arrival == thirst_on_leaving(land, made[index]) + 1
     } else {
       is_start(land, visit.cell)
     }
@@ -81,10 +81,10 @@ spec fn route_to(made: [Visit], at: Int) -> [Cell] {
 
 proof fn trail_leads_to(land: Ranch, made: [Visit], at: Int, max_stretch: Int) {
   require is_trail(land, made), 0 <= at < made.size
-  require every i in 0..made.size { made[i].dry_steps <= max_stretch }
+  require every i in 0..made.size { made[i].thirst_on_arrival <= max_stretch }
 
   spec cells = route_to(made, at)
-  spec drank_at = cells.size - 1 - thirst_at(land, made[at])
+  spec drank_at = cells.size - 1 - thirst_on_leaving(land, made[at])
   claim leads_to(land, cells, made[at].cell, max_stretch)
   claim 0 <= drank_at < cells.size and land.water.has(cells[drank_at])
 
@@ -93,13 +93,13 @@ proof fn trail_leads_to(land: Ranch, made: [Visit], at: Int, max_stretch: Int) {
   if made[at].previous is some(index) { trail_leads_to(land, made, index, max_stretch) }
 }
 
-spec fn is_waiting(waiting: [Visit], cell: Cell, dry_steps: Int) -> Bool {
-  any visit in waiting { visit.cell == cell and visit.dry_steps <= dry_steps }
+spec fn is_waiting(waiting: [Visit], cell: Cell, thirst: Int) -> Bool {
+  any visit in waiting { visit.cell == cell and visit.thirst_on_arrival <= thirst }
 }
 
-// The search has been to the cell with no more dry steps than this, or is going to.
-spec fn is_covered(known: Map<Cell, Int>, waiting: [Visit], cell: Cell, dry_steps: Int) -> Bool {
-  (known.has(cell) and known[cell] <= dry_steps) or is_waiting(waiting, cell, dry_steps)
+// The search has been to the cell with no more thirst than this, or is going to.
+spec fn is_covered(known: Map<Cell, Int>, waiting: [Visit], cell: Cell, thirst: Int) -> Bool {
+  (known.has(cell) and known[cell] <= thirst) or is_waiting(waiting, cell, thirst)
 }
 
 spec fn is_branched(
@@ -138,7 +138,7 @@ proof fn skip_keeps_fringe(
   visit: Visit,
 ) {
   require is_fringe(land, known, before), every each in before { each == visit or after.has(each) }
-  require known.has(visit.cell), known[visit.cell] <= visit.dry_steps
+  require known.has(visit.cell), known[visit.cell] <= visit.thirst_on_arrival
   claim is_fringe(land, known, after)
 }
 
@@ -151,11 +151,11 @@ proof fn visit_keeps_fringe(
   after: [Visit],
   visit: Visit,
 ) {
-  spec thirst = thirst_at(land, visit)
+  spec thirst = thirst_on_leaving(land, visit)
 
   require is_fringe(land, known, before), every each in before { each == visit or others.has(each) }
   require every each in others { after.has(each) }
-  require land.walkable.has(visit.cell), not is_end(land, visit.cell), visit.dry_steps >= 0
+  require land.walkable.has(visit.cell), not is_end(land, visit.cell), visit.thirst_on_arrival >= 0
   require not is_matched(known, visit.cell, thirst), now.get(visit.cell) == thirst
   require every cell: Cell { cell == visit.cell or now.get(cell) == known.get(cell) }
   require is_branched(land, now, after, visit.cell, thirst)
@@ -165,7 +165,7 @@ proof fn visit_keeps_fringe(
   prove every cell, least in known { is_branched(land, now, after, cell, least) }
 }
 
-// Every route leaves the known cells by a visit that's waiting, with no more dry steps than its
+// Every route leaves the known cells by a visit that's waiting, with no more thirst than its
 // own.
 proof fn route_meets_fringe(
   land: Ranch,
@@ -175,7 +175,7 @@ proof fn route_meets_fringe(
   max_stretch: Int,
 ) {
   require is_fringe(land, known, waiting), max_stretch >= 0
-  require every visit in waiting { visit.dry_steps > max_stretch }
+  require every visit in waiting { visit.thirst_on_arrival > max_stretch }
   claim not is_route(land, cells, max_stretch)
 
   if is_route(land, cells, max_stretch) {
@@ -192,7 +192,7 @@ proof fn stays_known(
   at: Int,
 ) {
   require is_fringe(land, known, waiting), is_route(land, cells, max_stretch), max_stretch >= 0
-  require every visit in waiting { visit.dry_steps > max_stretch }, 0 <= at < cells.size
+  require every visit in waiting { visit.thirst_on_arrival > max_stretch }, 0 <= at < cells.size
   claim known.has(cells[at]) and every stop in 0..at + 1 {
     if land.water.has(cells[stop]) { known[cells[at]] <= at - stop }
   }
@@ -214,7 +214,7 @@ proof fn fringe_blocks_routes(
   max_stretch: Int,
 ) {
   require is_fringe(land, known, waiting), max_stretch >= 0
-  require every visit in waiting { visit.dry_steps > max_stretch }
+  require every visit in waiting { visit.thirst_on_arrival > max_stretch }
   claim not has_route(land, max_stretch)
 
   prove every walk: Walk { not is_route(land, walk.cells, max_stretch) } by {

@@ -1,6 +1,6 @@
 // Finds the route that a plan follows under a limit: one with the fewest steps that it allows. It's
-// an A* search, in which a scout goes on from a cell only if it has more range left than any that
-// was there before.
+// an A* search, in which a scout goes on from a cell only if it has less thirst than any that was
+// there before.
 //
 // Each water point on a shore can send scouts over all the ground beside it again, so one cell may
 // be visited hundreds of times. That's why a visit hashes nothing, sorts nothing and keeps nothing.
@@ -53,7 +53,7 @@ pub fn shortest_within(land: Ranch, max_walk: MaxWalk) -> List<Cell>? {
 data Place {
   to_go: Int,
   is_water: Bool,
-  best_range: u64 = 0,  // The most that a scout has had here.
+  least_thirst: u64,  // Until a scout comes, it's `max_stretch`, which is too much to go on with.
 }
 
 // Only the first scout to reach a water point drinks there.
@@ -72,10 +72,10 @@ fn scout_route(land: Ranch, max_stretch: u64, to_go: Map<Cell, Int>) -> List<Cel
   claim never panics
   claim terminates
 
-  var places = survey(land, to_go), drinks = List<Drink>()
+  var places = survey(land, max_stretch, to_go), drinks = List<Drink>()
   var waiting = first_scouts(land, max_stretch, to_go, edit drinks)
   loop {
-    invariant is_survey(land, to_go, places) and are_drinks(land, max_stretch, drinks)
+    invariant is_survey(land, max_stretch, to_go, places) and are_drinks(land, max_stretch, drinks)
     invariant are_on_the_way(land, max_stretch, to_go, drinks, waiting)
     invariant follows_routes(land, max_stretch, to_go, places, waiting)
     decreases (room_to_improve(to_go, places), waiting.count())
@@ -89,20 +89,20 @@ fn scout_route(land: Ranch, max_stretch: u64, to_go: Map<Cell, Int>) -> List<Cel
     }
 
     wave.scouts = arrive(edit places, wave.scouts)
-    proof ranges_improve(to_go.keys(), known, places)
+    proof thirsts_fall(to_go.keys(), known, places)
     prove every scout in wave.scouts { to_go.get(scout.cell) == wave.to_go }
     prove if wave.scouts.first() is some(scout) {
       to_go.keys().has(scout.cell)
-        and best_range(known, scout.cell) < best_range(places, scout.cell)
+        and least_thirst(places, scout.cell) < least_thirst(known, scout.cell)
     }
 
     record_drinks(land, max_stretch, edit wave, edit drinks)
     prove every scout in wave.scouts { to_go.get(scout.cell) == wave.to_go }
-    prove is_survey(land, to_go, places) and is_raised_by(known, places, wave.scouts)
+    prove is_survey(land, max_stretch, to_go, places) and is_lowered_by(known, places, wave.scouts)
     if wave.scouts.first() is some(scout) {
       if wave.to_go == 0 { return join_drinks(land, max_stretch, drinks, scout.drink) }
       spec others = waiting
-      send_onward(places, max_stretch, wave, edit waiting)
+      send_onward(places, wave, edit waiting)
       proof steps_are_awaited(land, max_stretch, to_go, places, drinks, wave, others, waiting)
     }
 
@@ -110,21 +110,27 @@ fn scout_route(land: Ranch, max_stretch: u64, to_go: Map<Cell, Int>) -> List<Cel
   }
 }
 
-fn survey(land: Ranch, to_go: Map<Cell, Int>) -> CellTable<Place> {
+fn survey(land: Ranch, max_stretch: u64, to_go: Map<Cell, Int>) -> CellTable<Place> {
   proved require is_guide(land, to_go)
-  claim is_survey(land, to_go, result) and every cell: Cell { best_range(result, cell) == 0 }
+  claim is_survey(land, max_stretch, to_go, result)
+  claim every cell: Cell { least_thirst(result, cell) >= max_stretch }
 
   var places = CellTable.new<Place>()
   for cell, left in to_go {
     invariant every each: Cell {
       if to_go.has(each) and not _rest.has(each) {
-        places.get(each) == Place { to_go: to_go[each], is_water: land.water.has(each) }
+        places.get(each)
+          == Place { to_go: to_go[each], is_water: land.water.has(each), least_thirst: max_stretch }
       } else {
         places.get(each) is none
       }
     }
 
-    places.put(cell, Place { to_go: left, is_water: land.water.has(cell) })
+    places.put(cell, Place {
+      to_go: left,
+      is_water: land.water.has(cell),
+      least_thirst: max_stretch,
+    })
   }
 
   places
@@ -141,7 +147,7 @@ fn first_scouts(
   claim are_drinks(land, max_stretch, drinks)
     and are_on_the_way(land, max_stretch, to_go, drinks, result)
   claim every cell: Cell {
-    if is_start(land, cell) and to_go.has(cell) { is_awaited(to_go, result, cell, 0, max_stretch) }
+    if is_start(land, cell) and to_go.has(cell) { is_awaited(to_go, result, cell, 0, 0) }
   }
 
   var waiting = Waves.new()
@@ -150,13 +156,13 @@ fn first_scouts(
     invariant are_on_the_way(land, max_stretch, to_go, drinks, waiting)
     invariant every each: Cell {
       if is_start(land, each) and to_go.has(each) and not _rest.has(each) {
-        is_awaited(to_go, waiting, each, 0, max_stretch)
+        is_awaited(to_go, waiting, each, 0, 0)
       }
     }
 
     if land.water.has(cell) and to_go.get(cell) is some(left) {
       proof distance.walk_shows(land.walkable, Walk { cells: [cell] }, cell, cell, 0)
-      scout = Scout { cell, range: max_stretch, drink: drinks.size }
+      scout = Scout { cell, thirst: 0, drink: drinks.size }
       drinks.push(Drink { cell, previous: none, steps: proof_only(0) })
       waiting.push(Wave { steps: 0, to_go: left, scouts: [scout] })
       prove waiting.has(0, left, scout)
@@ -166,40 +172,41 @@ fn first_scouts(
   waiting
 }
 
-// Returns the scouts that have more range than any before them, and of those the best at each cell.
+// Returns the scouts that have less thirst than any before them, and of those the best at each
+// cell.
 fn arrive(edit places: CellTable<Place>, scouts: [Scout]) -> List<Scout> {
   proved require every scout in scouts {
     is_on_grid(scout.cell) and places.get(scout.cell) is not none
   }
 
   claim is_same_ground(old places, places)
-  claim every scout in scouts { best_range(places, scout.cell) >= scout.range }
+  claim every scout in scouts { least_thirst(places, scout.cell) <= scout.thirst }
   claim every scout in result {
-    scouts.has(scout) and scout.range > best_range(old places, scout.cell)
+    scouts.has(scout) and scout.thirst < least_thirst(old places, scout.cell)
   }
 
-  claim is_raised_by(old places, places, result)
+  claim is_lowered_by(old places, places, result)
 
   var leaders = List<Scout>()
   leaders.reserve(scouts.size)
   for scout in scouts {
-    invariant is_same_ground(old places, places) and is_raised_by(old places, places, leaders)
+    invariant is_same_ground(old places, places) and is_lowered_by(old places, places, leaders)
     invariant every each in leaders {
-      scouts.has(each) and each.range > best_range(old places, each.cell)
+      scouts.has(each) and each.thirst < least_thirst(old places, each.cell)
     }
 
     place = places.get(scout.cell) else panic("scouts keep to the surveyed ground")
-    if scout.range > place.best_range {
-      places.put(scout.cell, Place { ..place, best_range: scout.range })
+    if scout.thirst < place.least_thirst {
+      places.put(scout.cell, Place { ..place, least_thirst: scout.thirst })
       leaders.push(scout)
     }
   }
 
-  leaders.retain(scout => places.get(scout.cell)?.best_range == scout.range)
+  leaders.retain(scout => places.get(scout.cell)?.least_thirst == scout.thirst)
   leaders
 }
 
-// Records a drink for each scout that's at water. Those are the ones whose range is full.
+// Records a drink for each scout that's at water.
 fn record_drinks(land: Ranch, max_stretch: u64, edit wave: Wave, edit drinks: List<Drink>) {
   proved require are_drinks(land, max_stretch, drinks)
   proved require every scout in wave.scouts {
@@ -211,7 +218,7 @@ fn record_drinks(land: Ranch, max_stretch: u64, edit wave: Wave, edit drinks: Li
 
   for at in 0..wave.scouts.size {
     edit scout = wave.scouts[at]
-    if scout.range == max_stretch {
+    if scout.thirst == 0 {
       proof distance.walk_shows(
         land.walkable,
         Walk { cells: [scout.cell] },
@@ -225,18 +232,18 @@ fn record_drinks(land: Ranch, max_stretch: u64, edit wave: Wave, edit drinks: Li
   }
 }
 
-// Sends each scout on to the cells beside it where it would have more range than any before.
-fn send_onward(places: CellTable<Place>, max_stretch: u64, wave: Wave, edit waiting: Waves) {
+// Sends each scout on to the cells beside it where it would have less thirst than any before.
+fn send_onward(places: CellTable<Place>, wave: Wave, edit waiting: Waves) {
   proved require wave.steps < 1 << 126, 0 < wave.to_go < 1 << 56
   proved require every scout in wave.scouts {
-    is_on_grid(scout.cell) and scout.range > 0 and every cell: Cell {
+    is_on_grid(scout.cell) and scout.thirst < u64.max_value() and every cell: Cell {
       if is_beside(scout.cell, cell) and places.get(cell) is some(place) {
         wave.to_go - 1 <= place.to_go <= wave.to_go + 1
       }
     }
   }
 
-  claim has_stepped(places, max_stretch, wave, old waiting, waiting)
+  claim has_stepped(places, wave, old waiting, waiting)
   claim never panics
 
   var nearer = List<Scout>(), level = List<Scout>(), farther = List<Scout>()
@@ -244,21 +251,20 @@ fn send_onward(places: CellTable<Place>, max_stretch: u64, wave: Wave, edit wait
   for at, scout in wave.scouts {
     invariant every left: Int, next: Scout {
       is_sorted_into(nearer, level, farther, left - wave.to_go, next)
-        == any i in 0..at { is_step(places, max_stretch, wave.scouts[i], left, next) }
+        == any i in 0..at { is_step(places, wave.scouts[i], left, next) }
     }
 
     around = scout.cell.neighbors()
     for side, cell in around {
       invariant every left: Int, next: Scout {
         is_sorted_into(nearer, level, farther, left - wave.to_go, next)
-          == ((any i in 0..at { is_step(places, max_stretch, wave.scouts[i], left, next) })
-            or (is_step(places, max_stretch, scout, left, next)
-              and any i in 0..side { around[i] == next.cell }))
+          == ((any i in 0..at { is_step(places, wave.scouts[i], left, next) })
+            or (is_step(places, scout, left, next) and any i in 0..side { around[i] == next.cell }))
       }
 
       place = places.get(cell) else continue
-      range = if place.is_water { max_stretch } else { scout.range - 1 }
-      if range <= place.best_range { continue }
+      thirst = if place.is_water { 0 } else { scout.thirst + 1 }
+      if thirst >= place.least_thirst { continue }
       edit onward = if place.to_go < wave.to_go {
         nearer
       } else if place.to_go == wave.to_go {
@@ -267,7 +273,7 @@ fn send_onward(places: CellTable<Place>, max_stretch: u64, wave: Wave, edit wait
         farther
       }
 
-      onward.push(Scout { ..scout, cell, range })
+      onward.push(Scout { ..scout, cell, thirst })
     }
   }
 

@@ -71,10 +71,17 @@ spec fn covers_routes(land: Ranch, to_go: Map<Cell, Int>, max_stretch: Int) -> B
   }
 }
 
-spec fn is_survey(land: Ranch, to_go: Map<Cell, Int>, places: CellTable<Place>) -> Bool {
+spec fn is_survey(
+  land: Ranch,
+  max_stretch: Int,
+  to_go: Map<Cell, Int>,
+  places: CellTable<Place>,
+) -> Bool {
   every cell: Cell {
     if places.get(cell) is some(place) {
-      to_go.get(cell) == place.to_go and place.is_water == land.water.has(cell)
+      to_go.get(cell) == place.to_go
+        and place.is_water == land.water.has(cell)
+        and place.least_thirst <= max_stretch
     } else {
       not to_go.has(cell)
     }
@@ -88,40 +95,41 @@ spec fn is_same_ground(before: CellTable<Place>, after: CellTable<Place>) -> Boo
   }
 }
 
-spec fn best_range(places: CellTable<Place>, cell: Cell) -> Int {
-  if places.get(cell) is some(place) { place.best_range } else { 0 }
+// Off the surveyed ground, it's more than any scout can have.
+spec fn least_thirst(places: CellTable<Place>, cell: Cell) -> Int {
+  if places.get(cell) is some(place) { place.least_thirst } else { 1 << 64 }
 }
 
-// Each cell's best range is as it was, or has grown to that of one of these scouts.
-spec fn is_raised_by(before: CellTable<Place>, after: CellTable<Place>, scouts: [Scout]) -> Bool {
+// Each cell's least thirst is as it was, or has fallen to that of one of these scouts.
+spec fn is_lowered_by(before: CellTable<Place>, after: CellTable<Place>, scouts: [Scout]) -> Bool {
   every cell: Cell {
-    best = best_range(after, cell)
-    best == best_range(before, cell)
-      or (best > best_range(before, cell) and has_scout(scouts, cell, best))
+    least = least_thirst(after, cell)
+    least == least_thirst(before, cell)
+      or (least < least_thirst(before, cell) and has_scout(scouts, cell, least))
   }
 }
 
-spec fn has_scout(scouts: [Scout], cell: Cell, range: Int) -> Bool {
-  any scout in scouts { scout.cell == cell and scout.range == range }
+spec fn has_scout(scouts: [Scout], cell: Cell, thirst: Int) -> Bool {
+  any scout in scouts { scout.cell == cell and scout.thirst == thirst }
 }
 
 spec fn room_to_improve(to_go: Map<Cell, Int>, places: CellTable<Place>) -> Int {
-  to_go.keys().sum(cell => (1 << 64) - best_range(places, cell))
+  to_go.keys().sum(cell => least_thirst(places, cell))
 }
 
-proof fn ranges_improve(cells: [Cell], before: CellTable<Place>, after: CellTable<Place>) {
-  require every cell: Cell { best_range(before, cell) <= best_range(after, cell) }
+proof fn thirsts_fall(cells: [Cell], before: CellTable<Place>, after: CellTable<Place>) {
+  require every cell: Cell { least_thirst(after, cell) <= least_thirst(before, cell) }
 
-  spec was = cells.sum(cell => (1 << 64) - best_range(before, cell))
-  spec now = cells.sum(cell => (1 << 64) - best_range(after, cell))
+  spec was = cells.sum(cell => least_thirst(before, cell))
+  spec now = cells.sum(cell => least_thirst(after, cell))
   claim 0 <= now <= was
   claim every cell in cells {
-    best_range(before, cell) == best_range(after, cell) or now < was
+    least_thirst(before, cell) == least_thirst(after, cell) or now < was
   }
 
   decreases cells.size
 
-  if cells.size > 0 { ranges_improve(cells[..cells.size - 1], before, after) }
+  if cells.size > 0 { thirsts_fall(cells[..cells.size - 1], before, after) }
 }
 
 // A scout can get from the drink to the cell in one stretch, by the time it's taken these steps.
@@ -153,20 +161,18 @@ spec fn leads_back(drinks: [Drink], last: Int, ahead: [Int], at: Int) -> Bool {
   }
 }
 
-// The scout has come from its last drink. At water, its range is full before that drink is
-// recorded.
+// The scout has come from its last drink. At water, its thirst is 0 before that drink is recorded.
 spec fn has_come(land: Ranch, max_stretch: Int, drinks: [Drink], steps: Int, scout: Scout) -> Bool {
   0 <= scout.drink < drinks.size
     and is_hop(land, max_stretch, drinks[scout.drink], scout.cell, steps)
-    and 0 < scout.range <= max_stretch
-    and (scout.range == max_stretch) == land.water.has(scout.cell)
-    and (scout.range == max_stretch or is_up_to_date(max_stretch, drinks, steps, scout))
+    and scout.thirst < max_stretch
+    and (scout.thirst == 0) == land.water.has(scout.cell)
+    and (scout.thirst == 0 or is_up_to_date(drinks, steps, scout))
 }
 
-// The scout's range is just what its last recorded drink has left it.
-spec fn is_up_to_date(max_stretch: Int, drinks: [Drink], steps: Int, scout: Scout) -> Bool {
-  0 <= scout.drink < drinks.size
-    and scout.range == max_stretch - (steps - drinks[scout.drink].steps)
+// The scout's thirst is just the steps since its last recorded drink.
+spec fn is_up_to_date(drinks: [Drink], steps: Int, scout: Scout) -> Bool {
+  0 <= scout.drink < drinks.size and scout.thirst == steps - drinks[scout.drink].steps
 }
 
 // The wave is as it was, except that the drinks of its first `count` scouts have been recorded.
@@ -183,9 +189,9 @@ spec fn have_drunk(
     and wave.scouts.size == was.scouts.size
     and every i in 0..wave.scouts.size {
       wave.scouts[i].cell == was.scouts[i].cell
-        and wave.scouts[i].range == was.scouts[i].range
+        and wave.scouts[i].thirst == was.scouts[i].thirst
         and has_come(land, max_stretch, drinks, wave.steps, wave.scouts[i])
-        and (i >= count or is_up_to_date(max_stretch, drinks, wave.steps, wave.scouts[i]))
+        and (i >= count or is_up_to_date(drinks, wave.steps, wave.scouts[i]))
     }
 }
 
@@ -203,63 +209,56 @@ spec fn are_on_the_way(
   }
 }
 
-// A scout is due at the cell, with no more steps than this and no less range.
+// A scout is due at the cell, with no more steps than this and no more thirst.
 spec fn is_awaited(
   to_go: Map<Cell, Int>,
   waiting: Waves,
   cell: Cell,
   steps: Int,
-  range: Int,
+  thirst: Int,
 ) -> Bool {
   to_go.has(cell) and any taken: Steps, scout: Scout {
     waiting.has(taken, to_go[cell], scout)
       and scout.cell == cell
       and taken <= steps
-      and scout.range >= range
+      and scout.thirst <= thirst
   }
 }
 
-spec fn range_after_step(land: Ranch, max_stretch: Int, range: Int, to: Cell) -> Int {
-  if land.water.has(to) { max_stretch } else { range - 1 }
+spec fn thirst_after_step(land: Ranch, thirst: Int, to: Cell) -> Int {
+  if land.water.has(to) { 0 } else { thirst + 1 }
 }
 
-// The range that a scout would have at this position, if it followed these cells.
-spec fn range_on(land: Ranch, max_stretch: Int, cells: [Cell], at: Int) -> Int {
-  claim result <= max_stretch
+// The thirst that a scout would have at this position, if it followed these cells.
+spec fn thirst_on(land: Ranch, cells: [Cell], at: Int) -> Int {
+  claim result >= 0
   claim every stop in 0..min(at + 1, cells.size) {
-    if land.water.has(cells[stop]) { result >= max_stretch - (at - stop) }
+    if land.water.has(cells[stop]) { result <= at - stop }
   }
 
   decreases max(at, 0)
 
-  if not (0 < at < cells.size) { return max_stretch }
-  range_after_step(land, max_stretch, range_on(land, max_stretch, cells, at - 1), cells[at])
+  if not (0 < at < cells.size) { return 0 }
+  thirst_after_step(land, thirst_on(land, cells, at - 1), cells[at])
 }
 
-// A scout has been to this position of a route, with as much range as the route has there.
-spec fn is_scouted(
-  land: Ranch,
-  max_stretch: Int,
-  places: CellTable<Place>,
-  cells: [Cell],
-  at: Int,
-) -> Bool {
-  0 <= at < cells.size and best_range(places, cells[at]) >= range_on(land, max_stretch, cells, at)
+// A scout has been to this position of a route, with no more thirst than the route has there.
+spec fn is_scouted(land: Ranch, places: CellTable<Place>, cells: [Cell], at: Int) -> Bool {
+  0 <= at < cells.size and least_thirst(places, cells[at]) <= thirst_on(land, cells, at)
 }
 
 // Wherever a route leaves what's been scouted, a scout is due that has done at least as well.
 spec fn is_followed(
   land: Ranch,
-  max_stretch: Int,
   to_go: Map<Cell, Int>,
   places: CellTable<Place>,
   waiting: Waves,
   cells: [Cell],
 ) -> Bool {
   every at in 0..cells.size {
-    if at == 0 or is_scouted(land, max_stretch, places, cells, at - 1) {
-      is_scouted(land, max_stretch, places, cells, at)
-        or is_awaited(to_go, waiting, cells[at], at, range_on(land, max_stretch, cells, at))
+    if at == 0 or is_scouted(land, places, cells, at - 1) {
+      is_scouted(land, places, cells, at)
+        or is_awaited(to_go, waiting, cells[at], at, thirst_on(land, cells, at))
     }
   }
 }
@@ -273,11 +272,11 @@ spec fn follows_routes(
   waiting: Waves,
 ) -> Bool {
   (every cell: Cell {
-    if is_end(land, cell) { best_range(places, cell) == 0 }
+    if is_end(land, cell) { least_thirst(places, cell) > 0 }
   })
     and every walk: Walk {
       if is_route(land, walk.cells, max_stretch) {
-        is_followed(land, max_stretch, to_go, places, waiting, walk.cells)
+        is_followed(land, to_go, places, waiting, walk.cells)
       }
     }
 }
@@ -301,9 +300,8 @@ proof fn scout_is_behind(
 ) {
   require is_guide(land, to_go), is_route(land, cells, max_stretch), 0 <= at < cells.size
   require every i in 0..cells.size { to_go.has(cells[i]) }
-  require is_followed(land, max_stretch, to_go, places, waiting, cells)
-  claim is_scouted(land, max_stretch, places, cells, at)
-    or has_estimate_within(waiting, at + to_go[cells[at]])
+  require is_followed(land, to_go, places, waiting, cells)
+  claim is_scouted(land, places, cells, at) or has_estimate_within(waiting, at + to_go[cells[at]])
   decreases at
 
   if at > 0 {
@@ -332,39 +330,33 @@ proof fn routes_are_awaited(
   }
 }
 
-// Each step on from the cell is awaited, unless a scout has been there with as much range.
+// Each step on from the cell is awaited, unless a scout has been there with no more thirst.
 spec fn has_gone_on(
   land: Ranch,
-  max_stretch: Int,
   to_go: Map<Cell, Int>,
   places: CellTable<Place>,
   waiting: Waves,
   cell: Cell,
   steps: Int,
-  range: Int,
+  thirst: Int,
 ) -> Bool {
   every next: Cell {
-    left = range_after_step(land, max_stretch, range, next)
+    after_step = thirst_after_step(land, thirst, next)
     if to_go.has(next) and is_beside(cell, next) {
-      best_range(places, next) >= left or is_awaited(to_go, waiting, next, steps + 1, left)
+      least_thirst(places, next) <= after_step
+        or is_awaited(to_go, waiting, next, steps + 1, after_step)
     }
   }
 }
 
-// `next` is the scout a step on, with `to_go` left, and more range than any that was there before.
-spec fn is_step(
-  places: CellTable<Place>,
-  max_stretch: Int,
-  scout: Scout,
-  to_go: Int,
-  next: Scout,
-) -> Bool {
+// `next` is the scout a step on, with `to_go` left, and less thirst than any that was there before.
+spec fn is_step(places: CellTable<Place>, scout: Scout, to_go: Int, next: Scout) -> Bool {
   is_beside(scout.cell, next.cell)
     and next.drink == scout.drink
     and places.get(next.cell) is some(place)
     and place.to_go == to_go
-    and place.best_range < next.range
-    and if place.is_water { next.range == max_stretch } else { next.range == scout.range - 1 }
+    and next.thirst < place.least_thirst
+    and if place.is_water { next.thirst == 0 } else { next.thirst == scout.thirst + 1 }
 }
 
 spec fn is_sorted_into(
@@ -380,16 +372,10 @@ spec fn is_sorted_into(
 }
 
 // The queue has gained just the steps of the wave's scouts.
-spec fn has_stepped(
-  places: CellTable<Place>,
-  max_stretch: Int,
-  wave: Wave,
-  before: Waves,
-  after: Waves,
-) -> Bool {
+spec fn has_stepped(places: CellTable<Place>, wave: Wave, before: Waves, after: Waves) -> Bool {
   every steps: Steps, left: Int, next: Scout {
     is_new = steps == wave.steps + 1
-      and any scout in wave.scouts { is_step(places, max_stretch, scout, left, next) }
+      and any scout in wave.scouts { is_step(places, scout, left, next) }
     after.has(steps, left, next) == (before.has(steps, left, next) or is_new)
   }
 }
@@ -404,21 +390,21 @@ proof fn steps_are_awaited(
   before: Waves,
   after: Waves,
 ) {
-  require is_guide(land, to_go), is_survey(land, to_go, places), wave.steps < 1 << 126
-  require has_stepped(places, max_stretch, wave, before, after),
+  require is_guide(land, to_go), is_survey(land, max_stretch, to_go, places), wave.steps < 1 << 126
+  require has_stepped(places, wave, before, after),
     are_on_the_way(land, max_stretch, to_go, drinks, before)
   require every scout in wave.scouts {
     has_come(land, max_stretch, drinks, wave.steps, scout)
-      and is_up_to_date(max_stretch, drinks, wave.steps, scout)
+      and is_up_to_date(drinks, wave.steps, scout)
   }
 
   claim are_on_the_way(land, max_stretch, to_go, drinks, after)
   claim every scout in wave.scouts {
-    has_gone_on(land, max_stretch, to_go, places, after, scout.cell, wave.steps, scout.range)
+    has_gone_on(land, to_go, places, after, scout.cell, wave.steps, scout.thirst)
   }
 
   prove every scout: Scout, left: Int, next: Scout {
-    if wave.scouts.has(scout) and is_step(places, max_stretch, scout, left, next) {
+    if wave.scouts.has(scout) and is_step(places, scout, left, next) {
       has_come(land, max_stretch, drinks, wave.steps + 1, next)
     }
   } by {
@@ -427,17 +413,17 @@ proof fn steps_are_awaited(
   }
 
   prove every scout: Scout, cell: Cell {
-    range = range_after_step(land, max_stretch, scout.range, cell)
+    thirst = thirst_after_step(land, scout.thirst, cell)
     if wave.scouts.has(scout) and to_go.has(cell) and is_beside(scout.cell, cell) {
-      best_range(places, cell) >= range or is_awaited(to_go, after, cell, wave.steps + 1, range)
+      least_thirst(places, cell) <= thirst or is_awaited(to_go, after, cell, wave.steps + 1, thirst)
     }
   } by {
-    left = range_after_step(land, max_stretch, scout.range, cell)
+    thirst = thirst_after_step(land, scout.thirst, cell)
     if wave.scouts.has(scout)
         and to_go.has(cell)
         and is_beside(scout.cell, cell)
-        and best_range(places, cell) < left {
-      next = Scout { ..scout, cell, range: u64(left) }
+        and thirst < least_thirst(places, cell) {
+      next = Scout { ..scout, cell, thirst: u64(thirst) }
       prove after.has(wave.steps + 1, to_go[cell], next)
     }
   }
@@ -460,28 +446,26 @@ proof fn wave_keeps_following(
   require not has_estimate_within(before, wave.steps + wave.to_go - 1)
   require every steps: Steps, left: Int, scout: Scout {
     if before.has(steps, left, scout) {
-      after.has(steps, left, scout) or best_range(now, scout.cell) >= scout.range
+      after.has(steps, left, scout) or least_thirst(now, scout.cell) <= scout.thirst
     }
   }
 
   require every cell: Cell {
-    best = best_range(now, cell)
-    best == best_range(known, cell)
-      or (best > best_range(known, cell)
+    least = least_thirst(now, cell)
+    least == least_thirst(known, cell)
+      or (least < least_thirst(known, cell)
         and to_go.get(cell) == wave.to_go
         and wave.to_go != 0
-        and has_gone_on(land, max_stretch, to_go, now, after, cell, wave.steps, best))
+        and has_gone_on(land, to_go, now, after, cell, wave.steps, least))
   }
 
   claim follows_routes(land, max_stretch, to_go, now, after)
 
   prove every walk: Walk {
-    if is_route(land, walk.cells, max_stretch) {
-      is_followed(land, max_stretch, to_go, now, after, walk.cells)
-    }
+    if is_route(land, walk.cells, max_stretch) { is_followed(land, to_go, now, after, walk.cells) }
   } by {
     prove every at in 0..walk.cells.size {
-      is_scouted(land, max_stretch, known, walk.cells, at)
+      is_scouted(land, known, walk.cells, at)
         or wave.steps + wave.to_go <= at + to_go[walk.cells[at]]
     } by {
       scout_is_behind(land, max_stretch, to_go, known, before, walk.cells, at)

@@ -5,11 +5,12 @@ import ./grid { Cell }
 // The end of a route that has set out from the old paddock's water.
 pub data Scout {
   cell: Cell,
-  range: u64,  // The most steps that it may take to its next drink.
-  drink: Int,  // Where its last drink is, in the search's list of them.
+  thirst: u64,  // The steps since it last drank, which is 0 at water.
+  drink: Int,   // Where its last drink is, in the search's list of them.
 }
 
-// An Int would do, but the proof only shows that steps are at most drinks times the full range.
+// An Int would do, but the proof only shows that steps are at most drinks times the longest
+// stretch.
 pub type Steps = i128 where 0 <= it <= 1 << 126
 
 // Scouts that have all taken as many steps, and all have at least `to_go` more to take.

@@ -1,5 +1,5 @@
 fn wave_of(steps: Steps, to_go: Int, size: Size) -> Wave {
-  scout = Scout { cell: Cell { row: 1, column: 1 }, range: 1, drink: 0 }
+  scout = Scout { cell: Cell { row: 1, column: 1 }, thirst: 0, drink: 0 }
   Wave { steps, to_go, scouts: List.filled(size, scout) }
 }
 
