@@ -104,11 +104,18 @@ pub proof fn walk_shows(area: Set<Cell>, walk: Walk, from: Cell, to: Cell, steps
   claim is_within(area, from, to, steps)
 }
 
+pub proof fn take_no_steps(area: Set<Cell>, cell: Cell) {
+  require area.has(cell)
+  claim is_within(area, cell, cell, 0)
+
+  walk_shows(area, Walk { cells: [cell] }, cell, cell, 0)
+}
+
 pub proof fn at_goal(area: Set<Cell>, goals: Set<Cell>, cell: Cell) {
   require area.has(cell), goals.has(cell)
   claim is_near(area, goals, cell, 0)
 
-  walk_shows(area, Walk { cells: [cell] }, cell, cell, 0)
+  take_no_steps(area, cell)
 }
 
 proof fn step_back(area: Set<Cell>, goals: Set<Cell>, from: Cell, via: Cell, steps: Int) {

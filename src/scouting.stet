@@ -63,8 +63,10 @@ data Drink {
   steps: ProofOnly<Steps>,
 }
 
-// Returns a route with the fewest steps, of those that have at most `max_stretch` from water to
-// water.
+data Search { places: CellTable<Place>, drinks: List<Drink>, waiting: Waves }
+
+// Sends out waves of scouts until one reaches the new paddock's water, and returns its route.
+// `to_go` has the fewest steps that are left from each cell that a route could use.
 fn scout_route(land: Ranch, max_stretch: u64, to_go: Map<Cell, Int>) -> List<Cell> {
   proved require max_stretch > 0, has_route(land, max_stretch)
   proved require is_guide(land, to_go), covers_routes(land, to_go, max_stretch)
@@ -72,42 +74,66 @@ fn scout_route(land: Ranch, max_stretch: u64, to_go: Map<Cell, Int>) -> List<Cel
   claim never panics
   claim terminates
 
-  var places = survey(land, max_stretch, to_go), drinks = List<Drink>()
-  var waiting = first_scouts(land, max_stretch, to_go, edit drinks)
+  var drinks = List<Drink>()
+  waiting = first_scouts(land, max_stretch, to_go, edit drinks)
+  var search = Search { places: survey(land, max_stretch, to_go), drinks, waiting }
   loop {
-    invariant is_survey(land, max_stretch, to_go, places) and are_drinks(land, max_stretch, drinks)
-    invariant are_on_the_way(land, max_stretch, to_go, drinks, waiting)
-    invariant follows_routes(land, max_stretch, to_go, places, waiting)
-    decreases (room_to_improve(to_go, places), waiting.count())
+    invariant is_under_way(land, max_stretch, to_go, search)
+    decreases (room_to_improve(to_go, search.places), search.waiting.count())
 
-    spec known = places
-    spec fringe = waiting
-    proof routes_are_awaited(land, max_stretch, to_go, known, fringe)
-    var wave = waiting.pop() else panic("there's a route")
-    prove every scout in wave.scouts {
-      to_go.get(scout.cell) == wave.to_go and has_come(land, max_stretch, drinks, wave.steps, scout)
-    }
-
-    wave.scouts = arrive(edit places, wave.scouts)
-    proof thirsts_fall(to_go.keys(), known, places)
-    prove every scout in wave.scouts { to_go.get(scout.cell) == wave.to_go }
-    prove if wave.scouts.first() is some(scout) {
-      to_go.keys().has(scout.cell)
-        and least_thirst(places, scout.cell) < least_thirst(known, scout.cell)
-    }
-
-    record_drinks(land, max_stretch, edit wave, edit drinks)
-    prove every scout in wave.scouts { to_go.get(scout.cell) == wave.to_go }
-    prove is_survey(land, max_stretch, to_go, places) and is_lowered_by(known, places, wave.scouts)
+    spec before = search
+    wave = search.next_wave(land, max_stretch, to_go)
+    spec others = search.waiting
     if wave.scouts.first() is some(scout) {
-      if wave.to_go == 0 { return join_drinks(land, max_stretch, drinks, scout.drink) }
-      spec others = waiting
-      send_onward(places, wave, edit waiting)
-      proof steps_are_awaited(land, max_stretch, to_go, places, drinks, wave, others, waiting)
+      if wave.to_go == 0 {
+        return join_drinks(land, max_stretch, search.drinks, scout.drink)
+      }
+
+      send_onward(search.places, wave, edit search.waiting)
     }
 
-    proof wave_keeps_following(land, max_stretch, to_go, known, places, fringe, waiting, wave)
+    proof search_goes_on(land, max_stretch, to_go, before, search, wave, others)
   }
+}
+
+// Takes the wave with the least estimate, drops its scouts that are no improvement, and has the
+// rest drink if they're at water. None may be left.
+fn Search.next_wave(edit self, land: Ranch, max_stretch: u64, to_go: Map<Cell, Int>) -> Wave {
+  proved require max_stretch > 0, has_route(land, max_stretch)
+  proved require is_guide(land, to_go), covers_routes(land, to_go, max_stretch)
+  proved require is_under_way(land, max_stretch, to_go, self)
+  claim is_survey(land, max_stretch, to_go, @places) and are_drinks(land, max_stretch, @drinks)
+  claim are_on_the_way(land, max_stretch, to_go, @drinks, @waiting)
+  claim has_arrived(land, max_stretch, to_go, @drinks, result)
+  claim is_taken_from(old @waiting, @waiting, old @places, @places, result)
+
+  // No route has fewer steps than the wave's estimate.
+  claim every walk: Walk {
+    if is_route(land, walk.cells, max_stretch) { result.steps + result.to_go < walk.cells.size }
+  }
+
+  // This is why the search ends.
+  claim @waiting.count() < (old @waiting).count()
+  claim 0 <= room_to_improve(to_go, @places) <= room_to_improve(to_go, old @places)
+  claim result.scouts.size == 0
+    or room_to_improve(to_go, @places) < room_to_improve(to_go, old @places)
+
+  proof routes_are_awaited(land, max_stretch, to_go, @places, @waiting)
+  var wave = @waiting.pop() else panic("there's a route")
+  prove every scout in wave.scouts {
+    to_go.get(scout.cell) == wave.to_go and has_come(land, max_stretch, @drinks, wave.steps, scout)
+  }
+
+  wave.scouts = arrive(edit @places, wave.scouts)
+  proof thirsts_fall(to_go.keys(), old @places, @places)
+  prove every scout in wave.scouts { to_go.get(scout.cell) == wave.to_go }
+  prove if wave.scouts.first() is some(scout) {
+    to_go.keys().has(scout.cell)
+      and least_thirst(@places, scout.cell) < least_thirst(old @places, scout.cell)
+  }
+
+  record_drinks(land, max_stretch, edit wave, edit @drinks)
+  wave
 }
 
 fn survey(land: Ranch, max_stretch: u64, to_go: Map<Cell, Int>) -> CellTable<Place> {
@@ -161,7 +187,7 @@ fn first_scouts(
     }
 
     if land.water.has(cell) and to_go.get(cell) is some(left) {
-      proof distance.walk_shows(land.walkable, Walk { cells: [cell] }, cell, cell, 0)
+      proof distance.take_no_steps(land.walkable, cell)
       scout = Scout { cell, thirst: 0, drink: drinks.size }
       drinks.push(Drink { cell, previous: none, steps: proof_only(0) })
       waiting.push(Wave { steps: 0, to_go: left, scouts: [scout] })
@@ -219,13 +245,7 @@ fn record_drinks(land: Ranch, max_stretch: u64, edit wave: Wave, edit drinks: Li
   for at in 0..wave.scouts.size {
     edit scout = wave.scouts[at]
     if scout.thirst == 0 {
-      proof distance.walk_shows(
-        land.walkable,
-        Walk { cells: [scout.cell] },
-        scout.cell,
-        scout.cell,
-        0,
-      )
+      proof distance.take_no_steps(land.walkable, scout.cell)
       drinks.push(Drink { cell: scout.cell, previous: scout.drink, steps: proof_only(wave.steps) })
       scout.drink = drinks.size - 1
     }

@@ -281,6 +281,49 @@ spec fn follows_routes(
     }
 }
 
+// What holds between one wave and the next.
+spec fn is_under_way(land: Ranch, max_stretch: Int, to_go: Map<Cell, Int>, search: Search) -> Bool {
+  is_survey(land, max_stretch, to_go, search.places)
+    and are_drinks(land, max_stretch, search.drinks)
+    and are_on_the_way(land, max_stretch, to_go, search.drinks, search.waiting)
+    and follows_routes(land, max_stretch, to_go, search.places, search.waiting)
+}
+
+// Each of the wave's scouts has come to its cell, and has had any drink there recorded.
+spec fn has_arrived(
+  land: Ranch,
+  max_stretch: Int,
+  to_go: Map<Cell, Int>,
+  drinks: [Drink],
+  wave: Wave,
+) -> Bool {
+  every scout in wave.scouts {
+    to_go.get(scout.cell) == wave.to_go
+      and has_come(land, max_stretch, drinks, wave.steps, scout)
+      and is_up_to_date(drinks, wave.steps, scout)
+      and wave.steps < 1 << 126
+      and 0 <= wave.to_go < 1 << 56
+  }
+}
+
+// The wave had the least estimate in the queue, and each scout that left the queue with it has
+// either lowered its cell's thirst or been matched there.
+spec fn is_taken_from(
+  before: Waves,
+  after: Waves,
+  known: CellTable<Place>,
+  now: CellTable<Place>,
+  wave: Wave,
+) -> Bool {
+  not has_estimate_within(before, wave.steps + wave.to_go - 1)
+    and is_lowered_by(known, now, wave.scouts)
+    and every steps: Steps, left: Int, scout: Scout {
+      if before.has(steps, left, scout) {
+        after.has(steps, left, scout) or least_thirst(now, scout.cell) <= scout.thirst
+      }
+    }
+}
+
 spec fn has_estimate_within(waiting: Waves, estimate: Int) -> Bool {
   any steps: Steps, left: Int, scout: Scout {
     waiting.has(steps, left, scout) and steps + left <= estimate
@@ -471,4 +514,43 @@ proof fn wave_keeps_following(
       scout_is_behind(land, max_stretch, to_go, known, before, walk.cells, at)
     }
   }
+}
+
+// Once a wave that isn't at the route's end has been sent on, the search is ready for the next.
+// `others` is what was left waiting when the wave was taken.
+proof fn search_goes_on(
+  land: Ranch,
+  max_stretch: u64,
+  to_go: Map<Cell, Int>,
+  before: Search,
+  after: Search,
+  wave: Wave,
+  others: Waves,
+) {
+  require is_guide(land, to_go), covers_routes(land, to_go, max_stretch)
+  require follows_routes(land, max_stretch, to_go, before.places, before.waiting)
+  require is_survey(land, max_stretch, to_go, after.places),
+    are_drinks(land, max_stretch, after.drinks)
+  require are_on_the_way(land, max_stretch, to_go, after.drinks, others)
+  require has_arrived(land, max_stretch, to_go, after.drinks, wave)
+  require is_taken_from(before.waiting, others, before.places, after.places, wave)
+  require if wave.scouts.size == 0 {
+    identical(after.waiting, others)
+  } else {
+    wave.to_go != 0
+      and wave.steps < 1 << 126
+      and has_stepped(after.places, wave, others, after.waiting)
+  }
+
+  claim is_under_way(land, max_stretch, to_go, after)
+
+  if wave.scouts.size > 0 {
+    steps_are_awaited(
+      land, max_stretch, to_go, after.places, after.drinks, wave, others, after.waiting,
+    )
+  }
+
+  wave_keeps_following(
+    land, max_stretch, to_go, before.places, after.places, before.waiting, after.waiting, wave,
+  )
 }
