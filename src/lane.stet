@@ -10,32 +10,33 @@ pub const default_margin = 1
 // Rows apart plus columns apart, whatever lies between.
 pub spec fn apart(a: Cell, b: Cell) -> Int { (a.row - b.row).abs() + (a.column - b.column).abs() }
 
-pub spec fn is_in_margin(stretch: [Cell], margin: Int, cell: Cell) -> Bool {
-  any i in 0..stretch.size { apart(stretch[i], cell) <= margin }
+pub spec fn is_in_margin(path: [Cell], margin: Int, cell: Cell) -> Bool {
+  any i in 0..path.size { apart(path[i], cell) <= margin }
 }
 
-// Returns the passable cells within the margin of any cell of a stretch of route.
-pub fn along(land: Ranch, stretch: [Cell], margin: Margin) -> Set<Cell> {
-  proved require stretch.size > 0, every cell in stretch { land.walkable.has(cell) }
-  proved require every i in 1..stretch.size { is_beside(stretch[i - 1], stretch[i]) }
+// Returns the passable cells within the margin of any cell of a path.
+pub fn along(land: Ranch, path: [Cell], margin: Margin) -> Set<Cell> {
+  proved require every cell in path { land.walkable.has(cell) }
+  proved require every i in 1..path.size { is_beside(path[i - 1], path[i]) }
   claim every cell: Cell {
-    result.has(cell) == (land.walkable.has(cell) and is_in_margin(stretch, margin, cell))
+    result.has(cell) == (land.walkable.has(cell) and is_in_margin(path, margin, cell))
   }
 
   var ground = Set<Cell>()
+  if path.is_empty() { return ground }
   for radius in 0..margin {
     invariant every cell: Cell {
-      ground.has(cell) == (land.walkable.has(cell) and apart(stretch[0], cell) < radius)
+      ground.has(cell) == (land.walkable.has(cell) and apart(path[0], cell) < radius)
     }
 
-    add_ring(edit ground, land, stretch[0], radius)
+    add_ring(edit ground, land, path[0], radius)
   }
 
   // A step only adds its outermost ring, since the rest is within the margin of the cell before.
-  for index, center in stretch {
+  for index, center in path {
     invariant every cell: Cell {
-      is_covered = apart(stretch[0], cell) < margin
-        or any i in 0..index { apart(stretch[i], cell) <= margin }
+      is_covered = apart(path[0], cell) < margin
+        or any i in 0..index { apart(path[i], cell) <= margin }
       ground.has(cell) == (land.walkable.has(cell) and is_covered)
     }
 

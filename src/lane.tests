@@ -11,13 +11,13 @@ test "a margin counts rows apart plus columns apart, even across impassable grou
 test "a lane is as the model's, however its route turns and doubles back" (seed: Int) {
   map = model.random_trek(seed)
   land = ranch.parse(map)
-  var rng = random.new(seed), stretch: List<Cell> = [Cell { row: 3, column: 2 }]
+  var rng = random.new(seed), path: List<Cell> = [Cell { row: 3, column: 2 }]
   for _ in 0..rng.below(60) {
-    next = stretch[stretch.size - 1].neighbors()[rng.below(4)]
-    if land.walkable.has(next) { stretch.push(next) }
+    next = path[path.size - 1].neighbors()[rng.below(4)]
+    if land.walkable.has(next) { path.push(next) }
   }
 
   for margin in [0, 1, 2, 3, 7, 50] {
-    expect spots_in(along(land, stretch, margin)) == model.lane(map, spots_of(stretch), margin)
+    expect spots_in(along(land, path, margin)) == model.lane(map, spots_of(path), margin)
   }
 }

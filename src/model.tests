@@ -137,8 +137,8 @@ pub fn smallest_limit(map: Str) -> Int {
   limit
 }
 
-pub fn lane(map: Str, stretch: [Spot], margin: Int) -> List<Spot> {
-  walkable(map).filter(spot => stretch.any(near => apart(near, spot) <= margin))
+pub fn lane(map: Str, path: [Spot], margin: Int) -> List<Spot> {
+  walkable(map).filter(spot => path.any(near => apart(near, spot) <= margin))
 }
 
 // The boundaries of the legs along a route from water to water.

@@ -2,10 +2,10 @@
 // the lane passes water, the herd gathers, and the ground behind it closes as the next leg opens.
 // With a limit on the walk to water, the route goes from water to water, and the lane narrows
 // where its sides would be too far from a drink.
-part leg_boundary, planner_lemmas
+part leg_boundary, planner_lemmas, route_kinds
 
 import ./distance { is_near, is_watered, near_water }
-import ./grid { Cell, can_walk, is_beside, is_one_piece, touches, trails }
+import ./grid { Cell, can_walk, is_beside, is_one_piece, is_walk, touches, trails }
 import ./lane { Margin, default_margin }
 import ./plan {
   Boundary, MaxWalk, Plan, common_water, have_common_water, is_safe, is_sound, keeps_limit,
@@ -87,25 +87,6 @@ fn propose(land: Ranch, max_walk: MaxWalk?, margin: Margin) -> List<Boundary> {
   boundaries
 }
 
-fn choose_route(land: Ranch, max_walk: MaxWalk?) -> List<Cell> {
-  proved require can_move(land), if max_walk is some(limit) { paddocks_keep(land, limit) }
-  claim succeeds == if max_walk is some(limit) { can_keep(land, limit) } else { true }
-  claim if succeeds { can_follow(land, result, max_walk) }
-  claim if fails Refusal(reason) { refusal.is_true(land, reason) and applies(reason, max_walk) }
-
-  limit = max_walk else return shortest_route(land)
-  scouting.shortest_within(land, limit) else fail refusal.explain_dry_route(land)
-}
-
-// The move can be made by this route, and it keeps any limit.
-spec fn can_follow(land: Ranch, route: [Cell], max_walk: MaxWalk?) -> Bool {
-  can_move(land)
-    and is_route(land, route)
-    and if max_walk is some(limit) {
-      paddocks_keep(land, limit) and routes.is_route(land, route, max_stretch_for(limit))
-    }
-}
-
 // The first stage takes in the old paddock, and each one is sound and shares water with the next.
 spec fn sets_out_safely(land: Ranch, stages: [Boundary]) -> Bool {
   (every i in 0..stages.size { is_sound(land, stages[i].value) })
@@ -119,24 +100,20 @@ spec fn sets_out_safely(land: Ranch, stages: [Boundary]) -> Bool {
 
 // The first leg includes the old paddock, and the last one the new paddock. Each of the others
 // shares a stop, and its water, with the leg on either side.
-fn legs(land: Ranch, route: [Cell], max_walk: MaxWalk?, margin: Margin) -> List<Boundary> {
+fn legs(land: Ranch, route: Route, max_walk: MaxWalk?, margin: Margin) -> List<Boundary> {
   proved require can_follow(land, route, max_walk)
   claim result.size > 0 and sets_out_safely(land, result) and keeps_limit(land, result, max_walk)
   claim every cell in land.new_paddock { result[result.size - 1].value.has(cell) }
-  claim if route.size > 0 {
-    are_legs(land, route, leg_ends(land, route, max_walk), max_walk, margin, result)
-  } else {
+  claim leg_ends(land, route) returns _
+    and are_legs(land, route, leg_ends(land, route), max_walk, margin, result)
+
+  // With nothing between the gates, no ground opens but the paddocks'.
+  claim if route.kind is :gate_to_gate and route.cells.size <= 2 {
     result.size == 1
       and every cell in result[0].value { land.old_paddock.has(cell) or land.new_paddock.has(cell) }
   }
 
-  if route.is_empty() {
-    both = land.old_paddock.union(land.new_paddock)
-    proof grid.join_pieces(land.old_paddock, land.new_paddock, both)
-    return [Frozen.of(both)]
-  }
-
-  ends = leg_ends(land, route, max_walk)
+  ends = leg_ends(land, route)
   var finished = List<Boundary>()
   for index in 1..ends.size {
     // The finished legs are safe, and the last of them has the water where the next one starts.
@@ -163,7 +140,7 @@ fn legs(land: Ranch, route: [Cell], max_walk: MaxWalk?, margin: Margin) -> List<
 
 spec fn are_legs(
   land: Ranch,
-  route: [Cell],
+  route: Route,
   ends: [Int],
   max_walk: MaxWalk?,
   margin: Int,
@@ -175,96 +152,37 @@ spec fn are_legs(
 }
 
 // Returns the route's first position, those where one leg ends and the next starts, and its last.
-fn leg_ends(land: Ranch, route: [Cell], max_walk: MaxWalk?) -> List<Int> {
-  proved require route.size > 0, every cell in route { land.walkable.has(cell) }
-  claim result.size >= 2 and result[0] == 0 and result[result.size - 1] == route.size - 1
-  claim every i in 1..result.size { 0 <= result[i - 1] <= result[i] < route.size }
-  claim every i in 1..result.size - 1 { is_stop(land, route, result[i], max_walk) }
+fn leg_ends(land: Ranch, route: Route) -> List<Int> {
+  proved require joins_paddocks(land, route)
+  claim result.size >= 2 and result[0] == 0 and result[result.size - 1] == route.cells.size - 1
+  claim every i in 1..result.size { 0 <= result[i - 1] <= result[i] < route.cells.size }
+  claim every i in 1..result.size - 1 { is_stop(land, route, result[i]) }
   claim never panics
 
-  // Without a limit the route lies between the paddocks, so the herd steps onto it and off it.
-  gate_steps = if max_walk is none { 1 } else { 0 }
-  var ends: List<Int> = [0], start = -gate_steps
-  for index, cell in route {
+  last = route.cells.size - 1
+  var ends: List<Int> = [0], start = 0
+  for index, cell in route.cells {
     invariant ends.size > 0
       and ends[0] == 0
-      and 0 <= ends[ends.size - 1] <= index
-      and -1 <= start <= index
+      and ends[ends.size - 1] == start
+      and 0 <= start <= index
     invariant every i in 1..ends.size {
-      0 <= ends[i - 1] <= ends[i] and is_stop(land, route, ends[i], max_walk)
+      0 <= ends[i - 1] <= ends[i] and is_stop(land, route, ends[i])
     }
 
-    steps_left = route.size - 1 - index + gate_steps
-    if min(index - start, steps_left) >= min_steps_per_leg and can_stop(land, cell, max_walk) {
+    if min(index - start, last - index) >= min_steps_per_leg and route.can_stop_at(land, cell) {
       ends.push(index)
       start = index
     }
   }
 
-  ends.push(route.size - 1)
+  ends.push(last)
   ends
 }
 
-// The herd can stop at water, or beside it if there's no limit.
-fn can_stop(land: Ranch, cell: Cell, max_walk: MaxWalk?) -> Bool {
-  land.water.has(cell) or (max_walk is none and cell.neighbors().any(side => land.water.has(side)))
-}
-
-// A position partway along the route that's on water, or beside it if there's no limit.
-spec fn is_stop(land: Ranch, route: [Cell], at: Int, max_walk: MaxWalk?) -> Bool {
-  0 < at < route.size - 1
-    and touches(land.water, route[at])
-    and (max_walk is none or land.water.has(route[at]))
-}
-
 // A leg goes from the route's start or a stop, to a stop or the route's end.
-spec fn is_between_stops(
-  land: Ranch,
-  route: [Cell],
-  start: Int,
-  end: Int,
-  max_walk: MaxWalk?,
-) -> Bool {
-  0 <= start <= end < route.size
-    and (start == 0 or is_stop(land, route, start, max_walk))
-    and (end == route.size - 1 or is_stop(land, route, end, max_walk))
-}
-
-// A walk over passable ground, from the edge of the old paddock to the edge of the new one.
-spec fn is_route(land: Ranch, route: [Cell]) -> Bool {
-  (every cell in route { land.walkable.has(cell) })
-    and (every i in 1..route.size { is_beside(route[i - 1], route[i]) })
-    and if route.size == 0 {
-      any cell in land.new_paddock { touches(land.old_paddock, cell) }
-    } else {
-      touches(land.old_paddock, route[0]) and touches(land.new_paddock, route[route.size - 1])
-    }
-}
-
-// Returns the cells between the two paddocks, in the order that the herd crosses them. There are
-// none if the paddocks touch.
-fn shortest_route(land: Ranch) -> List<Cell> {
-  proved require can_move(land)
-  claim is_route(land, result)
-  claim never panics
-  claim terminates
-
-  next_step = trails(land.walkable, land.new_paddock)
-  gate = next_step.keys().first_where(cell => land.old_paddock.has(cell))
-    else panic("a move with no route is refused")
-
-  var route = List<Cell>(), here = next_step[gate]
-  while not land.new_paddock.has(here) {
-    invariant next_step.has(here)
-    invariant every cell in route { land.walkable.has(cell) }
-    invariant every i in 1..route.size { is_beside(route[i - 1], route[i]) }
-    invariant touches(land.old_paddock, route.first() else here)
-    invariant if route.last() is some(last) { is_beside(last, here) }
-    decreases grid.rank(next_step, here)
-
-    route.push(here)
-    here = next_step[here]
-  }
-
-  route
+spec fn is_between_stops(land: Ranch, route: Route, start: Int, end: Int) -> Bool {
+  0 <= start <= end < route.cells.size
+    and (start == 0 or is_stop(land, route, start))
+    and (end == route.cells.size - 1 or is_stop(land, route, end))
 }

@@ -54,11 +54,11 @@ fn expect_safe(map: Str, stages: [List<Spot>]) {
 
 // The stages that the model makes of the route that the planner chooses.
 fn model_stages(map: Str, max_walk: MaxWalk?, margin: Margin) -> List<List<Spot>> {
-  route = spots_of(choose_route(ranch.parse(map), max_walk))
+  route = spots_of(choose_route(ranch.parse(map), max_walk).cells)
   between = if max_walk is some(limit) {
     model.legs(map, route, limit, margin)
   } else {
-    model.legs_between(map, route, margin)
+    model.legs_between(map, route[1..route.size - 1], margin)
   }
 
   [model.old_paddock(map)] + between + [model.new_paddock(map)]
@@ -73,7 +73,7 @@ fn check_against_model(map: Str) -> Bool {
 
   expect model.can_move(map)
   if not model.share_water(map, model.old_paddock(map), model.new_paddock(map)) {
-    expect shortest_route(move.land).size == model.cells_between(map)
+    expect max(shortest_crossing(move.land).size - 2, 0) == model.cells_between(map)
   }
 
   expect_safe(map, stages_of(move))

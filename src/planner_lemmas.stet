@@ -4,7 +4,7 @@ part of planner
 // The route and the paddocks keep the limit by themselves, so none of their cells is left out.
 proof fn trimming_keeps_leg(
   land: Ranch,
-  route: [Cell],
+  route: Route,
   start: Int,
   end: Int,
   ground: Set<Cell>,
@@ -12,14 +12,14 @@ proof fn trimming_keeps_leg(
   limit: MaxWalk,
 ) {
   require is_leg(land, route, start, end, ground), paddocks_keep(land, limit)
-  require routes.is_route(land, route, max_stretch_for(limit))
-  require land.water.has(route[start]), land.water.has(route[end])
+  require routes.is_route(land, route.cells, max_stretch_for(limit))
+  require land.water.has(route.cells[start]), land.water.has(route.cells[end])
   require every cell: Cell { leg.has(cell) == is_near(ground, land.water, cell, limit) }
   require every cell in leg { ground.has(cell) }
   claim is_leg(land, route, start, end, leg)
 
-  prove every at in start..end + 1 { leg.has(route[at]) } by {
-    routes.route_is_near_water(land, route, start, end, ground, limit, at)
+  prove every at in start..end + 1 { leg.has(route.cells[at]) } by {
+    routes.route_is_near_water(land, route.cells, start, end, ground, limit, at)
   }
 
   prove every cell: Cell {
@@ -34,24 +34,25 @@ proof fn trimming_keeps_leg(
 }
 
 // The cell is in a paddock that the leg takes in, or on its part of the route, or beside that.
-spec fn is_attached(land: Ranch, route: [Cell], start: Int, end: Int, cell: Cell) -> Bool {
-  is_taken_in(land, route, start, end, cell) or any i in max(start, 0)..min(end + 1, route.size) {
-    route[i] == cell or is_beside(route[i], cell)
-  }
+spec fn is_attached(land: Ranch, route: Route, start: Int, end: Int, cell: Cell) -> Bool {
+  is_taken_in(land, route, start, end, cell)
+    or any i in max(start, 0)..min(end + 1, route.cells.size) {
+      route.cells[i] == cell or is_beside(route.cells[i], cell)
+    }
 }
 
 // An animal can follow the route from the leg's start, and then step aside or into a paddock.
-proof fn route_joins_leg(land: Ranch, route: [Cell], start: Int, end: Int, leg: Set<Cell>) {
+proof fn route_joins_leg(land: Ranch, route: Route, start: Int, end: Int, leg: Set<Cell>) {
   require is_leg(land, route, start, end, leg), can_move(land)
-  require is_route(land, route)
-  claim every at in start..end + 1 { can_walk(leg, route[start], route[at]) }
+  require joins_paddocks(land, route)
+  claim every at in start..end + 1 { can_walk(leg, route.cells[start], route.cells[at]) }
   claim every cell in leg {
-    if is_attached(land, route, start, end, cell) { can_walk(leg, route[start], cell) }
+    if is_attached(land, route, start, end, cell) { can_walk(leg, route.cells[start], cell) }
   }
 
-  hub = route[start]
-  prove every at in start..end + 1 { can_walk(leg, hub, route[at]) } by {
-    routes.part_is_a_walk(land, route, leg, start, at, at - start)
+  hub = route.cells[start]
+  prove every at in start..end + 1 { can_walk(leg, hub, route.cells[at]) } by {
+    routes.part_is_a_walk(land, route.cells, leg, start, at, at - start)
   }
 
   prove every cell in leg {
@@ -59,16 +60,16 @@ proof fn route_joins_leg(land: Ranch, route: [Cell], start: Int, end: Int, leg: 
   } by {
     if start == 0 and land.old_paddock.has(cell) {
       grid.walk_into(land.old_paddock, leg, hub, cell)
-    } else if end == route.size - 1 and land.new_paddock.has(cell) {
-      grid.walk_into(land.new_paddock, leg, route[end], cell)
+    } else if end == route.cells.size - 1 and land.new_paddock.has(cell) {
+      grid.walk_into(land.new_paddock, leg, route.cells[end], cell)
 
       // The way into the new paddock is by the route's end.
-      grid.walk_on(leg, hub, route[end], cell)
+      grid.walk_on(leg, hub, route.cells[end], cell)
     } else {
       prove every at in start..end + 1 {
-        if is_beside(route[at], cell) { can_walk(leg, hub, cell) }
+        if is_beside(route.cells[at], cell) { can_walk(leg, hub, cell) }
       } by {
-        grid.step_on(leg, hub, route[at], cell)
+        grid.step_on(leg, hub, route.cells[at], cell)
       }
     }
   }
@@ -86,7 +87,7 @@ proof fn proposal_widens(land: Ranch, max_walk: MaxWalk?, narrow: Margin, wide: 
   if choose_route(land, max_walk) returns route
       and legs(land, route, max_walk, narrow) returns narrower
       and legs(land, route, max_walk, wide) returns wider {
-    if route.size > 0 and leg_ends(land, route, max_walk) returns ends {
+    if leg_ends(land, route) returns ends {
       prove every i in 0..narrower.size {
         every cell in narrower[i].value { wider[i].value.has(cell) }
       } by {
@@ -111,7 +112,7 @@ proof fn proposal_widens(land: Ranch, max_walk: MaxWalk?, narrow: Margin, wide: 
 // More ground makes no walk to water longer, and cuts no cell off from the route.
 proof fn leg_widens(
   land: Ranch,
-  route: [Cell],
+  route: Route,
   start: Int,
   end: Int,
   max_walk: MaxWalk?,
@@ -129,8 +130,8 @@ proof fn leg_widens(
         and is_trimmed(land, ground, max_walk, kept)
         and is_ground(land, route, start, end, wide, more_ground)
         and is_trimmed(land, more_ground, max_walk, more_kept)
-        and can_walk(kept, route[start], cell) {
-      can_walk(more_kept, route[start], cell)
+        and can_walk(kept, route.cells[start], cell) {
+      can_walk(more_kept, route.cells[start], cell)
     }
   } by {
     prove every each in ground { more_ground.has(each) }
@@ -140,6 +141,6 @@ proof fn leg_widens(
       }
     }
 
-    grid.widen(kept, more_kept, route[start], cell)
+    grid.widen(kept, more_kept, route.cells[start], cell)
   }
 }
