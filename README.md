@@ -76,7 +76,7 @@ and there's a long shore beside open ground. With a loose one, the first five ta
 ## How it works
 - **The plan** ([planner.stet](src/planner.stet), checked by [plan.stet](src/plan.stet)). Each
   boundary is in one piece, and shares a water point with the next. With a limit,
-  [routes.stet](src/routes.stet) finds the route, by the search in
+  [water_routes.stet](src/water_routes.stet) finds the route, by the search in
   [scouting.stet](src/scouting.stet), and [distance.stet](src/distance.stet) measures the walks.
   [lane.stet](src/lane.stet) finds the ground within the margin, and
   [leg_boundary.stet](src/leg_boundary.stet) makes a boundary of it.

@@ -12,7 +12,7 @@ import ./plan {
 }
 import ./ranch { Ranch }
 import ./refusal { Refusal, applies, can_keep, can_move, paddocks_keep }
-import ./routes { max_stretch_for }
+import ./water_routes { max_stretch_for }
 import ./scouting
 
 // Without this, a lane beside a stream would have a stage for every step.
@@ -77,7 +77,7 @@ fn propose(land: Ranch, max_walk: MaxWalk?, margin: Margin) -> List<Boundary> {
   claim if succeeds { keeps_limit(land, result, max_walk) }
   claim if fails Refusal(reason) { refusal.is_true(land, reason) and applies(reason, max_walk) }
 
-  proof if max_walk is some(limit) { routes.stay_put(land, max_stretch_for(limit)) }
+  proof if max_walk is some(limit) { water_routes.stay_put(land, max_stretch_for(limit)) }
   var boundaries: List<Boundary> = [Frozen.of(land.old_paddock)]
   if common_water(land, land.old_paddock, land.new_paddock) is none {
     boundaries.append(legs(land, choose_route(land, max_walk), max_walk, margin))

@@ -12,14 +12,14 @@ proof fn trimming_keeps_leg(
   limit: MaxWalk,
 ) {
   require is_leg(land, route, start, end, ground), paddocks_keep(land, limit)
-  require routes.is_route(land, route.cells, max_stretch_for(limit))
+  require water_routes.is_route(land, route.cells, max_stretch_for(limit))
   require land.water.has(route.cells[start]), land.water.has(route.cells[end])
   require every cell: Cell { leg.has(cell) == is_near(ground, land.water, cell, limit) }
   require every cell in leg { ground.has(cell) }
   claim is_leg(land, route, start, end, leg)
 
   prove every at in start..end + 1 { leg.has(route.cells[at]) } by {
-    routes.route_is_near_water(land, route.cells, start, end, ground, limit, at)
+    water_routes.route_is_near_water(land, route.cells, start, end, ground, limit, at)
   }
 
   prove every cell: Cell {
@@ -52,7 +52,7 @@ proof fn route_joins_leg(land: Ranch, route: Route, start: Int, end: Int, leg: S
 
   hub = route.cells[start]
   prove every at in start..end + 1 { can_walk(leg, hub, route.cells[at]) } by {
-    routes.part_is_a_walk(land, route.cells, leg, start, at, at - start)
+    water_routes.part_is_a_walk(land, route.cells, leg, start, at, at - start)
   }
 
   prove every cell in leg {

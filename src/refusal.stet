@@ -6,7 +6,7 @@ import ./grid { Cell, can_walk, find_split, is_one_piece, reachable }
 import ./plan { Boundary, MaxWalk, is_safe, keeps_limit }
 import ./ranch { Ranch }
 import ./refusal_search { Stretch, driest_stretch, is_driest }
-import ./routes { has_route, limit_for, max_stretch_for }
+import ./water_routes { has_route, limit_for, max_stretch_for }
 
 pub table Paddock | title: Str        | grass_symbol: Str | water_symbol: Str {
   origin          | "the old paddock" | "a"               | "A"

@@ -75,20 +75,20 @@ proof fn stages_reach(land: Ranch, boundaries: [Boundary], limit: MaxWalk, stage
     keeps_limit(land, boundaries, limit),
     0 <= stage < boundaries.size
   require boundaries[stage].value.has(to), land.water.has(to)
-  claim routes.can_reach(land, to, max_stretch_for(limit))
+  claim water_routes.can_reach(land, to, max_stretch_for(limit))
   decreases stage
 
   area = boundaries[stage].value
   if stage == 0 {
-    routes.set_out(land, to, max_stretch_for(limit))
+    water_routes.set_out(land, to, max_stretch_for(limit))
   } else {
     prove every water: Cell {
       if land.water.has(water) and boundaries[stage - 1].value.has(water) and area.has(water) {
-        routes.can_reach(land, to, max_stretch_for(limit))
+        water_routes.can_reach(land, to, max_stretch_for(limit))
       }
     } by {
       stages_reach(land, boundaries, limit, stage - 1, water)
-      routes.cross(land, area, water, to, limit)
+      water_routes.cross(land, area, water, to, limit)
     }
   }
 }

@@ -5,7 +5,7 @@ part refusal_search_lemmas
 import ./grid { Cell, Walk, is_beside, is_walk }
 import ./plan { MaxWalk }
 import ./ranch { Ranch }
-import ./routes {
+import ./water_routes {
   drank_within, has_route, is_end, is_joined, is_route, is_start, leads_to, limit_for,
   max_stretch_for,
 }

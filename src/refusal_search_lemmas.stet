@@ -9,7 +9,7 @@ proof fn wettest_keeps(land: Ranch, route: [Cell], allowed: Int) {
   prove every max_stretch: Int {
     if is_wettest(land, route, max_stretch) { is_route(land, route, allowed) }
   } by {
-    routes.loosen(land, allowed, max_stretch - 1)
+    water_routes.loosen(land, allowed, max_stretch - 1)
   }
 }
 
@@ -36,8 +36,8 @@ proof fn wettest_has_driest(land: Ranch, route: Walk, stretch: Stretch) {
   prove every limit: MaxWalk {
     has_route(land, max_stretch_for(limit)) == (stretch.steps <= max_stretch_for(limit))
   } by {
-    routes.loosen(land, stretch.steps, max_stretch_for(limit))
-    routes.loosen(land, max_stretch_for(limit), stretch.steps - 1)
+    water_routes.loosen(land, stretch.steps, max_stretch_for(limit))
+    water_routes.loosen(land, max_stretch_for(limit), stretch.steps - 1)
   }
 }
 

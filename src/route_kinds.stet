@@ -27,7 +27,7 @@ spec fn can_follow(land: Ranch, route: Route, max_walk: MaxWalk?) -> Bool {
     and if max_walk is some(limit) {
       route.kind is :water_to_water
         and paddocks_keep(land, limit)
-        and routes.is_route(land, route.cells, max_stretch_for(limit))
+        and water_routes.is_route(land, route.cells, max_stretch_for(limit))
     } else {
       route.kind is :gate_to_gate
     }

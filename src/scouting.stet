@@ -11,7 +11,9 @@ import ./distance { is_near, is_watered, is_within, near_water, shortest_walk, s
 import ./grid { Cell, Walk, can_walk, is_beside, is_on_grid }
 import ./plan { MaxWalk }
 import ./ranch { Ranch }
-import ./routes { has_route, is_end, is_joined, is_route, is_start, leads_to, max_stretch_for }
+import ./water_routes {
+  has_route, is_end, is_joined, is_route, is_start, leads_to, max_stretch_for,
+}
 import ./waves { Scout, Steps, Wave, Waves }
 
 // It's a route, and no route within the same limit has fewer steps.
@@ -329,7 +331,7 @@ fn join_drinks(land: Ranch, max_stretch: u64, drinks: [Drink], last: Int) -> Lis
     (from, to) = (drinks[at].cell, drinks[next].cell)
     proof distance.turn_around(land.walkable, to, from, drinks[next].steps - drinks[at].steps)
     stretch = shortest_walk(land.walkable, from, to)
-    proof routes.extend_route(land, route, stretch, from, to, max_stretch)
+    proof water_routes.extend_route(land, route, stretch, from, to, max_stretch)
     route.extend(stretch[1..])
     at = next
   }

@@ -18,8 +18,8 @@ proof fn near_ground_joins(land: Ranch, ground: Set<Cell>, limit: Int) {
       has_route(land, max_stretch_for(limit))
     }
   } by {
-    routes.set_out(land, from, max_stretch_for(limit))
-    routes.cross(land, ground, from, to, limit)
+    water_routes.set_out(land, from, max_stretch_for(limit))
+    water_routes.cross(land, ground, from, to, limit)
   }
 
   prove every walk: Walk {
@@ -43,7 +43,7 @@ proof fn route_keeps_to(land: Ranch, ground: Set<Cell>, limit: Int, cells: [Cell
   claim every at in 0..cells.size { can_walk(ground, cells[at], cells[last]) }
 
   prove every at in 0..cells.size { ground.has(cells[at]) } by {
-    routes.route_is_near_water(land, cells, 0, last, land.walkable, limit, at)
+    water_routes.route_is_near_water(land, cells, 0, last, land.walkable, limit, at)
   }
 
   prove every at in 0..cells.size { can_walk(ground, cells[at], cells[last]) } by {

@@ -2,7 +2,7 @@
 // other water. Two modules search for such routes:
 // - scouting.stet finds the shortest one that keeps a limit, which is the one that a plan follows.
 // - refusal_search.stet finds the wettest one, which is only used to explain a refusal.
-part route_lemmas
+part water_route_lemmas
 
 import ./distance { is_near, is_watered, is_within }
 import ./grid { Cell, Walk, can_walk, is_walk }

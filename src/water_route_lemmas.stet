@@ -1,5 +1,5 @@
 // Lemmas about routes from water to water.
-part of routes
+part of water_routes
 
 import ./plan
 
