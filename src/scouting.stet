@@ -80,6 +80,7 @@ fn scout_route(land: Ranch, max_stretch: u64, to_go: Map<Cell, Int>) -> List<Cel
   waiting = first_scouts(land, max_stretch, to_go, edit drinks)
   var search = Search { places: survey(land, max_stretch, to_go), drinks, waiting }
   loop {
+    // Every route is still being followed, by a scout that has done at least as well.
     invariant is_under_way(land, max_stretch, to_go, search)
     decreases (room_to_improve(to_go, search.places), search.waiting.count())
 
@@ -127,7 +128,6 @@ fn Search.next_wave(edit self, land: Ranch, max_stretch: u64, to_go: Map<Cell, I
   }
 
   wave.scouts = arrive(edit @places, wave.scouts)
-  proof thirsts_fall(to_go.keys(), old @places, @places)
   prove every scout in wave.scouts { to_go.get(scout.cell) == wave.to_go }
   prove if wave.scouts.first() is some(scout) {
     to_go.keys().has(scout.cell)

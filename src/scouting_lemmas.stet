@@ -117,21 +117,6 @@ spec fn room_to_improve(to_go: Map<Cell, Int>, places: CellTable<Place>) -> Int 
   to_go.keys().sum(cell => least_thirst(places, cell))
 }
 
-proof fn thirsts_fall(cells: [Cell], before: CellTable<Place>, after: CellTable<Place>) {
-  require every cell: Cell { least_thirst(after, cell) <= least_thirst(before, cell) }
-
-  spec was = cells.sum(cell => least_thirst(before, cell))
-  spec now = cells.sum(cell => least_thirst(after, cell))
-  claim 0 <= now <= was
-  claim every cell in cells {
-    least_thirst(before, cell) == least_thirst(after, cell) or now < was
-  }
-
-  decreases cells.size
-
-  if cells.size > 0 { thirsts_fall(cells[..cells.size - 1], before, after) }
-}
-
 // A scout can get from the drink to the cell in one stretch, by the time it's taken these steps.
 spec fn is_hop(land: Ranch, max_stretch: Int, from: Drink, to: Cell, steps: Int) -> Bool {
   steps - from.steps <= max_stretch and is_within(land.walkable, to, from.cell, steps - from.steps)
