@@ -31,8 +31,9 @@ A plan:
 - The herd may cross ground that's in neither paddock, unless it's impassable.
 - If there are several reasons to refuse a move, only the first is given.
 - Paddocks that share a water point need no stage between them.
-- Without a limit, the route is a shortest way between the paddocks, and doesn't detour for water. A
-  new leg starts where it's on or beside water, unless that would leave a leg of under 5 steps.
+- Without a limit, the route is the cells between the paddocks on a shortest way, and doesn't detour
+  for water. A new leg starts where it's on or beside water, unless that would leave a leg of under
+  5 steps.
 - A leg's boundary is its part of the route, both ends included, and the passable cells within the
   margin of that, in rows apart plus columns apart. The first also takes in the old paddock, and the
   last the new, which get no margin of their own. Cells that can't be walked to from the route,
