@@ -6,7 +6,8 @@
 //     stet eval src/main_recordings.tests --since HEAD \
 //       'fence("{each("plan", "run")} map.txt --max-walk 4", each(recorded_maps()))'
 //
-// Replace a digest only if every one of those differences is meant.
+// It shortens long answers, unless you add --json. Replace a digest only if every difference is
+// meant.
 import codec
 import sha256
 import server/scenarios

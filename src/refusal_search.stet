@@ -90,7 +90,7 @@ data Visit {
   previous: Int?,  // Where the visit before is, in the list of those that were made.
 }
 
-// It visits a cell again only if it gets there with less thirst.
+// Searches outward from the old paddock's water, and visits a cell again only with less thirst.
 fn wettest_route(land: Ranch) -> List<Cell> {
   proved require is_joined(land)
   claim any max_stretch: Int { is_wettest(land, result, max_stretch) }
